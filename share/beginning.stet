@@ -1,0 +1,29 @@
+// How the server and its callers speak of content without sending it.
+import codec
+import sha256
+
+// The size of the largest recording, which is a byte under 64 GiB.
+pub const max_length = (1 << 36) - 1
+
+pub type Length = Int where 0 <= it <= max_length
+pub type Checksum = [u8; 32]
+
+// The first `length` bytes of a recording, known by their SHA-256. They may be all of it.
+pub data Beginning { length: Length, checksum: Checksum }
+
+pub Beginning is Ordered
+
+// The beginning that every recording has.
+pub const empty: Beginning = Beginning { length: 0, checksum: sha256.sha256([]) }
+
+pub fn Beginning.of(bytes: [u8]) -> Beginning {
+  Beginning { length: bytes.size, checksum: sha256.sha256(bytes) }
+}
+
+// The length and the checksum, as the protocol writes them.
+pub fn Beginning.words(self) -> Text { "{@length} {codec.hex(@checksum)}" }
+
+expect Beginning.of("") == empty
+
+expect Beginning.of("abc").words()
+  == "3 ba7816bf8f01cfea414140de5dae2223b00361a396177a9cb410ff61f20015ad"

@@ -1,0 +1,40 @@
+// server --listen HOST:PORT [--data DIR]
+//
+// Takes uploads, and resumes them by their content. README.md describes the protocol.
+import cli
+import net
+import system
+import tasks
+import server/config
+import server/listener
+import server/saved_state
+import ./archive { database }
+import ./talk
+
+// Takes uploads from callers who have one of the TOKENS, which are name:token pairs.
+data Options is cli.Cli {
+  listen: net.Address,  // where callers connect
+  data: cli.File?,      // the folder that holds the uploads (data by default)
+}
+
+fn listen(address: net.Address, tokens: config.Tokens) {
+  has_listened = listener.serve(
+    address.host,
+    address.port,
+    talk.options,
+    port => Console.line("listening on {address.line_with_port(port)}"),
+    connection => talk.handle_connection(edit connection, tokens),
+    talk.send_goodbye,
+  )
+  if not has_listened { tasks.quit(1) }
+}
+
+fn main() {
+  system.private_file_modes()  // so that this machine's other users can't read the recordings
+  options = cli.read<Options>("server")
+  tokens = config.tokens_from_env("TOKENS")
+  folder: Path = options.data?.path() else "data"
+  with saved_state.Store = database.open_in(folder) {
+    database.upkeep().run(() => listen(options.listen, tokens))
+  }
+}

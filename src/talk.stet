@@ -1,0 +1,61 @@
+// Handles one connection: it checks the caller's token, and then runs each command.
+import net
+import server/auth_throttle
+import server/config
+import server/listener { Connection }
+import /share/refusal { Refusal }
+import ./archive { database }
+import ./protocol { Command }
+
+const max_line_size = 8 << 10
+const page_size = 500
+
+pub const options: listener.Options = listener.Options {
+  shutdown_timeout: 4s,
+  files_per_connection: 0,
+}
+
+// A refusal closes the connection, so that whatever was sent behind the refused request, such as a
+// recording's bytes, is never run as commands.
+pub fn handle_connection(edit connection: Connection, tokens: config.Tokens) {
+  converse(edit connection, tokens) catch Refusal(refusal) {
+    connection.send("ERR {refusal.name}\n")
+  }
+}
+
+fn converse(edit connection: Connection, tokens: config.Tokens) {
+  check_token(edit connection, tokens)
+  loop {
+    command = protocol.parse_command(read_request(edit connection)) else fail Refusal.bad
+    run_command(edit connection, command)
+  }
+}
+
+fn read_request(edit connection: Connection) -> List<u8> {
+  connection.mark_idle()  // A shutdown doesn't wait for a connection that is between requests.
+  connection.read_line(max_line_size)
+}
+
+fn check_token(edit connection: Connection, tokens: config.Tokens) {
+  line = read_request(edit connection)
+  token = protocol.parse_token(line) else fail Refusal.denied
+  match auth_throttle.verify_token_text(connection.socket, token, tokens) {
+    :valid(_) => connection.send("OK\n")
+    :invalid => fail Refusal.denied
+    :try_later => fail Refusal.busy
+  }
+}
+
+fn run_command(edit connection: Connection, command: Command) {
+  match command {
+    :list(after) => connection.send(protocol.listing(database.state().list(after, page_size)))
+  }
+}
+
+pub fn send_goodbye(socket: net.Conn, reason: listener.EndReason) {
+  match reason {
+    :full => _ = Net.write(socket, "ERR busy\n")
+    :too_long => _ = Net.write(socket, "ERR bad\n")
+    :draining | :idle | :stopped(_) | :closed | :aborted => {}
+  }
+}
