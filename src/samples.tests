@@ -1,0 +1,42 @@
+// Recordings for generated tests, and plain answers about them that use none of the server's code.
+
+// These are on both sides of each size at which a search or the tree does something else.
+pub table RunSize | bytes: Size {
+  one             | 1
+  few             | 5
+  under_64        | 63
+  exactly_64      | 64
+  under_4096      | 4095
+  exactly_4096    | 4096
+  under_a_piece   | 262_143
+  exactly_a_piece | 262_144
+}
+
+pub type Sound = silence | speech | wind
+
+// With so few kinds of run, generated recordings often share a beginning.
+pub type Runs = List<(Sound, RunSize)> where it.size <= 3
+
+pub fn recording(runs: Runs) -> List<u8> {
+  var bytes = List<u8>()
+  for (sound, size) in runs { bytes.grow_by(size.bytes, u8(Int(sound))) }
+  bytes
+}
+
+// The length of the longest beginning that `file` shares with any of `others`.
+pub fn longest_shared(file: [u8], others: [List<u8>]) -> Size {
+  var longest: Size = 0
+  for other in others {
+    if not other.starts_with(file[..longest]) { continue }
+    while longest < min(file.size, other.size) and file[longest] == other[longest] { longest += 1 }
+  }
+
+  longest
+}
+
+// How many bytes it takes to hold these files, if no beginning is held twice.
+pub fn distinct_bytes(files: [List<u8>]) -> Int {
+  var total = 0
+  for index, file in files { total += file.size - longest_shared(file, files[..index]) }
+  total
+}

@@ -1,0 +1,42 @@
+import /share/beginning { empty }
+import ./samples { Runs, distinct_bytes, recording }
+
+type Recordings = List<Runs> where it.size <= 5
+
+test "the tree branches at the first byte that differs" {
+  var tree = Tree()
+  market = tree.extend(empty, "RIFF....market")
+  harvest = tree.extend(empty, "RIFF....harvest")
+
+  expect tree.path(market) == [Beginning.of("RIFF...."), Beginning.of("RIFF....market")]
+  expect tree.path(harvest) == [Beginning.of("RIFF...."), Beginning.of("RIFF....harvest")]
+  expect tree.read(market) == "RIFF....market"
+  expect tree.read(harvest, from: 6) == "..harvest"
+  expect tree.stored_bytes() == 8 + 6 + 7
+}
+
+test "bytes that are already held aren't stored again" {
+  var tree = Tree()
+  whole = tree.extend(empty, "allillanchu")
+  half = tree.extend(empty, "allil")
+
+  expect tree.extend(half, "lanchu") == whole
+  expect tree.extend(whole, "") == whole
+  expect tree.stored_bytes() == 11
+}
+
+test "each recording reads back, however it arrived, and no beginning is stored twice" (
+  recordings: Recordings,
+  first_part: u16,
+) {
+  files = recordings.map(runs => recording(runs))
+  var tree = Tree()
+  for file in files {
+    part = tree.extend(empty, file.first_items(first_part))
+    expect tree.extend(part, file[part.length..]) == Beginning.of(file)
+  }
+
+  for file in files { expect tree.read(Beginning.of(file)) == file }
+  expect tree.stored_bytes() == distinct_bytes(files)
+  expect tree.bytes.all().values().sum(bytes => bytes.size) == tree.stored_bytes()
+}
