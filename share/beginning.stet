@@ -1,4 +1,5 @@
 // How the server and its callers speak of content without sending it.
+import arrays
 import codec
 import sha256
 
@@ -23,7 +24,23 @@ pub fn Beginning.of(bytes: [u8]) -> Beginning {
 // The length and the checksum, as the protocol writes them.
 pub fn Beginning.words(self) -> Text { "{@length} {codec.hex(@checksum)}" }
 
+pub fn parse_length(word: Str) -> Length? { Length.of(try word.parse_digits(10)) }
+
+pub fn parse_checksum(word: Str) -> Checksum? {
+  bytes = try codec.from_hex(word)
+  if bytes.size == 32 { arrays.filled_by(i => bytes[i]) } else { none }
+}
+
+pub fn parse(length: Str, checksum: Str) -> Beginning? {
+  Beginning { length: try parse_length(length), checksum: try parse_checksum(checksum) }
+}
+
 expect Beginning.of("") == empty
 
 expect Beginning.of("abc").words()
   == "3 ba7816bf8f01cfea414140de5dae2223b00361a396177a9cb410ff61f20015ad"
+
+test "a beginning reads back from its words" (original: Beginning) {
+  words = original.words()
+  expect words.cut(' ') is (length, some(checksum)) and parse(length, checksum) == original
+}

@@ -3,4 +3,9 @@ pub table Refusal | meaning: Str {
   bad             | "the server didn't understand the request"
   denied          | "the token is wrong"
   busy            | "the server is busy, so try again later"
+  missing         | "there's no such upload"
+  mismatch        | "the bytes don't have the file's checksum, so the file may have changed"
+  gone            | "the upload was removed, or another caller has resumed it"
+  full            | "the server has no room"
+  down            | "the server can't use its disk"
 }

@@ -1,7 +1,10 @@
-// All that the server saves: the uploads, finished or not. Nothing here waits.
+// All that the server saves: the uploads, finished or not, each of which is a node in one tree of
+// bytes. A method that fails may leave edits behind, which the store then discards.
 import server/saved_state
 import server/store
 import /share/beginning { Beginning }
+import /share/refusal { Refusal }
+import ./tree { Tree }
 
 const max_uploads = 1_000_000
 
@@ -14,17 +17,75 @@ pub data Upload {
 
 pub fn Upload.is_finished(self) -> Bool { @held == @file }
 
-pub type Archive { uploads: store.Table<Text, Upload> = store.Table(max_rows: max_uploads) }
+data UploadIndexes { held: store.Index<Beginning> }
+
+UploadIndexes is store.Indexes<Text, Upload> {
+  fn add_keys(edit self, _id: Text, upload: Upload) { @held.add(upload.held) }
+}
+
+pub type Archive {
+  uploads: store.Table<Text, Upload, store.InMemory, UploadIndexes> =
+    store.Table(max_rows: max_uploads),
+  pub readonly tree: Tree = Tree(),
+}
 
 pub Archive is store.Tables
 
 pub const database = saved_state.Database<Archive>.new()
 
 pub Archive is saved_state.Stored {
-  fn rules(_before: Archive, _after: Archive, edit _tx: saved_state.Tx) {}
+  // This runs after every change, and nothing is saved if a rule is broken.
+  fn rules(before: Archive, after: Archive, edit tx: saved_state.Tx) {
+    only_unfinished = after.uploads.all_old_rows(before.uploads, upload => not upload.is_finished())
+    tx.guard_rule("a finished upload is never changed or removed", only_unfinished)
+  }
 }
+
+// ## Reading
+
+pub fn Archive.upload(self, id: Str) -> Upload { @uploads.get(id) else fail Refusal.missing }
 
 // Returns the first uploads whose ids come after `after`. Ids are in the order that uploads began.
 pub fn Archive.list(self, after: Str, limit: Size) -> List<(Text, Upload)> {
   @uploads.all().after(after).limit(limit).to_list()
+}
+
+// ## Uploading
+
+// How far a connection has got with its upload.
+pub data Progress { id: Text, held: Beginning }
+
+// Begins an upload under a new id.
+pub fn Archive.begin(edit self, id: Str, file: Beginning, label: Str, now: Moment) -> Progress {
+  @record(id, Upload { file, held: beginning.empty, label, active_at: now })
+}
+
+pub fn Archive.append(edit self, progress: Progress, bytes: [u8], now: Moment) -> Progress {
+  upload = @uploads.get(progress.id) else fail Refusal.gone
+  if upload.held != progress.held { fail Refusal.gone }
+  if upload.is_finished() { panic("nothing is read for a finished upload") }
+
+  held = @tree.extend(upload.held, bytes)
+  @uploads.remove(progress.id)
+  @record(progress.id, Upload { ..upload, held, active_at: now })
+}
+
+// Adds an upload, unless it's a second copy of a finished one. Then it returns the first.
+fn Archive.record(edit self, id: Str, upload: Upload) -> Progress {
+  held = upload.held
+  if held.length >= upload.file.length {
+    if not upload.is_finished() { fail Refusal.mismatch }
+    if @find_finished(held) is some(first) { return Progress { id: first, held } }
+  }
+
+  @uploads.insert(id, upload)
+  Progress { id, held }
+}
+
+fn Archive.find_finished(self, file: Beginning) -> Text? {
+  for row in @uploads.all_with_key(it => it.held, file) {
+    if row.value().is_finished() { return row.key() }
+  }
+
+  none
 }

@@ -8,6 +8,7 @@ import tasks
 import server/config
 import server/listener
 import server/saved_state
+import server/saved_state_disk
 import ./archive { database }
 import ./talk
 
@@ -34,7 +35,7 @@ fn main() {
   options = cli.read<Options>("server")
   tokens = config.tokens_from_env("TOKENS")
   folder: Path = options.data?.path() else "data"
-  with saved_state.Store = database.open_in(folder) {
+  with saved_state.Store = saved_state_disk.open_in(database, folder) {
     database.upkeep().run(() => listen(options.listen, tokens))
   }
 }

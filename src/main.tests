@@ -1,5 +1,8 @@
 // These tests run the real server on a simulated network, disk and clock.
-import server/scenarios { checkpoint, send_sigterm, write_bytes }
+import server/scenarios {
+  checkpoint, close, power_loss, send_sigterm, set_disk_fault, start, wait, write_bytes,
+}
+import /share/beginning { Beginning }
 
 with scenarios
 
@@ -15,6 +18,52 @@ fn send(caller: Str, bytes: [u8]) -> Text { write_bytes(caller, bytes, 10s).byte
 fn say(caller: Str, line: Str) -> Text { send(caller, "{line}\n").trim_suffix("\n") }
 
 fn sign_in(caller: Str) { expect say(caller, "AUTH {token}") == "OK" }
+
+// The server's invitation to send a file from `offset` on.
+data Invitation { id: Text, offset: Size }
+
+fn begin(caller: Str, file: [u8], label: Str = "") -> Invitation {
+  sign_in(caller)
+  reply = say(caller, "UPLOAD {Beginning.of(file).words()} {label}")
+  ["SEND", id, offset, ..] = reply.words().list() else panic("the upload was refused")
+  Invitation { id, offset: offset.to_int() else panic("an offset is a number") }
+}
+
+// Uploads a file that the server doesn't have all of.
+fn upload(file: [u8], label: Str = "") -> Invitation {
+  invitation = begin("uploader", file, label)
+  expect send("uploader", file[invitation.offset..]) == "DONE {invitation.id}\n"
+  close("uploader")
+  invitation
+}
+
+// Uploads a file, and hangs up once the server has `length` bytes of it.
+fn upload_part(file: [u8], length: Size, label: Str = "") -> Invitation {
+  invitation = begin("uploader", file, label)
+  expect send("uploader", file[invitation.offset..length]) == ""
+  close("uploader")
+  wait(1s)
+  invitation
+}
+
+// Runs one command on a new connection.
+fn ask(line: Str) -> Text {
+  sign_in("asker")
+  reply = say("asker", line)
+  close("asker")
+  reply
+}
+
+fn expect_holds(id: Str, text: Str) {
+  expect ask("GET {id}") == "OK {Beginning.of(text).words()}\n{text}"
+}
+
+// Each upload's status and the number of its bytes that are held.
+fn statuses() -> List<Text> {
+  ask("LIST").lines()[1..].map(line => line.words().list()[1..3].join(" "))
+}
+
+// ## Connections
 
 test "a new server lists no uploads" {
   with_server(() => {
@@ -49,5 +98,70 @@ test "a shutdown doesn't wait for an idle caller" {
     send_sigterm()
     expect since.exit_codes() == [0]
     expect checkpoint().at - since.at < 1000
+  })
+}
+
+// ## Uploading
+
+test "a finished upload is listed and read back, even after a power cut" {
+  with_server(() => {
+    file = "allillanchu ".repeat(50_000)
+    id = upload(file, "Ñawpa   willakuy.wav").id
+    power_loss()
+    start([])
+
+    expect_holds(id, file)
+    listing = ask("LIST")
+    expect listing.starts_with("OK 1\n{id} finished 600000 {Beginning.of(file).words()} 2027-")
+    expect listing.ends_with("Z Ñawpa willakuy.wav")
+    expect ask("LIST {id}") == "OK 0"
+  })
+}
+
+test "an empty file is finished at once" {
+  with_server(() => {
+    expect ask("UPLOAD {beginning.empty.words()}").words().list() is ["SEND", _, "0", "DONE", _]
+    expect statuses() == ["finished 0"]
+  })
+}
+
+test "every byte that arrived is kept when a caller hangs up or falls silent" {
+  with_server(() => {
+    expect_holds(upload_part("RIFF....market", 10).id, "RIFF....ma")
+
+    id = begin("silent", "fLaC....harvest").id
+    expect send("silent", "fLaC..") == ""
+    wait(2m)
+    expect_holds(id, "fLaC..")
+    expect statuses() == ["unfinished 10", "unfinished 6"]
+  })
+}
+
+test "bytes that aren't the announced file don't finish it" {
+  with_server(() => {
+    _ = begin("a", "RIFF....market")
+    expect send("a", "RIFF....marked") == "ERR mismatch\n"
+    expect statuses() == ["unfinished 0"]
+  })
+}
+
+test "a malformed upload and an unknown id are refused" {
+  with_server(() => {
+    checksum = "ab".repeat(32)
+    expect ask("UPLOAD {1 << 36} {checksum}") == "ERR bad"
+    expect ask("UPLOAD -1 {checksum}") == "ERR bad"
+    expect ask("UPLOAD 1 {checksum}ab") == "ERR bad"
+    expect ask("UPLOAD 1 {checksum} \u{1b}[2J") == "ERR bad"
+    expect ask("UPLOAD 1 {checksum} {"x".repeat(1_025)}") == "ERR bad"
+    expect ask("GET nothing") == "ERR missing"
+  })
+}
+
+test "an upload that can't be saved isn't called done" {
+  with_server(() => {
+    _ = begin("a", "RIFF....market")
+    set_disk_fault(:full)
+    expect send("a", "RIFF....market") == "ERR full\n"
+    expect statuses() == ["unfinished 0"]
   })
 }

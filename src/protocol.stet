@@ -1,16 +1,31 @@
 // Reads the lines that callers send, and writes the server's.
+import /share/beginning { Beginning }
 import ./archive { Upload }
 
-pub type Command = list(after: Text)
+const max_label_size = 1_024
+
+pub type Command = upload(file: Beginning, label: Text) | get(id: Text) | list(after: Text)
 
 pub fn parse_token(line: [u8]) -> Str? { (try line.utf8()).strip_prefix("AUTH ") }
 
 pub fn parse_command(line: [u8]) -> Command? {
-  match (try line.utf8()).words().list() {
+  words = (try line.utf8()).words().list()
+  match words {
+    ["UPLOAD", length, checksum, ..] => {
+      :upload(try beginning.parse(length, checksum), try parse_label(words[3..]))
+    }
+    ["GET", id] => :get(id)
     ["LIST"] => :list("")
     ["LIST", after] => :list(after)
     else => none
   }
+}
+
+// A label is shown on other people's terminals, so it can't have control characters.
+fn parse_label(words: [Str]) -> Text? {
+  label = words.join(" ")
+  if label.size > max_label_size or label.chars.any(c => c.is_unsafe_to_print()) { return none }
+  label
 }
 
 pub fn listing(uploads: [(Text, Upload)]) -> Text {

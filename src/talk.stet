@@ -1,4 +1,5 @@
 // Handles one connection: it checks the caller's token, and then runs each command.
+import error
 import net
 import server/auth_throttle
 import server/config
@@ -6,6 +7,8 @@ import server/listener { Connection }
 import /share/refusal { Refusal }
 import ./archive { database }
 import ./protocol { Command }
+import ./transfer
+import ./tree
 
 const max_line_size = 8 << 10
 const page_size = 500
@@ -13,12 +16,22 @@ const page_size = 500
 pub const options: listener.Options = listener.Options {
   shutdown_timeout: 4s,
   files_per_connection: 0,
+  memory_per_connection: 8 * tree.max_piece_size,
 }
 
 // A refusal closes the connection, so that whatever was sent behind the refused request, such as a
 // recording's bytes, is never run as commands.
 pub fn handle_connection(edit connection: Connection, tokens: config.Tokens) {
-  converse(edit connection, tokens) catch Refusal(refusal) {
+  converse(edit connection, tokens) catch e {
+    refusal = match e {
+      listener.EndReason(reason) => fail reason
+      Refusal(reason) => reason
+      error.Error(failure) => {
+        Log.line("the store failed: {failure}")
+        if failure.status == 507 { Refusal.full } else { Refusal.down }
+      }
+    }
+
     connection.send("ERR {refusal.name}\n")
   }
 }
@@ -48,6 +61,8 @@ fn check_token(edit connection: Connection, tokens: config.Tokens) {
 
 fn run_command(edit connection: Connection, command: Command) {
   match command {
+    :upload(file, label) => transfer.upload(edit connection, file, label)
+    :get(id) => transfer.download(edit connection, id)
     :list(after) => connection.send(protocol.listing(database.state().list(after, page_size)))
   }
 }

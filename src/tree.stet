@@ -44,6 +44,8 @@ pub fn Tree.new() -> Tree { Tree {} }
 
 pub fn Tree.stored_bytes(self) -> Size { @pieces.sum_by(it => it.size, "all") }
 
+pub fn Tree.has(self, node: Beginning) -> Bool { node == beginning.empty or @pieces.has(node) }
+
 fn Tree.piece(self, node: Beginning) -> Piece {
   @pieces.get(node) else panic("the node is in the tree")
 }
@@ -78,15 +80,15 @@ pub fn Tree.read(self, node: Beginning, from: Length = 0) -> List<u8> {
   bytes
 }
 
-// Returns the beginnings of these lengths, which are in order, and end among `bytes`. `hash` has
-// had the `start` bytes that come before those.
+// Returns the beginnings of these lengths, which are in order, and end among `bytes`. `start_hash`
+// has had the `start` bytes that come before those.
 fn beginnings_at(
   lengths: [Length],
-  take hash: Sha256,
+  start_hash: Sha256,
   start: Length,
   bytes: [u8],
 ) -> List<Beginning> {
-  var beginnings = List<Beginning>(), hashed = start
+  var beginnings = List<Beginning>(), hash = start_hash, hashed = start
   for length in lengths {
     hash.add(bytes[hashed - start..length - start])
     hashed = length
