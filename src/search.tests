@@ -8,13 +8,12 @@ expect landmarks(70, 100) == [71]
 
 // Runs a search in which just the first `longest` bytes match, and returns the lengths that did.
 fn matching_lengths(longest: Length, file_length: Length) -> List<Length> {
-  var matched = List<Length>()
-  for stride in strides {
-    asked = lengths_to_ask(matched.last() else 0, stride, file_length)
-    matched.extend(asked.filter(length => length <= longest))
-  }
-
-  matched
+  answers = narrow(
+    file_length,
+    lengths => lengths.map(length => Beginning { length, checksum: [0; 32] }),
+    given => given.last_where(answer => answer.length <= longest)?.length else 0,
+  )
+  answers.map(answer => answer.length)
 }
 
 test "a search ends exactly at the longest match" (a: Length, b: Length) {

@@ -98,6 +98,32 @@ fn beginnings_at(
   beginnings
 }
 
+// ## Matching
+
+// A beginning that the tree holds, and the node whose piece it ends in.
+data Match { beginning: Beginning, node: Beginning }
+
+// `answers` are a caller's checksums for a search, the shortest first. Any of them may be false.
+// The index only suggests where to look: an answer counts once the stored bytes have its checksum.
+fn Tree.find_match(self, answers: [Beginning]) -> Match? {
+  (node, piece) = try answers.filter_map(answer => @pieces.find(it => it.landmark, answer)).last()
+  start = piece.parent.length
+  lengths = answers.map(answer => answer.length).filter(length => start < length <= node.length)
+  stored = beginnings_at(lengths, @hash_at(piece.parent), start, @piece_bytes(node))
+  Match { beginning: try stored.last_where(held => answers.has(held)), node }
+}
+
+// Returns the longest of a search's answers that the tree holds, or else the empty beginning.
+pub fn Tree.longest_match(self, answers: [Beginning]) -> Beginning {
+  @find_match(answers)?.beginning else beginning.empty
+}
+
+// Like `longest_match`, but it also makes that beginning a node, which can then be extended.
+pub fn Tree.branch_at_match(edit self, answers: [Beginning]) -> Beginning {
+  found = @find_match(answers) else return beginning.empty
+  @split(found.node, found.beginning.length - @piece(found.node).parent.length)
+}
+
 // ## Adding
 
 // Returns the node for `from` followed by `bytes`, and stores whichever of them are new.
