@@ -17,10 +17,13 @@ pub data Upload {
 
 pub fn Upload.is_finished(self) -> Bool { @held == @file }
 
-data UploadIndexes { held: store.Index<Beginning> }
+data UploadIndexes { file: store.Index<Beginning>, held: store.Index<Beginning> }
 
 UploadIndexes is store.Indexes<Text, Upload> {
-  fn add_keys(edit self, _id: Text, upload: Upload) { @held.add(upload.held) }
+  fn add_keys(edit self, _id: Text, upload: Upload) {
+    @file.add(upload.file)
+    @held.add(upload.held)
+  }
 }
 
 pub type Archive {
@@ -55,9 +58,31 @@ pub fn Archive.list(self, after: Str, limit: Size) -> List<(Text, Upload)> {
 // How far a connection has got with its upload.
 pub data Progress { id: Text, held: Beginning }
 
-// Begins an upload under a new id.
-pub fn Archive.begin(edit self, id: Str, file: Beginning, label: Str, now: Moment) -> Progress {
-  @record(id, Upload { file, held: beginning.empty, label, active_at: now })
+// Begins an upload at the longest of a search's answers that the tree still holds.
+//
+// It always gets a new id, so only one connection ever adds to an upload. If it carries on from an
+// earlier try at the same file, it takes that one's place, and that one's connection is refused.
+pub fn Archive.begin(
+  edit self,
+  id: Str,
+  file: Beginning,
+  label: Str,
+  answers: [Beginning],
+  now: Moment,
+) -> Progress {
+  held = @tree.branch_at_match(answers)
+  if @find_earlier_try(file, held) is some(earlier) { @uploads.remove(earlier) }
+  @record(id, Upload { file, held, label, active_at: now })
+}
+
+// Returns an unfinished upload of `file` that has no byte but those of `held`. Matching bytes alone
+// aren't enough, since another recording may have stopped during the same opening silence.
+fn Archive.find_earlier_try(self, file: Beginning, held: Beginning) -> Text? {
+  tries = @uploads.all_with_key(it => it.file, file).to_list()
+  shorter =
+    tries.filter(((_, upload)) => not upload.is_finished() and upload.held.length <= held.length)
+  (id, furthest) = try shorter.max_by(((_, upload)) => upload.held.length)
+  if @tree.begins_with(held, furthest.held) { id } else { none }
 }
 
 pub fn Archive.append(edit self, progress: Progress, bytes: [u8], now: Moment) -> Progress {

@@ -1,4 +1,6 @@
 // These tests run the real server on a simulated network, disk and clock.
+import codec
+import sha256
 import server/scenarios {
   checkpoint, close, power_loss, send_sigterm, set_disk_fault, start, wait, write_bytes,
 }
@@ -22,11 +24,34 @@ fn sign_in(caller: Str) { expect say(caller, "AUTH {token}") == "OK" }
 // The server's invitation to send a file from `offset` on.
 data Invitation { id: Text, offset: Size }
 
-fn begin(caller: Str, file: [u8], label: Str = "") -> Invitation {
+fn announce(caller: Str, file: [u8], label: Str = "") -> Text {
   sign_in(caller)
-  reply = say(caller, "UPLOAD {Beginning.of(file).words()} {label}")
+  say(caller, "UPLOAD {Beginning.of(file).words()} {label}")
+}
+
+fn number(word: Str) -> Size { word.to_int() else panic("it isn't a number") }
+
+// Answers a question about `file`, and returns what the server says next.
+fn answer(caller: Str, question: Str, file: [u8]) -> Text {
+  lengths = question.words().list()[1..].map(word => number(word))
+  checksums = lengths.map(length => codec.hex(sha256.sha256(file[..length])))
+  say(caller, "SUMS {checksums.join(" ")}")
+}
+
+// Returns the first reply that isn't a question.
+fn answer_all(caller: Str, first: Str, file: [u8]) -> Text {
+  var reply: Text = first
+  while reply.starts_with("ASK ") { reply = answer(caller, reply, file) }
+  reply
+}
+
+fn Invitation.parse(reply: Str) -> Invitation {
   ["SEND", id, offset, ..] = reply.words().list() else panic("the upload was refused")
-  Invitation { id, offset: offset.to_int() else panic("an offset is a number") }
+  Invitation { id, offset: number(offset) }
+}
+
+fn begin(caller: Str, file: [u8], label: Str = "") -> Invitation {
+  Invitation.parse(answer_all(caller, announce(caller, file, label), file))
 }
 
 // Uploads a file that the server doesn't have all of.
@@ -163,5 +188,88 @@ test "an upload that can't be saved isn't called done" {
     set_disk_fault(:full)
     expect send("a", "RIFF....market") == "ERR full\n"
     expect statuses() == ["unfinished 0"]
+  })
+}
+
+// ## Resuming
+
+test "a renamed file resumes at the byte where it stopped" {
+  with_server(() => {
+    file = "allillanchu ".repeat(50_000)
+    _ = upload_part(file, 300_001, "ZOOM0001.WAV")
+    resumed = upload(file, "market.wav")
+
+    expect resumed.offset == 300_001
+    expect statuses() == ["finished 600000"]
+    expect_holds(resumed.id, file)
+  })
+}
+
+test "an extended file sends only its new end, and the shorter one stays" {
+  with_server(() => {
+    short = upload("RIFF....market")
+    long = upload("RIFF....market day")
+
+    expect long.offset == 14
+    expect_holds(short.id, "RIFF....market")
+    expect_holds(long.id, "RIFF....market day")
+  })
+}
+
+test "a file whose bytes are all held sends nothing, and is listed once" {
+  with_server(() => {
+    id = upload("RIFF....market").id
+    expect answer_all("a", announce("a", "RIFF....market"), "RIFF....market")
+      == "SEND {id} 14\nDONE {id}"
+    expect begin("b", "RIFF....mark").offset == 12
+    expect statuses() == ["finished 14", "finished 12"]
+  })
+}
+
+test "a recording that stopped in the silence isn't taken for another with the same silence" {
+  with_server(() => {
+    market = upload_part("RIFF....market", 6, "same name.wav")
+    harvest = upload("RIFF....harvest", "same name.wav")
+    expect harvest.offset == 6
+    expect_holds(market.id, "RIFF..")
+
+    resumed = upload("RIFF....market")
+    expect resumed.offset == 8
+    expect statuses() == ["finished 15", "finished 14"]
+    expect_holds(harvest.id, "RIFF....harvest")
+    expect_holds(resumed.id, "RIFF....market")
+  })
+}
+
+test "announcing another file's checksum does nothing to that file's upload" {
+  with_server(() => {
+    market = upload_part("RIFF....market", 10)
+    _ = upload("RIFF....harves")
+    question = announce("liar", "RIFF....market")
+    expect Invitation.parse(answer_all("liar", question, "RIFF....harv??")).offset == 12
+    expect send("liar", "??") == "ERR mismatch\n"
+    expect answer_all("other", announce("other", "RIFF....market"), "RIFF....harves")
+      == "ERR mismatch"
+    expect_holds(market.id, "RIFF....ma")
+  })
+}
+
+test "a caller who comes back isn't disturbed by the connection that it left open" {
+  with_server(() => {
+    _ = begin("stale", "RIFF....market")
+    id = begin("new", "RIFF....market").id
+    expect send("stale", "RIFF....market") == "ERR gone\n"
+    expect send("new", "RIFF....market") == "DONE {id}\n"
+    expect statuses() == ["finished 14"]
+  })
+}
+
+test "an answer needs one checksum for each length" {
+  with_server(() => {
+    expect announce("a", "ab") == "ASK 1 2"
+    sum = "ab".repeat(32)
+    line: Text = each("SUMS {sum}", "SUMS {sum} {sum} {sum}", "SUMS {sum} x", "LIST {sum} {sum}")
+    expect say("a", line) == "ERR bad"
+    expect statuses().is_empty()
   })
 }

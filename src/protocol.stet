@@ -1,7 +1,8 @@
 // Reads the lines that callers send, and writes the server's.
-import /share/beginning { Beginning }
+import /share/beginning { Beginning, Length }
 import ./archive { Upload }
 
+pub const max_line_size = 8 << 10
 const max_label_size = 1_024
 
 pub type Command = upload(file: Beginning, label: Text) | get(id: Text) | list(after: Text)
@@ -26,6 +27,21 @@ fn parse_label(words: [Str]) -> Text? {
   label = words.join(" ")
   if label.size > max_label_size or label.chars.any(c => c.is_unsafe_to_print()) { return none }
   label
+}
+
+pub fn question(lengths: [Length]) -> Text { "ASK {lengths.map(length => "{length}").join(" ")}\n" }
+
+// Pairs each length that was asked about with the caller's checksum for it.
+pub fn parse_answers(line: [u8], lengths: [Length]) -> List<Beginning>? {
+  words = (try line.utf8()).words().list()
+  if words.size != 1 + lengths.size or words[0] != "SUMS" { return none }
+
+  var answers = List<Beginning>()
+  for index, length in lengths {
+    answers.push(Beginning { length, checksum: try beginning.parse_checksum(words[1 + index]) })
+  }
+
+  answers
 }
 
 pub fn listing(uploads: [(Text, Upload)]) -> Text {

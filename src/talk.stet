@@ -10,7 +10,6 @@ import ./protocol { Command }
 import ./transfer
 import ./tree
 
-const max_line_size = 8 << 10
 const page_size = 500
 
 pub const options: listener.Options = listener.Options {
@@ -46,7 +45,7 @@ fn converse(edit connection: Connection, tokens: config.Tokens) {
 
 fn read_request(edit connection: Connection) -> List<u8> {
   connection.mark_idle()  // A shutdown doesn't wait for a connection that is between requests.
-  connection.read_line(max_line_size)
+  connection.read_line(protocol.max_line_size)
 }
 
 fn check_token(edit connection: Connection, tokens: config.Tokens) {

@@ -3,12 +3,25 @@ import server/listener { Connection }
 import server/rules
 import server/store
 import /share/beginning { Beginning, Length }
+import /share/refusal { Refusal }
 import ./archive { Progress, database }
+import ./protocol
+import ./search
 import ./tree
 
 pub fn upload(edit connection: Connection, file: Beginning, label: Str) {
+  answers = search.narrow(
+    file.length,
+    lengths => ask(edit connection, lengths),
+    given => store.read_state(
+      database.state(),
+      archive => archive.tree.longest_match(given).length,
+    ),
+  )
+
+  // Bytes may have been removed during the questions, so this checks the answers again.
   var progress = database.change(rules.no_caller(), (archive, tx) => {
-    archive.begin(tx.new_id(), file, label, tx.now)
+    archive.begin(tx.new_id(), file, label, answers, tx.now)
   })
 
   connection.send("SEND {progress.id} {progress.held.length}\n")
@@ -18,6 +31,12 @@ pub fn upload(edit connection: Connection, file: Beginning, label: Str) {
   }
 
   connection.send("DONE {progress.id}\n")
+}
+
+fn ask(edit connection: Connection, lengths: [Length]) -> List<Beginning> {
+  connection.send(protocol.question(lengths))
+  line = connection.read_line(protocol.max_line_size)
+  protocol.parse_answers(line, lengths) else fail Refusal.bad
 }
 
 // Reads and saves the next `size` bytes. If the connection ends first, it saves those that came.

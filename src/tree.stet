@@ -70,6 +70,13 @@ pub fn Tree.path(self, node: Beginning, from: Length = 0) -> List<Beginning> {
   nodes.reversed()
 }
 
+// Whether `start` is `node` or is on the way to it.
+pub fn Tree.begins_with(self, node: Beginning, start: Beginning) -> Bool {
+  var at = node
+  while at.length > start.length { at = @piece(at).parent }
+  at == start
+}
+
 // Returns a node's bytes, without the first `from` of them.
 pub fn Tree.read(self, node: Beginning, from: Length = 0) -> List<u8> {
   var bytes = List<u8>()
