@@ -4,6 +4,7 @@ pub table Refusal | meaning: Str {
   denied          | "the token is wrong"
   busy            | "the server is busy, so try again later"
   missing         | "there's no such upload"
+  finished        | "a finished upload can't be removed"
   mismatch        | "the bytes don't have the file's checksum, so the file may have changed"
   gone            | "the upload was removed, or another caller has resumed it"
   full            | "the server has no room"

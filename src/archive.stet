@@ -46,6 +46,8 @@ pub Archive is saved_state.Stored {
 
 // ## Reading
 
+pub fn Archive.upload_count(self) -> Size { @uploads.size() }
+
 pub fn Archive.upload(self, id: Str) -> Upload { @uploads.get(id) else fail Refusal.missing }
 
 // Returns the first uploads whose ids come after `after`. Ids are in the order that uploads began.
@@ -113,4 +115,31 @@ fn Archive.find_finished(self, file: Beginning) -> Text? {
   }
 
   none
+}
+
+// ## Removing
+
+pub data Removal { freed_bytes: Size, is_complete: Bool }
+
+// Removes an unfinished upload, and frees its pieces from the last one back to the first that's
+// shared. If that's more than `max_pieces`, the upload is only shortened, and needs another call.
+// So a crash between two calls leaves no bytes that belong to nothing.
+pub fn Archive.remove(edit self, id: Str, max_pieces: Size) -> Removal {
+  upload = @upload(id)
+  if upload.is_finished() { fail Refusal.finished }
+  @uploads.remove(id)
+
+  var held = upload.held
+  for _ in 0..max_pieces {
+    if not @is_unused(held) { break }
+    held = @tree.remove_leaf(held)
+  }
+
+  is_complete = not @is_unused(held)
+  if not is_complete { @uploads.insert(id, Upload { ..upload, held }) }
+  Removal { freed_bytes: upload.held.length - held.length, is_complete }
+}
+
+fn Archive.is_unused(self, node: Beginning) -> Bool {
+  @tree.is_leaf(node) and @uploads.count_by(it => it.held, node) == 0
 }

@@ -1,5 +1,6 @@
 // These tests run the real server on a simulated network, disk and clock.
 import codec
+import net
 import sha256
 import server/scenarios {
   checkpoint, close, power_loss, send_sigterm, set_disk_fault, start, wait, write_bytes,
@@ -271,5 +272,78 @@ test "an answer needs one checksum for each length" {
     line: Text = each("SUMS {sum}", "SUMS {sum} {sum} {sum}", "SUMS {sum} x", "LIST {sum} {sum}")
     expect say("a", line) == "ERR bad"
     expect statuses().is_empty()
+  })
+}
+
+// ## Removing
+
+test "removing an upload frees only the bytes that no other uses" {
+  with_server(() => {
+    silence = upload_part("RIFF....song", 6).id
+    market = upload_part("RIFF....market", 11).id
+    harvest = upload_part("RIFF....harvest", 12).id
+    expect ask("USAGE") == "OK 3 15"
+
+    expect ask("REMOVE {market}") == "OK 3"
+    expect_holds(harvest, "RIFF....harv")
+    expect ask("REMOVE {harvest}") == "OK 6"
+    expect_holds(silence, "RIFF..")
+    expect ask("REMOVE {silence}") == "OK 6"
+    expect ask("REMOVE {silence}") == "ERR missing"
+    expect ask("USAGE") == "OK 0 0"
+  })
+}
+
+test "a finished upload can't be removed" {
+  with_server(() => {
+    id = upload("RIFF....market").id
+    expect ask("REMOVE {id}") == "ERR finished"
+    expect_holds(id, "RIFF....market")
+  })
+}
+
+test "bytes that are removed during the questions have to be sent again" {
+  with_server(() => {
+    file = "RIFF{".".repeat(200)}market"
+    _ = upload("RIFFharvest")
+    abandoned = upload_part(file, 200).id
+    question = answer("a", announce("a", file), file)
+    expect question.starts_with("ASK 193 ")
+
+    expect ask("REMOVE {abandoned}") == "OK 196"
+    Invitation { id, offset } = Invitation.parse(answer_all("a", question, file))
+    expect offset == 0  // It was never asked for the checksum of RIFF, so that isn't verified.
+    expect send("a", file) == "DONE {id}\n"
+    expect_holds(id, file)
+  })
+}
+
+test "an upload that's removed while it's being sent stays removed" {
+  with_server(() => {
+    id = begin("a", "RIFF....market").id
+    expect ask("REMOVE {id}") == "OK 0"
+    expect send("a", "RIFF....market") == "ERR gone\n"
+    expect ask("USAGE") == "OK 0 0"
+  })
+}
+
+test "a download whose bytes are removed is cut off, with nothing else in their place" {
+  with_server(() => {
+    file = "allillanchu ".repeat(100_000)
+    id = upload_part(file, 1_100_000).id
+
+    // The scene's own connections read all that comes, and this caller has to stop reading.
+    socket = net.connect("127.0.0.1", 8090)
+    var slow = listener.wrap_outgoing(socket.id(), 10s)
+    slow.send("AUTH {token}\nGET {id}\n")
+    expect slow.read_line(100) == "OK" and slow.read_line(100).starts_with("OK 1100000 ")
+    expect ask("REMOVE {id}") == "OK 1100000"
+
+    var received = List<u8>()
+    loop {
+      received.extend(slow.read_some(file.size) catch :aborted { break })
+    }
+
+    expect received.size < 1_100_000 and file.bytes.starts_with(received)
   })
 }

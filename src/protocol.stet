@@ -5,7 +5,12 @@ import ./archive { Upload }
 pub const max_line_size = 8 << 10
 const max_label_size = 1_024
 
-pub type Command = upload(file: Beginning, label: Text) | get(id: Text) | list(after: Text)
+pub type Command =
+  | upload(file: Beginning, label: Text)
+  | get(id: Text)
+  | remove(id: Text)
+  | list(after: Text)
+  | usage
 
 pub fn parse_token(line: [u8]) -> Str? { (try line.utf8()).strip_prefix("AUTH ") }
 
@@ -16,8 +21,10 @@ pub fn parse_command(line: [u8]) -> Command? {
       :upload(try beginning.parse(length, checksum), try parse_label(words[3..]))
     }
     ["GET", id] => :get(id)
+    ["REMOVE", id] => :remove(id)
     ["LIST"] => :list("")
     ["LIST", after] => :list(after)
+    ["USAGE"] => :usage
     else => none
   }
 }

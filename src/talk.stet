@@ -4,6 +4,7 @@ import net
 import server/auth_throttle
 import server/config
 import server/listener { Connection }
+import server/rules
 import /share/refusal { Refusal }
 import ./archive { database }
 import ./protocol { Command }
@@ -11,6 +12,7 @@ import ./transfer
 import ./tree
 
 const page_size = 500
+const pieces_per_removal = 128
 
 pub const options: listener.Options = listener.Options {
   shutdown_timeout: 4s,
@@ -62,7 +64,27 @@ fn run_command(edit connection: Connection, command: Command) {
   match command {
     :upload(file, label) => transfer.upload(edit connection, file, label)
     :get(id) => transfer.download(edit connection, id)
+    :remove(id) => connection.send("OK {remove(id)}\n")
+    :usage => {
+      archive = database.state()
+      connection.send("OK {archive.upload_count()} {archive.tree.stored_bytes()}\n")
+    }
     :list(after) => connection.send(protocol.listing(database.state().list(after, page_size)))
+  }
+}
+
+// Returns the number of bytes that were freed. A long upload takes many changes, so that other
+// callers' bytes can be saved in between.
+fn remove(id: Str) -> Size {
+  var freed_bytes: Size = 0
+  loop {
+    removal = database.change(rules.no_caller(), (archive, tx) => {
+      tx.allow_when_full()
+      archive.remove(id, pieces_per_removal)
+    })
+
+    freed_bytes += removal.freed_bytes
+    if removal.is_complete { return freed_bytes }
   }
 }
 

@@ -186,3 +186,19 @@ fn Tree.new_piece(self, parent: Beginning, bytes: [u8]) -> (Beginning, Piece) {
   node = Beginning { length, checksum: hash.digest() }
   (node, Piece { parent, landmarks, hash_state: hash.save_state() })
 }
+
+// ## Removing
+
+pub fn Tree.is_leaf(self, node: Beginning) -> Bool {
+  node != beginning.empty and @pieces.count_by(it => it.parent, node) == 0
+}
+
+// Returns the leaf's parent.
+pub fn Tree.remove_leaf(edit self, leaf: Beginning) -> Beginning {
+  require @is_leaf(leaf)
+
+  parent = @piece(leaf).parent
+  @pieces.remove(leaf)
+  @bytes.remove(leaf)
+  parent
+}

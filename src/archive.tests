@@ -1,0 +1,91 @@
+// Compares the archive with a plain list of uploads, each of which has its own copy of its bytes.
+import ./samples { RunSize, Runs, distinct_bytes, longest_shared, recording }
+import ./search
+
+data PlainUpload { id: Text, file: List<u8>, held: List<u8> }
+
+// A number picks one of the files or one of the uploads.
+type Step = begin(file: u8, then: RunSize) | append(upload: u8, size: RunSize) | remove(upload: u8)
+type Steps = List<Step> where it.size <= 16
+
+const now = Moment.epoch()
+
+fn Archive.begin_file(edit self, id: Str, file: [u8]) -> Progress {
+  answers = search.narrow(
+    file.size,
+    lengths => lengths.map(length => Beginning.of(file[..length])),
+    given => @tree.longest_match(given).length,
+  )
+  @begin(id, Beginning.of(file), "", answers, now)
+}
+
+fn begin_in_both(edit archive: Archive, edit plain: List<PlainUpload>, id: Str, file: [u8]) {
+  held = file[..longest_shared(file, plain.map(upload => upload.held))]
+  progress = archive.begin_file(id, file)
+  expect progress.held == Beginning.of(held)
+
+  if plain.first_where(upload => upload.file == file and upload.held == file) is some(finished) {
+    expect progress.id == finished.id
+  } else {
+    plain.retain(upload => upload.file != file)
+    plain.push(PlainUpload { id, file, held })
+  }
+}
+
+fn append_in_both(edit archive: Archive, edit upload: PlainUpload, size: RunSize) {
+  bytes = copy upload.file[upload.held.size..].first_items(size.bytes)
+  if bytes.is_empty() { return }
+  _ = archive.append(Progress { id: upload.id, held: Beginning.of(upload.held) }, bytes, now)
+  upload.held.extend(bytes)
+}
+
+fn remove_in_both(edit archive: Archive, edit plain: List<PlainUpload>, index: Size) {
+  if plain[index].held == plain[index].file {
+    expect archive.remove(plain[index].id, 1) fails :finished
+    return
+  }
+
+  stored_before = archive.tree.stored_bytes()
+  id = plain.remove(index).id
+  var freed_bytes = 0
+  loop {
+    removal = archive.remove(id, 1)
+    freed_bytes += removal.freed_bytes
+    if removal.is_complete { break }
+  }
+
+  expect freed_bytes == stored_before - distinct_bytes(plain.map(upload => upload.held))
+}
+
+test "the archive agrees with a plain list" (recordings: [Runs; 4], steps: Steps) {
+  files = recordings.map(runs => recording(runs))
+  var archive = Archive {}, plain = List<PlainUpload>()
+  for turn, step in steps {
+    match step {
+      :begin(pick, size) => {
+        begin_in_both(edit archive, edit plain, turn.zero_pad(2), files[pick % files.size])
+        append_in_both(edit archive, edit plain[plain.size - 1], size)
+      }
+      :append(_, _) | :remove(_) if plain.is_empty() => {}
+      :append(pick, size) => append_in_both(edit archive, edit plain[pick % plain.size], size)
+      :remove(pick) => remove_in_both(edit archive, edit plain, pick % plain.size)
+    }
+
+    expect archive.uploads.all().keys() == plain.map(upload => upload.id)
+    for upload in plain {
+      expect archive.tree.read(archive.upload(upload.id).held) == upload.held
+    }
+
+    expect archive.tree.stored_bytes() == distinct_bytes(plain.map(upload => upload.held))
+  }
+}
+
+test "an upload that's partly removed takes no more bytes from its old connection" {
+  var archive = Archive {}
+  var progress = archive.begin_file("a", "RIFF....market")
+  for bytes in ["RIFF", "...."] { progress = archive.append(progress, bytes, now) }
+
+  expect archive.remove("a", 1) == Removal { freed_bytes: 4, is_complete: false }
+  expect archive.append(progress, "market", now) fails :gone
+  expect archive.upload("a").held == Beginning.of("RIFF")
+}
