@@ -347,3 +347,81 @@ test "a download whose bytes are removed is cut off, with nothing else in their 
     expect received.size < 1_100_000 and file.bytes.starts_with(received)
   })
 }
+
+// ## Races and faults
+
+test "callers who branch from the same bytes while those are removed each get their own file back" {
+  with_server(() => {
+    files: List<Text> = ["RIFF....market", "RIFF....harvest", "RIFF..song"]
+    abandoned = upload_part("RIFF....marriage", 11).id
+    (ids, removal) = simulate(
+      only: [],
+      () => tasks.all(
+        () => tasks.map(files, file => {
+          Invitation { id, offset } = begin(file, file)
+          expect send(file, file[offset..]) == "DONE {id}\n"
+          id
+        }),
+        () => ask("REMOVE {abandoned}"),
+      ),
+    )
+
+    expect removal.starts_with("OK ")
+    for index, file in files { expect_holds(ids[index], file) }
+    expect ask("USAGE") == "OK 3 25"
+  })
+}
+
+test "two callers who send the same file at once leave one copy" {
+  with_server(() => {
+    file = "RIFF....market"
+    replies = simulate(only: [], () => tasks.map(["a", "b"], caller => {
+      offset = begin(caller, file).offset
+      send(caller, file[offset..])
+    }))
+
+    expect replies.any(reply => reply.starts_with("DONE "))
+    expect statuses() == ["finished 14"]
+    expect ask("USAGE") == "OK 1 14"
+  })
+}
+
+// These run many times, with a crash, a power cut or a failing disk at each write in turn.
+test "whatever fails during an upload, it can be resumed, and its neighbor is unchanged" {
+  with_server(() => {
+    market = upload("RIFF....market").id
+    file = "RIFF....harvest"
+    question = announce("a", file)
+    reply = simulate(() => {
+      invitation = answer("a", question, file)
+      if invitation.starts_with("SEND ") { send("a", "harvest") } else { invitation }
+    })
+
+    Invitation { id, offset } = begin("again", file)
+    expect offset == 15 or (offset == 8 and not reply.starts_with("DONE "))
+    if offset < file.size { expect send("again", file[offset..]) == "DONE {id}\n" }
+
+    power_loss()
+    start([])
+    expect_holds(market, "RIFF....market")
+    expect_holds(id, file)
+    expect ask("USAGE") == "OK 2 21"
+  })
+}
+
+test "whatever fails during a removal, no shared byte is lost and no other is left behind" {
+  with_server(() => {
+    market = upload("RIFF....market").id
+    harvest = upload_part("RIFF....harvest", 12).id
+    sign_in("a")
+    reply = simulate(() => say("a", "REMOVE {harvest}"))
+
+    expect_holds(market, "RIFF....market")
+    if ask("GET {harvest}") == "ERR missing" {
+      expect ask("USAGE") == "OK 1 14"
+    } else {
+      expect reply != "OK 4" and ask("USAGE") == "OK 2 18"
+      expect_holds(harvest, "RIFF....harv")
+    }
+  })
+}
