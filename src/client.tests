@@ -1,0 +1,69 @@
+// These tests run the real client and the real server, each on simulated machines.
+import tasks
+import server/scenarios { CommandResult, host, set_disk_fault, wait }
+import ./client/main as client
+import ./main
+
+with scenarios
+
+const token = "a-token-for-the-tests"
+
+fn with_server(scene: fn()) {
+  settings: [Str] = ["--listen", "0.0.0.0:8090", "TOKENS=killa:{token}"]
+  scenarios.run(main.main, settings: settings, other_programs: _ => client.main(), scene)
+}
+
+fn run_client(machine: Str, arguments: Str) -> CommandResult {
+  host(machine).run_command("SERVER=server:8090 TOKEN={token} {arguments}", program: "client")
+}
+
+test "a recording that was renamed and extended carries on from another computer" {
+  with_server(() => {
+    first_size = each(0, 262_144, 600_000)
+    recording = "allillanchu ".repeat(60_000)
+    host("school").write_file("ZOOM0001.WAV", recording[..first_size])
+    expect run_client("school", "send ZOOM0001.WAV").exit_code == 0
+
+    host("cafe").write_file("market.wav", recording)
+    report = run_client("cafe", "send market.wav").stdout
+    id = report[..32]
+    expect report == "{id} finished: {first_size} bytes already held, {720_000 - first_size} sent\n"
+
+    expect run_client("home", "usage").stdout == "2 uploads in 720000 bytes\n"
+    listing = run_client("home", "list").stdout
+    expect listing.lines() is [first, second]
+      and first.ends_with(" ZOOM0001.WAV")
+      and second.ends_with(" market.wav")
+    expect run_client("home", "get {id} copy.wav").exit_code == 0
+    expect host("home").read_file("copy.wav") == recording
+  })
+}
+
+test "a refusal is explained, and a download replaces no file" {
+  with_server(() => {
+    host("cafe").write_file("a.wav", "RIFF....market")
+    id = copy run_client("cafe", "send a.wav").stdout[..32]
+    expect run_client("cafe", "remove {id}")
+      == CommandResult { exit_code: 1, stderr: "client: a finished upload can't be removed\n" }
+
+    host("cafe").write_file("b.wav", "RIFF....harvest")
+    expect run_client("cafe", "get {id} b.wav").exit_code == 1
+    expect host("cafe").read_file("b.wav") == "RIFF....harvest"
+  })
+}
+
+test "a refusal is heard while a long file is still being sent" {
+  with_server(() => {
+    host("cafe").write_file("a.wav", "allillanchu ".repeat(300_000))
+    set_disk_fault(:slow(1s))
+    (result, _) = tasks.all(
+      () => run_client("cafe", "send a.wav"),
+      () => {
+        wait(3s)
+        run_client("home", "remove {run_client("home", "list").stdout[..32]}")
+      },
+    )
+    expect result.stderr == "client: the upload was removed, or another caller has resumed it\n"
+    expect run_client("home", "usage").stdout == "0 uploads in 0 bytes\n"
+  })
+}

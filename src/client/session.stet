@@ -1,0 +1,127 @@
+// The caller's side of the protocol.
+import codec
+import io
+import net
+import settings
+import sha256 { Sha256 }
+import tasks
+import server/listener
+import /share/beginning { Beginning, Length }
+import /share/refusal { Refusal }
+import ./recording { Recording }
+
+const max_line_size = 8 << 10
+const patience = 10m  // Removing the largest upload takes a while, and the server is silent then.
+
+pub type UnexpectedReply {}
+
+pub UnexpectedReply is Shown {
+  fn text(self) -> LogLine { "the server's reply makes no sense" }
+}
+
+pub type Session { socket: net.Conn, connection: listener.Connection }
+
+pub fn Session.open(server: settings.Peer, token: settings.Secret) -> Session {
+  socket = net.connect(server.host, server.port)
+  connection = listener.wrap_outgoing(socket.id(), patience)
+  var session = Session { socket, connection }
+  if session.request("AUTH {token.expose()}") is not ["OK"] { fail UnexpectedReply {} }
+  session
+}
+
+// Returns the words of the reply's first line.
+fn Session.request(edit self, line: Str) -> List<Text> {
+  @connection.send("{line}\n")
+  @read_reply()
+}
+
+fn Session.read_reply(edit self) -> List<Text> {
+  line = @read_line()
+  words = line.words().map(word => copy word)
+  if words is ["ERR", name] { fail Refusal.from_name(name) else fail UnexpectedReply {} }
+  words
+}
+
+fn Session.read_line(edit self) -> Text { @connection.read_line(max_line_size).utf8_lossy() }
+
+fn parse_size(word: Str) -> Size {
+  number = word.parse_digits(10) else fail UnexpectedReply {}
+  Size.of(number) else fail UnexpectedReply {}
+}
+
+// ## Uploading
+
+pub data Receipt { id: Text, resumed_at: Length }
+
+pub fn Session.upload(edit self, recording: Recording, label: Str) -> Receipt {
+  var reply = @request("UPLOAD {recording.beginning(recording.length).words()} {label}")
+  while reply is ["ASK", ..] {
+    answers = reply[1..].map(word => recording.beginning(parse_offset(word, recording)))
+    reply = @request("SUMS {answers.map(answer => codec.hex(answer.checksum)).join(" ")}")
+  }
+
+  ["SEND", _, offset] = reply else fail UnexpectedReply {}
+  resumed_at = parse_offset(offset, recording)
+  @send_rest(recording, resumed_at)
+  ["DONE", id] = @read_reply() else fail UnexpectedReply {}
+  Receipt { id, resumed_at }
+}
+
+fn parse_offset(word: Str, recording: Recording) -> Length {
+  offset = parse_size(word)
+  if offset > recording.length { fail UnexpectedReply {} }
+  offset
+}
+
+// Stops early if the server says anything, since that can only be a refusal.
+fn Session.send_rest(edit self, recording: Recording, from: Length) {
+  var sent = from
+  while sent < recording.length and not @has_reply() {
+    block = recording.read_block(sent)
+    @connection.send(block)
+    sent += block.size
+  }
+}
+
+fn Session.has_reply(edit self) -> Bool {
+  @connection.wait_for_input_or(tasks.Notify.new(), 0s, () => false) is :input
+}
+
+// ## The other commands
+
+// The file appears only once all of its bytes have come and have the right checksum.
+pub fn Session.download(edit self, id: Str, path: Path) {
+  ["OK", length, checksum] = @request("GET {id}") else fail UnexpectedReply {}
+  expected = beginning.parse(length, checksum) else fail UnexpectedReply {}
+  io.save_with(path, add => {
+    var hash = Sha256.new()
+    while hash.size() < expected.length {
+      bytes = @connection.read_some(expected.length - hash.size())
+      hash.add(bytes)
+      add(bytes)
+    }
+
+    if hash.digest() != expected.checksum { fail Refusal.mismatch }
+  })
+}
+
+// Returns a line for each of the next uploads after that id, and none once there are no more.
+pub fn Session.list(edit self, after: Str) -> List<Text> {
+  ["OK", count] = @request("LIST {after}") else fail UnexpectedReply {}
+  var lines = List<Text>()
+  for _ in 0..parse_size(count) { lines.push(@read_line()) }
+  lines
+}
+
+// Returns the number of bytes that were freed.
+pub fn Session.remove(edit self, id: Str) -> Size {
+  ["OK", freed] = @request("REMOVE {id}") else fail UnexpectedReply {}
+  parse_size(freed)
+}
+
+pub data Usage { uploads: Size, bytes: Size }
+
+pub fn Session.usage(edit self) -> Usage {
+  ["OK", uploads, bytes] = @request("USAGE") else fail UnexpectedReply {}
+  Usage { uploads: parse_size(uploads), bytes: parse_size(bytes) }
+}
