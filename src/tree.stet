@@ -3,6 +3,8 @@
 // A node is a beginning that the server holds, and the root is the empty one. Every other node has
 // a piece, which is the run of bytes that leads to it from its parent. Since a node is named by its
 // content, it keeps its name when the pieces above it are split.
+part tree_proofs
+
 import sha256 { Sha256 }
 import server/store
 import /share/beginning { Beginning, Length }
@@ -24,6 +26,10 @@ data PieceIndexes {
 
 PieceIndexes is store.Indexes<Beginning, Piece> {
   fn add_keys(edit self, node: Beginning, piece: Piece) {
+    claim every key: Beginning {
+      @parent.has(key) == ((old @parent).has(key) or key == piece.parent)
+    }
+
     @parent.add(piece.parent)
     for landmark in piece.landmarks { @landmark.add_unique(landmark) }
     @size.add_amount("all", node.length - piece.parent.length)
@@ -40,6 +46,48 @@ pub Tree is store.Tables
 
 pub fn Tree.new() -> Tree { Tree {} }
 
+// ## What the claims speak of
+
+pub spec fn Tree.has_node(self, node: Beginning) -> Bool {
+  node == beginning.empty or @pieces.row(node) is not none
+}
+
+// All the stored bytes on the way from the root to a node.
+pub spec fn Tree.content(self, node: Beginning) -> [u8] {
+  decreases node.length
+
+  piece = @pieces.row(node) else return []
+  if piece.parent.length >= node.length { return [] }
+  @content(piece.parent) + (@bytes.row(node) else [])
+}
+
+pub spec fn describes(node: Beginning, bytes: [u8]) -> Bool {
+  node.length == bytes.size and node.checksum == sha256.sha256_of(bytes)
+}
+
+pub spec fn is_beginning_of(start: Beginning, bytes: [u8]) -> Bool {
+  start.length <= bytes.size and describes(start, bytes[..start.length])
+}
+
+// Every node leads back to the root, and has the length and the checksum of its content.
+pub spec fn Tree.is_sound(self) -> Bool {
+  every node: Beginning {
+    if @pieces.row(node) is some(piece) {
+      @has_node(piece.parent)
+        and piece.parent.length < node.length
+        and describes(node, @content(node))
+        and is_hash_state_of(piece.hash_state, @content(node))
+    }
+  }
+}
+
+// Every node of `before` is still there, with the same content.
+pub spec fn Tree.keeps_all_of(self, before: Tree) -> Bool {
+  every node: Beginning {
+    if before.has_node(node) { @has_node(node) and @content(node) == before.content(node) }
+  }
+}
+
 // ## Reading
 
 pub fn Tree.stored_bytes(self) -> Size { @pieces.sum_by(it => it.size, "all") }
@@ -55,8 +103,14 @@ fn Tree.piece_bytes(self, node: Beginning) -> List<u8> {
 }
 
 fn Tree.hash_at(self, node: Beginning) -> Sha256 {
+  claim @has_node(node)
+  claim if @is_sound() { result.has_input(@content(node)) }
+
   if node == beginning.empty { return Sha256.new() }
-  Sha256.restore_state(@piece(node).hash_state) else panic("the state came from save_state")
+  state = @piece(node).hash_state
+  hash = Sha256.restore_state(state) else panic("the state came from save_state")
+  proof restored_hash_has_input(hash, state, @content(node))
+  hash
 }
 
 // Returns the nodes on the way to `node` that are longer than `from`, the shortest first.
@@ -72,33 +126,59 @@ pub fn Tree.path(self, node: Beginning, from: Length = 0) -> List<Beginning> {
 
 // Whether `start` is `node` or is on the way to it.
 pub fn Tree.begins_with(self, node: Beginning, start: Beginning) -> Bool {
+  claim if @is_sound() and result { @content(start).is_prefix_of(@content(node)) }
+
   var at = node
-  while at.length > start.length { at = @piece(at).parent }
+  while at.length > start.length {
+    invariant if @is_sound() { @content(at).is_prefix_of(@content(node)) }
+
+    at = @piece(at).parent
+  }
+
   at == start
 }
 
 // Returns a node's bytes, without the first `from` of them.
 pub fn Tree.read(self, node: Beginning, from: Length = 0) -> List<u8> {
-  var bytes = List<u8>()
-  for step in @path(node, from) {
-    bytes.extend(@piece_bytes(step).last_items(step.length - from))
+  require from <= node.length
+  claim if @is_sound() and @has_node(node) { result == @content(node)[from..] }
+
+  var bytes = List<u8>(), at = node
+  while at.length > from {
+    invariant if @is_sound() and @has_node(node) {
+      @has_node(at) and @content(at)[min(from, at.length)..] + bytes == @content(node)[from..]
+    }
+
+    bytes = @piece_bytes(at).last_items(at.length - from) + bytes
+    at = @piece(at).parent
   }
 
   bytes
 }
 
-// Returns the beginnings of these lengths, which are in order, and end among `bytes`. `start_hash`
-// has had the `start` bytes that come before those.
-fn beginnings_at(
-  lengths: [Length],
-  start_hash: Sha256,
-  start: Length,
-  bytes: [u8],
-) -> List<Beginning> {
-  var beginnings = List<Beginning>(), hash = start_hash, hashed = start
+// Returns some beginnings of a node that's followed by `bytes`. The lengths are in order, and each
+// ends among those bytes.
+fn Tree.beginnings_after(self, node: Beginning, bytes: [u8], lengths: [Length]) -> List<Beginning> {
+  spec whole = @content(node) + bytes
+  claim if @is_sound() {
+    every found in result { is_beginning_of(found, whole) }
+  }
+
+  var beginnings = List<Beginning>(), hash = @hash_at(node), hashed: Size = 0
   for length in lengths {
-    hash.add(bytes[hashed - start..length - start])
-    hashed = length
+    invariant hashed <= bytes.size
+    invariant if @is_sound() { hash.has_input(@content(node) + bytes[..hashed]) }
+    invariant if @is_sound() {
+      every found in beginnings { is_beginning_of(found, whole) }
+    }
+
+    more = bytes[hashed..length - node.length]
+    spec hash_before = hash
+    hash.add(more)
+    proof hash_follows_input(hash, hash_before, @content(node) + bytes[..hashed], more)
+    prove @content(node) + bytes[..hashed] + more == @content(node) + bytes[..hashed + more.size]
+    hashed += more.size
+    prove if @is_sound() { whole[..length] == @content(node) + bytes[..hashed] }
     beginnings.push(Beginning { length, checksum: hash.digest() })
   }
 
@@ -113,10 +193,15 @@ data Match { beginning: Beginning, node: Beginning }
 // `answers` are a caller's checksums for a search, the shortest first. Any of them may be false.
 // The index only suggests where to look: an answer counts once the stored bytes have its checksum.
 fn Tree.find_match(self, answers: [Beginning]) -> Match? {
+  claim if result is some(found) { answers.has(found.beginning) }
+  claim if @is_sound() and result is some(found) {
+    is_beginning_of(found.beginning, @content(found.node))
+  }
+
   (node, piece) = try answers.filter_map(answer => @pieces.find(it => it.landmark, answer)).last()
   start = piece.parent.length
   lengths = answers.map(answer => answer.length).filter(length => start < length <= node.length)
-  stored = beginnings_at(lengths, @hash_at(piece.parent), start, @piece_bytes(node))
+  stored = @beginnings_after(piece.parent, @piece_bytes(node), lengths)
   Match { beginning: try stored.last_where(held => answers.has(held)), node }
 }
 
@@ -127,6 +212,11 @@ pub fn Tree.longest_match(self, answers: [Beginning]) -> Beginning {
 
 // Like `longest_match`, but it also makes that beginning a node, which can then be extended.
 pub fn Tree.branch_at_match(edit self, answers: [Beginning]) -> Beginning {
+  claim if (old self).is_sound() { result == beginning.empty or answers.has(result) }
+  claim if (old self).is_sound() {
+    @is_sound() and @keeps_all_of(old self) and @has_node(result)
+  }
+
   found = @find_match(answers) else return beginning.empty
   @split(found.node, found.beginning.length - @piece(found.node).parent.length)
 }
@@ -135,8 +225,20 @@ pub fn Tree.branch_at_match(edit self, answers: [Beginning]) -> Beginning {
 
 // Returns the node for `from` followed by `bytes`, and stores whichever of them are new.
 pub fn Tree.extend(edit self, from: Beginning, bytes: [u8]) -> Beginning {
+  claim if (old self).is_sound() { @is_sound() and @keeps_all_of(old self) }
+  claim if (old self).is_sound() and (old self).has_node(from) {
+    @has_node(result) and @content(result) == (old self).content(from) + bytes
+  }
+
   var node = from
   while node.length - from.length < bytes.size {
+    invariant if (old self).is_sound() { @is_sound() and @keeps_all_of(old self) }
+    invariant if (old self).is_sound() and (old self).has_node(from) {
+      0 <= node.length - from.length <= bytes.size
+        and @has_node(node)
+        and @content(node) == (old self).content(from) + bytes[..node.length - from.length]
+    }
+
     node = @descend(node, bytes[node.length - from.length..])
   }
 
@@ -145,15 +247,26 @@ pub fn Tree.extend(edit self, from: Beginning, bytes: [u8]) -> Beginning {
 
 // Goes down by one piece, which takes at least one of the bytes.
 fn Tree.descend(edit self, node: Beginning, bytes: [u8]) -> Beginning {
+  claim if (old self).is_sound() { @is_sound() and @keeps_all_of(old self) }
+  claim if (old self).is_sound() {
+    0 <= result.length - node.length <= bytes.size
+      and @has_node(result)
+      and @content(result) == (old self).content(node) + bytes[..result.length - node.length]
+  }
+
   // A piece's first byte is always one of its landmarks.
   next = Beginning { length: node.length + 1, checksum: @hash_at(node).digest_with(bytes[..1]) }
-  (child, _) = @pieces.find(it => it.landmark, next)
+  (child, piece) = @pieces.find(it => it.landmark, next)
     else return @add_piece(node, bytes.first_items(max_piece_size))
+  if piece.parent != node { panic("no two beginnings have the same SHA-256") }
 
   @split(child, common_size(@piece_bytes(child), bytes))
 }
 
 fn common_size(a: [u8], b: [u8]) -> Size {
+  claim result <= a.size and result <= b.size and a[..result] == b[..result]
+  claim result == a.size or result == b.size or a[result] != b[result]
+
   var size: Size = 0
   while size < a.size and size < b.size and a[size] == b[size] { size += 1 }
   size
@@ -161,44 +274,86 @@ fn common_size(a: [u8], b: [u8]) -> Size {
 
 // Returns the node that is `size` bytes into a node's piece, and adds it if it's inside the piece.
 fn Tree.split(edit self, node: Beginning, size: Size) -> Beginning {
+  claim if (old self).is_sound() { @is_sound() and @keeps_all_of(old self) }
+  claim if (old self).is_sound() and (old @pieces).row(node) is some(piece) {
+    @has_node(result)
+      and result.length == piece.parent.length + size
+      and result.length <= node.length
+      and @content(result) == (old self).content(node)[..result.length]
+  }
+
   bytes = @piece_bytes(node)
   if size == bytes.size { return node }
 
   middle = @add_piece(@piece(node).parent, bytes[..size])
+  spec unsplit = self
   (_, rest) = @new_piece(middle, bytes[size..])
   @pieces.put(node, rest)
   @bytes.put(node, bytes[size..])
+  proof one_edit_keeps_content(unsplit, self, node)
   middle
 }
 
 fn Tree.add_piece(edit self, parent: Beginning, bytes: [u8]) -> Beginning {
+  require not bytes.is_empty()
+  claim if (old self).is_sound() { @is_sound() and @keeps_all_of(old self) }
+  claim @has_node(result) and result.length == parent.length + bytes.size
+  claim if (old self).is_sound() { @content(result) == (old self).content(parent) + bytes }
+
   (node, piece) = @new_piece(parent, bytes)
   @pieces.insert(node, piece)
   @bytes.insert(node, bytes)
+  proof one_edit_keeps_content(old self, self, node)
   node
 }
 
 fn Tree.new_piece(self, parent: Beginning, bytes: [u8]) -> (Beginning, Piece) {
+  claim @has_node(parent)
+    and result.1.parent == parent
+    and result.0.length == parent.length + bytes.size
+  claim if @is_sound() {
+    describes(result.0, @content(parent) + bytes)
+      and is_hash_state_of(result.1.hash_state, @content(parent) + bytes)
+  }
+
   length = Length(parent.length + bytes.size)
+  landmarks = @beginnings_after(parent, bytes, search.landmarks(parent.length, length))
   var hash = @hash_at(parent)
-  landmarks = beginnings_at(search.landmarks(parent.length, length), hash, parent.length, bytes)
+  spec parent_hash = hash
   hash.add(bytes)
+  proof hash_follows_input(hash, parent_hash, @content(parent), bytes)
   node = Beginning { length, checksum: hash.digest() }
   (node, Piece { parent, landmarks, hash_state: hash.save_state() })
 }
 
 // ## Removing
 
+pub spec fn Tree.has_no_child(self, node: Beginning) -> Bool {
+  every other: Beginning {
+    if @pieces.row(other) is some(piece) { piece.parent != node }
+  }
+}
+
 pub fn Tree.is_leaf(self, node: Beginning) -> Bool {
+  claim result == (node != beginning.empty and @has_no_child(node))
+
   node != beginning.empty and @pieces.count_by(it => it.parent, node) == 0
 }
 
 // Returns the leaf's parent.
 pub fn Tree.remove_leaf(edit self, leaf: Beginning) -> Beginning {
-  require @is_leaf(leaf)
+  proved require leaf != beginning.empty and @has_no_child(leaf)
+  claim every node: Beginning {
+    @has_node(node) == ((old self).has_node(node) and node != leaf)
+  }
+
+  claim if (old self).is_sound() {
+    @is_sound() and (old self).keeps_all_of(self) and @has_node(result)
+  }
 
   parent = @piece(leaf).parent
   @pieces.remove(leaf)
   @bytes.remove(leaf)
+  proof one_edit_keeps_content(old self, self, leaf)
   parent
 }

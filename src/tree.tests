@@ -45,7 +45,7 @@ test "each recording reads back, however it arrived, and no beginning is stored 
 fn Tree.question(self, file: [u8]) -> List<Beginning> {
   search.narrow(
     file.size,
-    lengths => beginnings_at(lengths, Sha256.new(), 0, file),
+    lengths => lengths.map(length => Beginning.of(file[..length])),
     answers => @longest_match(answers).length,
   )
 }
