@@ -40,8 +40,30 @@ pub Archive is saved_state.Stored {
   // This runs after every change, and nothing is saved if a rule is broken.
   fn rules(before: Archive, after: Archive, edit tx: saved_state.Tx) {
     only_unfinished = after.uploads.all_old_rows(before.uploads, upload => not upload.is_finished())
-    tx.guard_rule("a finished upload is never changed or removed", only_unfinished)
+    kept = tx.keeps_rule("a finished upload is never changed or removed", only_unfinished)
+    proved require kept
+
+    // The claims below are about a sound archive. A new one is, and no change can spoil that.
+    proved require if before.is_sound() { after.is_sound() }
   }
+}
+
+pub proof fn new_archive_is_sound() { claim Archive {}.is_sound() }
+
+spec fn Archive.is_sound(self) -> Bool {
+  @tree.is_sound() and every id: Text {
+    if @uploads.row(id) is some(upload) { @tree.has_node(upload.held) }
+  }
+}
+
+// The bytes that are stored for an upload.
+spec fn Archive.bytes_of(self, id: Str) -> [u8] {
+  upload = @uploads.row(id) else return []
+  @tree.content(upload.held)
+}
+
+spec fn Archive.is_unchanged(self, before: Archive, id: Str) -> Bool {
+  @uploads.row(id) == before.uploads.row(id) and @bytes_of(id) == before.bytes_of(id)
 }
 
 // ## Reading
@@ -72,6 +94,29 @@ pub fn Archive.begin(
   answers: [Beginning],
   now: Moment,
 ) -> Progress {
+  spec began = (old self).is_sound() and succeeds
+
+  claim if began { @is_sound() }
+
+  // **Rule 2.** The stored bytes that it resumes after have a checksum that the caller gave for
+  // that many bytes.
+  claim if began and result.held != beginning.empty {
+    answers.has(result.held) and tree.describes(result.held, @bytes_of(result.id))
+  }
+
+  // **Rule 1.** The only upload that it may replace is an unfinished one of the same file, and
+  // the new one then has all of its bytes.
+  claim if began {
+    every other: Text {
+      if other != id and (old @uploads).row(other) is some(upload) {
+        @is_unchanged(old self, other)
+          or (upload.file == file
+            and upload.held != file
+            and (old self).bytes_of(other).is_prefix_of(@bytes_of(result.id)))
+      }
+    }
+  }
+
   held = @tree.branch_at_match(answers)
   if @find_earlier_try(file, held) is some(earlier) { @uploads.remove(earlier) }
   @record(id, Upload { file, held, label, active_at: now })
@@ -80,6 +125,13 @@ pub fn Archive.begin(
 // Returns an unfinished upload of `file` that has no byte but those of `held`. Matching bytes alone
 // aren't enough, since another recording may have stopped during the same opening silence.
 fn Archive.find_earlier_try(self, file: Beginning, held: Beginning) -> Text? {
+  claim if @tree.is_sound() and result is some(earlier) {
+    @uploads.row(earlier) is some(upload)
+      and upload.file == file
+      and upload.held != file
+      and @tree.content(upload.held).is_prefix_of(@tree.content(held))
+  }
+
   tries = @uploads.all_with_key(it => it.file, file).to_list()
   shorter =
     tries.filter(((_, upload)) => not upload.is_finished() and upload.held.length <= held.length)
@@ -88,6 +140,24 @@ fn Archive.find_earlier_try(self, file: Beginning, held: Beginning) -> Text? {
 }
 
 pub fn Archive.append(edit self, progress: Progress, bytes: [u8], now: Moment) -> Progress {
+  spec appended = (old self).is_sound() and succeeds
+
+  claim if appended { @is_sound() }
+
+  // **Rule 5.** The checksum that decides whether it's finished is that of the stored bytes.
+  claim if appended and result.held != beginning.empty {
+    tree.describes(result.held, @bytes_of(result.id))
+  }
+
+  // **Rule 1.** This upload gains exactly these bytes, and no other changes.
+  claim if appended {
+    @bytes_of(result.id) == (old self).bytes_of(progress.id) + bytes
+  }
+
+  claim if appended {
+    every other: Text { other == progress.id or @is_unchanged(old self, other) }
+  }
+
   upload = @uploads.get(progress.id) else fail Refusal.gone
   if upload.held != progress.held { fail Refusal.gone }
   if upload.is_finished() { panic("nothing is read for a finished upload") }
@@ -110,6 +180,8 @@ fn Archive.record(edit self, id: Str, upload: Upload) -> Progress {
 }
 
 fn Archive.find_finished(self, file: Beginning) -> Text? {
+  claim if result is some(id) { @uploads.row(id)?.held == file }
+
   for row in @uploads.all_with_key(it => it.held, file) {
     if row.value().is_finished() { return row.key() }
   }
@@ -125,12 +197,25 @@ pub data Removal { freed_bytes: Size, is_complete: Bool }
 // shared. If that's more than `max_pieces`, the upload is only shortened, and needs another call.
 // So a crash between two calls leaves no bytes that belong to nothing.
 pub fn Archive.remove(edit self, id: Str, max_pieces: Size) -> Removal {
+  claim succeeds == ((old @uploads).row(id) is some(upload) and upload.held != upload.file)
+  claim if succeeds { result.is_complete == (@uploads.row(id) is none) }
+  claim if (old self).is_sound() { @is_sound() }
+
+  // **Rule 3.** Every other upload keeps all of its bytes.
+  claim if (old self).is_sound() {
+    every other: Text { other == id or @is_unchanged(old self, other) }
+  }
+
   upload = @upload(id)
   if upload.is_finished() { fail Refusal.finished }
   @uploads.remove(id)
 
   var held = upload.held
   for _ in 0..max_pieces {
+    invariant if (old self).is_sound() {
+      @is_sound() and @tree.has_node(held) and (old @tree).keeps_all_of(@tree)
+    }
+
     if not @is_unused(held) { break }
     held = @tree.remove_leaf(held)
   }

@@ -10,6 +10,9 @@ import ./search
 import ./tree
 
 pub fn upload(edit connection: Connection, file: Beginning, label: Str) {
+  // **Rule 4.** However large the file or the archive is, there are at most six questions.
+  claim ask.calls.size <= 6
+
   answers = search.narrow(
     file.length,
     lengths => ask(edit connection, lengths),
