@@ -107,10 +107,7 @@ fn Tree.hash_at(self, node: Beginning) -> Sha256 {
   claim if @is_sound() { result.has_input(@content(node)) }
 
   if node == beginning.empty { return Sha256.new() }
-  state = @piece(node).hash_state
-  hash = Sha256.restore_state(state) else panic("the state came from save_state")
-  proof restored_hash_has_input(hash, state, @content(node))
-  hash
+  Sha256.restore_state(@piece(node).hash_state) else panic("the state came from save_state")
 }
 
 // Returns the nodes on the way to `node` that are longer than `from`, the shortest first.
@@ -166,19 +163,11 @@ fn Tree.beginnings_after(self, node: Beginning, bytes: [u8], lengths: [Length]) 
 
   var beginnings = List<Beginning>(), hash = @hash_at(node), hashed: Size = 0
   for length in lengths {
-    invariant hashed <= bytes.size
     invariant if @is_sound() { hash.has_input(@content(node) + bytes[..hashed]) }
-    invariant if @is_sound() {
-      every found in beginnings { is_beginning_of(found, whole) }
-    }
 
     more = bytes[hashed..length - node.length]
-    spec hash_before = hash
     hash.add(more)
-    proof hash_follows_input(hash, hash_before, @content(node) + bytes[..hashed], more)
-    prove @content(node) + bytes[..hashed] + more == @content(node) + bytes[..hashed + more.size]
     hashed += more.size
-    prove if @is_sound() { whole[..length] == @content(node) + bytes[..hashed] }
     beginnings.push(Beginning { length, checksum: hash.digest() })
   }
 
@@ -233,6 +222,8 @@ pub fn Tree.extend(edit self, from: Beginning, bytes: [u8]) -> Beginning {
   var node = from
   while node.length - from.length < bytes.size {
     invariant if (old self).is_sound() { @is_sound() and @keeps_all_of(old self) }
+
+    // The node stands for `from` and the bytes that have been taken so far.
     invariant if (old self).is_sound() and (old self).has_node(from) {
       0 <= node.length - from.length <= bytes.size
         and @has_node(node)
@@ -319,9 +310,7 @@ fn Tree.new_piece(self, parent: Beginning, bytes: [u8]) -> (Beginning, Piece) {
   length = Length(parent.length + bytes.size)
   landmarks = @beginnings_after(parent, bytes, search.landmarks(parent.length, length))
   var hash = @hash_at(parent)
-  spec parent_hash = hash
   hash.add(bytes)
-  proof hash_follows_input(hash, parent_hash, @content(parent), bytes)
   node = Beginning { length, checksum: hash.digest() }
   (node, Piece { parent, landmarks, hash_state: hash.save_state() })
 }

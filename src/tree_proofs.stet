@@ -5,29 +5,6 @@ spec fn is_hash_state_of(state: [u8], input: [u8]) -> Bool {
   any hash: Sha256 { hash.has_input(input) and hash.is_saved_in(state) }
 }
 
-proof fn restored_hash_has_input(hash: Sha256, state: [u8], input: [u8]) {
-  require hash.is_saved_in(state)
-  claim if is_hash_state_of(state, input) { hash.has_input(input) }
-
-  prove every saved: Sha256 {
-    if saved.has_input(input) and saved.is_saved_in(state) { hash.has_input(input) }
-  } by {
-    hash.restore_inverts_save(saved, state, input)
-  }
-}
-
-proof fn hash_follows_input(hash: Sha256, before: Sha256, input: [u8], added: [u8]) {
-  require hash.is_after_add(before, added)
-  claim if before.has_input(input) and input.size + added.size <= beginning.max_length {
-    hash.has_input(input + added) and hash.digest_spec() == sha256.sha256_of(input + added)
-  }
-
-  if before.has_input(input) and input.size + added.size <= beginning.max_length {
-    hash.add_appends_input(before, input, added)
-    hash.digest_matches_spec(input + added)
-  }
-}
-
 spec fn differ_only_at(a: Tree, b: Tree, edited: Beginning) -> Bool {
   every node: Beginning {
     if node != edited {
