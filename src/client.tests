@@ -1,6 +1,9 @@
 // These tests run the real client and the real server, each on simulated machines.
 import tasks
-import server/scenarios { CommandResult, host, set_disk_fault, wait }
+import server/scenarios {
+  CommandResult, close, host, listen_at, read_file, run_command, set_disk_fault, wait, write_bytes,
+}
+import /share/beginning { Beginning }
 import ./client/main as client
 import ./main
 
@@ -65,5 +68,25 @@ test "a refusal is heard while a long file is still being sent" {
     )
     expect result.stderr == "client: the upload was removed, or another caller has resumed it\n"
     expect run_client("home", "usage").stdout == "0 uploads in 0 bytes\n"
+  })
+}
+
+test "a download that's damaged or cut short leaves no file" {
+  with_server(() => {
+    body: Str = each("RIFF....marked", "RIFF..")
+    listen_at("impostor", 9000)
+    command = "SERVER=127.0.0.1:9000 TOKEN={token} get {"0".repeat(32)} copy.wav"
+    (result, _) = tasks.all(
+      () => run_command(command, program: "client"),
+      () => {
+        _ = write_bytes("impostor", "", 1s)
+        _ = write_bytes("impostor", "OK\nOK {Beginning.of("RIFF....market").words()}\n{body}", 1s)
+        close("impostor")
+      },
+    )
+
+    expect result.exit_code == 1
+    expect result.stderr.contains(if body.size == 14 { "wrong checksum" } else { "was lost" })
+    expect read_file("copy.wav") is none
   })
 }

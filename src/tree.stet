@@ -110,10 +110,10 @@ fn Tree.hash_at(self, node: Beginning) -> Sha256 {
   Sha256.restore_state(@piece(node).hash_state) else panic("the state came from save_state")
 }
 
-// Returns the nodes on the way to `node` that are longer than `from`, the shortest first.
-pub fn Tree.path(self, node: Beginning, from: Length = 0) -> List<Beginning> {
+// Returns the nodes on the way from the root to `node`, without the root.
+pub fn Tree.path(self, node: Beginning) -> List<Beginning> {
   var nodes = List<Beginning>(), at = node
-  while at.length > from {
+  while at.length > 0 {
     nodes.push(at)
     at = @piece(at).parent
   }

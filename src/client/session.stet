@@ -19,6 +19,14 @@ pub UnexpectedReply is Shown {
   fn text(self) -> LogLine { "the server's reply makes no sense" }
 }
 
+pub type DamagedDownload {}
+
+pub DamagedDownload is Shown {
+  fn text(self) -> LogLine {
+    "the bytes that came have the wrong checksum, so nothing was saved"
+  }
+}
+
 pub type Session { socket: net.Conn, connection: listener.Connection }
 
 pub fn Session.open(server: settings.Peer, token: settings.Secret) -> Session {
@@ -101,7 +109,7 @@ pub fn Session.download(edit self, id: Str, path: Path) {
       add(bytes)
     }
 
-    if hash.digest() != expected.checksum { fail Refusal.mismatch }
+    if hash.digest() != expected.checksum { fail DamagedDownload {} }
   })
 }
 
