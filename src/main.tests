@@ -163,6 +163,20 @@ test "every byte that arrived is kept when a caller hangs up or falls silent" {
   })
 }
 
+test "a shutdown in the middle of an upload keeps every byte that arrived" {
+  with_server(() => {
+    file = "allillanchu ".repeat(50_000)
+    _ = begin("a", file)
+    expect send("a", file[..300_000]) == ""
+    since = checkpoint()
+    send_sigterm()
+    expect since.exit_codes() == [0]
+
+    start([])
+    expect upload(file).offset == 300_000
+  })
+}
+
 test "bytes that aren't the announced file don't finish it" {
   with_server(() => {
     _ = begin("a", "RIFF....market")

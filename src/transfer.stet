@@ -1,4 +1,5 @@
 // Moves a recording's bytes between a connection and the archive, a piece at a time.
+import tasks
 import server/listener { Connection }
 import server/rules
 import server/store
@@ -47,7 +48,8 @@ fn receive(edit connection: Connection, progress: Progress, size: Size) -> Progr
   var bytes = List<u8>()
   while bytes.size < size {
     more = connection.read_some(size - bytes.size) catch reason {
-      if not bytes.is_empty() { _ = save(progress, bytes) }
+      // A shutdown ends the read by canceling this task, which would cancel the save too.
+      if not bytes.is_empty() { _ = tasks.uncanceled(10s, () => save(progress, bytes)) }
       fail reason
     }
 
