@@ -12,3 +12,16 @@
 3. Removing an abandoned upload frees the bytes that no other upload uses, and only those.
 4. I never send a beginning that the server already holds, and it finds that out in at most six questions.
 5. A recording that the server calls done comes back exactly as I sent it, even after a power cut.
+
+## Other rules that a user would notice
+- An upload gets a new id each time that it's resumed. If its earlier connection is still sending, that one gets `ERR gone`.
+- An extended file is a new upload. The shorter one stays listed, even if it's unfinished, since it could be another recording.
+- Sending a finished file again gives the first copy's id, and keeps its label. So the id in `DONE` can differ from the one in `SEND`.
+- Bytes are saved every 256 KiB, and when a connection ends. A crash loses only those since the last save.
+- If an upload's bytes turn out not to have the announced checksum, its last 256 KiB or less aren't saved, and it stays unfinished.
+- If matching bytes are removed during the questions, the upload resumes at the longest answer that's still held. That can be short of the longest match, so rule 2 wins over rule 4.
+- An unfinished upload can be removed while it's being sent, which ends that connection, or fetched, which may cut the download off.
+- A long removal goes backward in steps. If it's interrupted, a shorter unfinished upload remains, and if another caller resumes or removes that upload meanwhile, it ends with `ERR missing`.
+- Freed bytes leave the disk a little later, when the store merges its files.
+- A connection that's silent for a minute is closed.
+- A label can't have control characters, and its runs of spaces become one.
