@@ -1,5 +1,4 @@
 // How the server and its callers speak of content without sending it.
-import arrays
 import codec
 import sha256
 
@@ -28,7 +27,10 @@ pub fn parse_length(word: Str) -> Length? { Length.of(try word.parse_digits(10))
 
 pub fn parse_checksum(word: Str) -> Checksum? {
   bytes = try codec.from_hex(word)
-  if bytes.size == 32 { arrays.filled_by(i => bytes[i]) } else { none }
+  var checksum: Checksum = [0; 32]
+  if bytes.size != checksum.size { return none }
+  for index, byte in bytes { checksum[index] = byte }
+  checksum
 }
 
 pub fn parse(length: Str, checksum: Str) -> Beginning? {

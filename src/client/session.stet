@@ -27,6 +27,7 @@ pub DamagedDownload is Shown {
   }
 }
 
+// The socket is kept because dropping it would close the connection.
 pub type Session { socket: net.Conn, connection: listener.Connection }
 
 pub fn Session.open(server: settings.Peer, token: settings.Secret) -> Session {
