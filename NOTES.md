@@ -14,7 +14,7 @@
 5. A recording that the server calls done comes back exactly as I sent it, even after a power cut.
 
 ## Other rules that a user would notice
-- An upload gets a new id each time that it's resumed. If its earlier connection is still sending, that one gets `ERR gone`.
+- An upload gets a new id each time that it's resumed. When it begins, and again when it finishes, it replaces every unfinished try at the same file whose bytes it has. A connection that's still sending one of those gets `ERR gone`. A try with a spoiled byte stays listed.
 - An extended file is a new upload. The shorter one stays listed, even if it's unfinished, since it could be another recording.
 - Sending a finished file again gives the first copy's id, and keeps its label. So the id in `DONE` can differ from the one in `SEND`.
 - Bytes are saved every 256 KiB, and when a connection ends. A crash loses only those since the last save.

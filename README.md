@@ -55,8 +55,8 @@ A refusal is `ERR reason`, and closes the connection. share/refusal.stet lists t
 
 These are about the changes that the server saves, and take the store library's word for its tables.
 
-- Continuing an upload adds exactly the given bytes to it, and changes no other upload.
-- Beginning an upload changes no other, except that it may replace an unfinished one that announced the same length and checksum. It then has all of that one's bytes.
+- Continuing an upload adds exactly the given bytes to it.
+- Beginning or continuing an upload changes no other, except that it may replace unfinished ones that announced the same length and checksum. It then has all of their bytes.
 - An upload resumes at 0, or else after stored bytes whose SHA-256 the caller gave for exactly that length.
 - Removing an upload leaves every other upload with all of its bytes.
 - The checksum that decides whether an upload is finished is that of its stored bytes, if it has any.

@@ -66,6 +66,15 @@ spec fn Archive.is_unchanged(self, before: Archive, id: Str) -> Bool {
   @uploads.row(id) == before.uploads.row(id) and @bytes_of(id) == before.bytes_of(id)
 }
 
+// The upload `id` is gone, but it was an unfinished try at `file`, and `bytes` has all that it had.
+spec fn Archive.has_replaced(self, before: Archive, id: Str, file: Beginning, bytes: [u8]) -> Bool {
+  @uploads.row(id) is none
+    and before.uploads.row(id) is some(upload)
+    and upload.file == file
+    and upload.held != file
+    and before.bytes_of(id).is_prefix_of(bytes)
+}
+
 // ## Reading
 
 pub fn Archive.upload_count(self) -> Size { @uploads.size() }
@@ -84,8 +93,8 @@ pub data Progress { id: Text, held: Beginning }
 
 // Begins an upload at the longest of a search's answers that the tree still holds.
 //
-// It always gets a new id, so only one connection ever adds to an upload. If it carries on from an
-// earlier try at the same file, it takes that one's place, and that one's connection is refused.
+// It always gets a new id, so only one connection ever adds to an upload. If it carries on from
+// earlier tries at the same file, it takes their place, and their connections are refused.
 pub fn Archive.begin(
   edit self,
   id: Str,
@@ -104,39 +113,42 @@ pub fn Archive.begin(
     answers.has(result.held) and tree.describes(result.held, @bytes_of(result.id))
   }
 
-  // **Rule 1.** The only upload that it may replace is an unfinished one of the same file, and
-  // the new one then has all of its bytes.
+  // **Rule 1.** It changes no other upload, except to replace tries at the same file.
   claim if began {
     every other: Text {
-      if other != id and (old @uploads).row(other) is some(upload) {
-        @is_unchanged(old self, other)
-          or (upload.file == file
-            and upload.held != file
-            and (old self).bytes_of(other).is_prefix_of(@bytes_of(result.id)))
-      }
+      other == id
+        or @is_unchanged(old self, other)
+        or @has_replaced(old self, other, file, @bytes_of(result.id))
     }
   }
 
   held = @tree.branch_at_match(answers)
-  if @find_earlier_try(file, held) is some(earlier) { @uploads.remove(earlier) }
+  @remove_overtaken_tries(file, held)
   @record(id, Upload { file, held, label, active_at: now })
 }
 
-// Returns an unfinished upload of `file` that has no byte but those of `held`. Matching bytes alone
-// aren't enough, since another recording may have stopped during the same opening silence.
-fn Archive.find_earlier_try(self, file: Beginning, held: Beginning) -> Text? {
-  claim if @tree.is_sound() and result is some(earlier) {
-    @uploads.row(earlier) is some(upload)
-      and upload.file == file
-      and upload.held != file
-      and @tree.content(upload.held).is_prefix_of(@tree.content(held))
+// Removes each unfinished upload of `file` that has no byte but those of `held`. Matching bytes
+// alone aren't enough, since another recording may have stopped during the same opening silence.
+fn Archive.remove_overtaken_tries(edit self, file: Beginning, held: Beginning) {
+  claim identical(@tree, old @tree)
+  claim if @tree.is_sound() {
+    every id: Text {
+      @uploads.row(id) == (old @uploads).row(id)
+        or @has_replaced(old self, id, file, @tree.content(held))
+    }
   }
 
-  tries = @uploads.all_with_key(it => it.file, file).to_list()
-  shorter =
-    tries.filter(((_, upload)) => not upload.is_finished() and upload.held.length <= held.length)
-  (id, furthest) = try shorter.max_by(((_, upload)) => upload.held.length)
-  if @tree.begins_with(held, furthest.held) { id } else { none }
+  for id in @uploads.all_with_key(it => it.file, file).keys() {
+    invariant if @tree.is_sound() {
+      every other: Text {
+        @uploads.row(other) == (old @uploads).row(other)
+          or @has_replaced(old self, other, file, @tree.content(held))
+      }
+    }
+
+    upload = @uploads.get(id) else panic("the index lists each upload once")
+    if not upload.is_finished() and @tree.begins_with(held, upload.held) { @uploads.remove(id) }
+  }
 }
 
 pub fn Archive.append(edit self, progress: Progress, bytes: [u8], now: Moment) -> Progress {
@@ -149,13 +161,18 @@ pub fn Archive.append(edit self, progress: Progress, bytes: [u8], now: Moment) -
     tree.describes(result.held, @bytes_of(result.id))
   }
 
-  // **Rule 1.** This upload gains exactly these bytes, and no other changes.
+  // **Rule 1.** This upload gains exactly these bytes. No other changes, except that finishing
+  // a file replaces tries at it.
   claim if appended {
     @bytes_of(result.id) == (old self).bytes_of(progress.id) + bytes
   }
 
   claim if appended {
-    every other: Text { other == progress.id or @is_unchanged(old self, other) }
+    every other: Text {
+      other == progress.id
+        or @is_unchanged(old self, other)
+        or @has_replaced(old self, other, result.held, @bytes_of(result.id))
+    }
   }
 
   upload = @uploads.get(progress.id) else fail Refusal.gone
@@ -164,6 +181,7 @@ pub fn Archive.append(edit self, progress: Progress, bytes: [u8], now: Moment) -
 
   held = @tree.extend(upload.held, bytes)
   @uploads.remove(progress.id)
+  if held == upload.file { @remove_overtaken_tries(upload.file, held) }
   @record(progress.id, Upload { ..upload, held, active_at: now })
 }
 

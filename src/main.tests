@@ -279,6 +279,41 @@ test "a caller who comes back isn't disturbed by the connection that it left ope
   })
 }
 
+test "a true try is replaced, even if a spoiled one got further" {
+  with_server(() => {
+    file = "allillanchu ".repeat(50)
+    spoiled = begin("spoiled", file).id
+    expect send("spoiled", "{file[..10]}?{file[11..300]}") == ""
+    close("spoiled")
+    wait(1s)
+    expect upload_part(file, 200).offset == 10
+    expect upload_part("{file}extended", 400).offset == 200
+
+    Invitation { id, offset } = begin("whole", file)
+    expect offset == 400
+    expect statuses() == ["unfinished 300", "unfinished 400", "unfinished 400"]
+    expect send("whole", file[offset..]) == "DONE {id}\n"
+    expect statuses() == ["unfinished 300", "unfinished 400", "finished 600"]
+    expect_holds(spoiled, "{file[..10]}?{file[11..300]}")
+  })
+}
+
+test "a try whose last bytes are saved during the next one's questions is replaced at the end" {
+  with_server(() => {
+    file = "allillanchu ".repeat(50)
+    _ = begin("first", file)
+    expect send("first", file[..300]) == ""
+    question = answer("second", announce("second", file), file)
+    close("first")
+    wait(1s)
+
+    Invitation { id, offset } = Invitation.parse(answer_all("second", question, file))
+    expect statuses() == ["unfinished 300", "unfinished 63"]
+    expect send("second", file[offset..]) == "DONE {id}\n"
+    expect statuses() == ["finished 600"]
+  })
+}
+
 test "an answer needs one checksum for each length" {
   with_server(() => {
     expect announce("a", "ab") == "ASK 1 2"
