@@ -19,9 +19,9 @@
 - Sending a finished file again gives the first copy's id, and keeps its label. So the id in `DONE` can differ from the one in `SEND`.
 - Bytes are saved every 256 KiB, and when a connection ends. A crash loses only those since the last save.
 - If an upload's bytes turn out not to have the announced checksum, its last 256 KiB or less aren't saved, and it stays unfinished.
-- If matching bytes are removed during the questions, the upload resumes at the longest answer that's still held. That can be short of the longest match, so rule 2 wins over rule 4.
+- In rule 4, "already holds" means from the first question until `SEND`, whatever else is removed meanwhile. Bytes that another caller adds during the questions may be asked for again, and are stored once.
 - An unfinished upload can be removed while it's being sent, which ends that connection, or fetched, which may cut the download off.
 - A long removal goes backward in steps. If it's interrupted, a shorter unfinished upload remains, and if another caller resumes or removes that upload meanwhile, it ends with `ERR missing`.
 - Freed bytes leave the disk a little later, when the store merges its files.
-- A connection that's silent for a minute is closed.
+- A connection that's silent for a minute is closed, and so is one that takes two minutes over an answer.
 - A label can't have control characters, and its runs of spaces become one.

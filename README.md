@@ -47,7 +47,8 @@ A refusal is `ERR reason`, and closes the connection. share/refusal.stet lists t
 ## How it works
 
 - **src/tree.stet** keeps the bytes on disk, in a tree that branches at the byte where recordings first differ.
-- **src/search.stet** chooses the questions. Each finds one base-64 digit of the match's length, across all branches at once.
+- **src/digits.stet** chooses the questions. Each finds one base-64 digit of the match's length, across all branches at once.
+- **src/search.stet** looks for the answers in the tree. If the match is removed during the questions, it finds what's left of it by questioning an earlier version of the tree in the caller's place.
 - **src/archive.stet** has the uploads, each of which points to a node of the tree, and the claims about them.
 - **src/talk.stet**, **transfer.stet** and **protocol.stet** handle a connection, and **src/client/** is the client.
 

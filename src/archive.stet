@@ -4,6 +4,7 @@ import server/saved_state
 import server/store
 import /share/beginning { Beginning }
 import /share/refusal { Refusal }
+import ./search { Search }
 import ./tree { Tree }
 
 const max_uploads = 1_000_000
@@ -33,6 +34,8 @@ pub type Archive {
 }
 
 pub Archive is store.Tables
+
+pub fn Archive.new() -> Archive { Archive {} }
 
 pub const database = saved_state.Database<Archive>.new()
 
@@ -91,7 +94,7 @@ pub fn Archive.list(self, after: Str, limit: Size) -> List<(Text, Upload)> {
 // How far a connection has got with its upload.
 pub data Progress { id: Text, held: Beginning }
 
-// Begins an upload at the longest of a search's answers that the tree still holds.
+// Begins an upload after as much of a search's match as the tree still holds.
 //
 // It always gets a new id, so only one connection ever adds to an upload. If it carries on from
 // earlier tries at the same file, it takes their place, and their connections are refused.
@@ -100,17 +103,19 @@ pub fn Archive.begin(
   id: Str,
   file: Beginning,
   label: Str,
-  answers: [Beginning],
+  search: Search,
+  witness: Tree,
   now: Moment,
 ) -> Progress {
   spec began = (old self).is_sound() and succeeds
 
   claim if began { @is_sound() }
 
-  // **Rule 2.** The stored bytes that it resumes after have a checksum that the caller gave for
-  // that many bytes.
-  claim if began and result.held != beginning.empty {
-    answers.has(result.held) and tree.describes(result.held, @bytes_of(result.id))
+  // **Rule 2.** The bytes that it resumes after have the length and the checksum of those that
+  // were verified, or of a beginning of them.
+  claim if began { tree.describes(result.held, @bytes_of(result.id)) }
+  claim if began and search.has_witness(witness) {
+    tree.is_beginning_of(result.held, search.verified_bytes(witness))
   }
 
   // **Rule 1.** It changes no other upload, except to replace tries at the same file.
@@ -122,7 +127,7 @@ pub fn Archive.begin(
     }
   }
 
-  held = @tree.branch_at_match(answers)
+  held = @tree.branch_at(search.remaining_match(witness, @tree))
   @remove_overtaken_tries(file, held)
   @record(id, Upload { file, held, label, active_at: now })
 }

@@ -1,6 +1,5 @@
 // Compares the archive with a plain list of uploads, each of which has its own copy of its bytes.
-import ./samples { RunSize, Runs, distinct_bytes, longest_shared, recording }
-import ./search
+import ./samples { RunSize, Runs, distinct_bytes, longest_shared, recording, search_for }
 
 data PlainUpload { id: Text, file: List<u8>, held: List<u8> }
 
@@ -11,12 +10,7 @@ type Steps = List<Step> where it.size <= 16
 const now = Moment.epoch()
 
 fn Archive.begin_file(edit self, id: Str, file: [u8]) -> Progress {
-  answers = search.narrow(
-    file.size,
-    lengths => lengths.map(length => Beginning.of(file[..length])),
-    given => @tree.longest_match(given).length,
-  )
-  @begin(id, Beginning.of(file), "", answers, now)
+  @begin(id, Beginning.of(file), "", search_for(file, @tree), copy @tree, now)
 }
 
 fn begin_in_both(edit archive: Archive, edit plain: List<PlainUpload>, id: Str, file: [u8]) {

@@ -324,6 +324,14 @@ test "an answer needs one checksum for each length" {
   })
 }
 
+test "an answer that trickles in for over two minutes ends the connection" {
+  with_server(() => {
+    expect announce("a", "ab") == "ASK 1 2"
+    closed = ["S", "U", "M"].map(letter => write_bytes("a", letter, 50s).is_closed())
+    expect closed == [false, false, true]
+  })
+}
+
 // ## Removing
 
 test "removing an upload frees only the bytes that no other uses" {
@@ -351,7 +359,7 @@ test "a finished upload can't be removed" {
   })
 }
 
-test "bytes that are removed during the questions have to be sent again" {
+test "only the bytes that are removed during the questions have to be sent again" {
   with_server(() => {
     file = "RIFF{".".repeat(200)}market"
     _ = upload("RIFFharvest")
@@ -361,8 +369,24 @@ test "bytes that are removed during the questions have to be sent again" {
 
     expect ask("REMOVE {abandoned}") == "OK 196"
     Invitation { id, offset } = Invitation.parse(answer_all("a", question, file))
-    expect offset == 0  // It was never asked for the checksum of RIFF, so that isn't verified.
-    expect send("a", file) == "DONE {id}\n"
+    expect offset == 4
+    expect send("a", file[4..]) == "DONE {id}\n"
+    expect_holds(id, file)
+  })
+}
+
+test "a removal before any one of the answers leaves the longest match that's still held" {
+  with_server(() => {
+    file = "allillanchu ".repeat(70_000)
+    _ = upload("{file[..400_000]}harvest")
+    abandoned = upload_part(file, 800_000).id
+    var question = announce("a", file)
+    for _ in 0..each(0..4) { question = answer("a", question, file) }
+
+    expect ask("REMOVE {abandoned}") == "OK 400000"
+    Invitation { id, offset } = Invitation.parse(answer_all("a", question, file))
+    expect offset == 400_000
+    expect send("a", file[offset..]) == "DONE {id}\n"
     expect_holds(id, file)
   })
 }

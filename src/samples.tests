@@ -1,4 +1,7 @@
-// Recordings for generated tests, and plain answers about them that use none of the server's code.
+// Recordings for generated tests, and answers about them.
+import /share/beginning { Beginning }
+import ./search { Search }
+import ./tree { Tree }
 
 // These are on both sides of each size at which a search or the tree does something else.
 pub table RunSize | bytes: Size {
@@ -22,6 +25,18 @@ pub fn recording(runs: Runs) -> List<u8> {
   for (sound, size) in runs { bytes.grow_by(size.bytes, u8(Int(sound))) }
   bytes
 }
+
+// Runs a whole search for a caller who has `file`.
+pub fn search_for(file: [u8], stored: Tree) -> Search {
+  var search = Search(file.size)
+  while not search.is_over() {
+    search = search.narrowed(search.question().map(length => Beginning.of(file[..length])), stored)
+  }
+
+  search
+}
+
+// ## Plain answers, which use none of the server's code
 
 // The length of the longest beginning that `file` shares with any of `others`.
 pub fn longest_shared(file: [u8], others: [List<u8>]) -> Size {

@@ -1,19 +1,19 @@
-expect lengths_to_ask(4096, 64, 4300) == [4160, 4224, 4288]
-expect lengths_to_ask(0, 4096, 4095).is_empty()
-expect lengths_to_ask(0, 1, 1000).size == 63
+import /share/beginning { empty }
+import ./samples { Runs, distinct_bytes, longest_shared, recording, search_for }
 
-expect landmarks(0, 300_000) == [1, 64, 4096, 262_144]
-expect landmarks(63, 64) == [64]
-expect landmarks(70, 100) == [71]
+type Recordings = List<Runs> where it.size <= 5
 
 // Runs a search in which just the first `longest` bytes match, and returns the lengths that did.
 fn matching_lengths(longest: Length, file_length: Length) -> List<Length> {
-  answers = narrow(
-    file_length,
-    lengths => lengths.map(length => Beginning { length, checksum: [0; 32] }),
-    given => given.last_where(answer => answer.length <= longest)?.length else 0,
-  )
-  answers.map(answer => answer.length)
+  var search = Search(file_length)
+  while not search.is_over() {
+    answers =
+      search.answers + search.question().map(length => Beginning { length, checksum: [0; 32] })
+    held = answers.last_where(answer => answer.length <= longest) else empty
+    search = search.with_match(answers, Match { beginning: held, node: held })
+  }
+
+  search.answers.map(answer => answer.length)
 }
 
 test "a search ends exactly at the longest match" (a: Length, b: Length) {
@@ -24,5 +24,49 @@ test "a search passes a landmark of whatever piece it ends in" (lengths: [Length
   [start, longest, end] = lengths.sorted() else panic("there are three")
   if start == longest { return }
   passed = matching_lengths(longest, beginning.max_length)
-  expect landmarks(start, end).any(length => passed.has(length))
+  expect digits.landmarks(start, end).any(length => passed.has(length))
+}
+
+fn tree_of(files: [List<u8>]) -> Tree {
+  var stored = Tree()
+  for file in files { _ = stored.extend(empty, file) }
+  stored
+}
+
+test "a search finds the longest stored match, even if the tree is split before it's used" (
+  recordings: Recordings,
+  wanted: Runs,
+  split_at: u16,
+) {
+  files = recordings.map(runs => recording(runs))
+  witness = tree_of(files)
+  file = recording(wanted)
+  longest = file[..longest_shared(file, files)]
+  search = search_for(file, witness)
+  expect search.best.beginning == Beginning.of(longest)
+
+  var latest = copy witness
+  _ = latest.extend(empty, longest.first_items(split_at))
+  expect latest.branch_at(search.remaining_match(witness, latest)) == Beginning.of(longest)
+  expect latest.read(Beginning.of(longest)) == longest
+  expect latest.stored_bytes() == distinct_bytes(files)
+}
+
+test "whatever is left of a match is found, without asking the caller" (
+  recordings: Recordings,
+  wanted: Runs,
+) {
+  files = recordings.map(runs => recording(runs))
+  file = recording(wanted)
+  witness = tree_of([file])
+  found = search_for(file, witness).remaining_match(witness, tree_of(files))
+  expect found.beginning == Beginning.of(file[..longest_shared(file, files)])
+}
+
+test "a search picks the right one of many recordings that begin with silence" {
+  stored = tree_of(List.filled_by(200, pause => concat(["RIFF", ".".repeat(pause), "rimay"])))
+  for pause in 0..200 {
+    search = search_for("RIFF{".".repeat(pause)}rimanakuy", stored)
+    expect search.best.beginning.length == 4 + pause + 4
+  }
 }

@@ -5,29 +5,19 @@ import server/rules
 import server/store
 import /share/beginning { Beginning, Length }
 import /share/refusal { Refusal }
-import ./archive { Progress, database }
+import ./archive { Archive, Progress, database }
 import ./protocol
-import ./search
+import ./search { Search }
 import ./tree
+
+// A search keeps an old archive in memory, so a caller can't trickle an answer in for ever.
+const max_answer_time = 2m
 
 pub fn upload(edit connection: Connection, file: Beginning, label: Str) {
   // **Rule 4.** However large the file or the archive is, there are at most six questions.
   claim ask.calls.size <= 6
 
-  answers = search.narrow(
-    file.length,
-    lengths => ask(edit connection, lengths),
-    given => store.read_state(
-      database.state(),
-      archive => archive.tree.longest_match(given).length,
-    ),
-  )
-
-  // Bytes may have been removed during the questions, so this checks the answers again.
-  var progress = database.change(rules.no_caller(), (archive, tx) => {
-    archive.begin(tx.new_id(), file, label, answers, tx.now)
-  })
-
+  var progress = begin(edit connection, file, label)
   connection.send("SEND {progress.id} {progress.held.length}\n")
   while progress.held != file {
     size = min(file.length - progress.held.length, tree.max_piece_size)
@@ -37,9 +27,24 @@ pub fn upload(edit connection: Connection, file: Beginning, label: Str) {
   connection.send("DONE {progress.id}\n")
 }
 
+// Questions the caller, and begins its upload after the longest match.
+fn begin(edit connection: Connection, file: Beginning, label: Str) -> Progress {
+  var search = Search(file.length), witness = Frozen.of(Archive())
+  while not search.is_over() {
+    answers = ask(edit connection, search.question())
+    latest = database.state()
+    search = store.read_state(latest, archive => search.narrowed(answers, archive.tree))
+    if search.is_held { witness = latest }
+  }
+
+  database.change(rules.no_caller(), (archive, tx) => {
+    archive.begin(tx.new_id(), file, label, search, witness.tree, tx.now)
+  })
+}
+
 fn ask(edit connection: Connection, lengths: [Length]) -> List<Beginning> {
   connection.send(protocol.question(lengths))
-  line = connection.read_line(protocol.max_line_size)
+  line = tasks.limit_waits(max_answer_time, () => connection.read_line(protocol.max_line_size))
   protocol.parse_answers(line, lengths) else fail Refusal.bad
 }
 

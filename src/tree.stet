@@ -8,7 +8,7 @@ part tree_proofs
 import sha256 { Sha256 }
 import server/store
 import /share/beginning { Beginning, Length }
-import ./search
+import ./digits
 
 pub const max_piece_size = 256 << 10
 
@@ -157,6 +157,8 @@ pub fn Tree.read(self, node: Beginning, from: Length = 0) -> List<u8> {
 // ends among those bytes.
 fn Tree.beginnings_after(self, node: Beginning, bytes: [u8], lengths: [Length]) -> List<Beginning> {
   spec whole = @content(node) + bytes
+  claim result.size == lengths.size
+    and every index, found in result { found.length == lengths[index] }
   claim if @is_sound() {
     every found in result { is_beginning_of(found, whole) }
   }
@@ -174,39 +176,79 @@ fn Tree.beginnings_after(self, node: Beginning, bytes: [u8], lengths: [Length]) 
   beginnings
 }
 
+// Returns some beginnings of a node. The lengths are in order, and none is 0.
+pub fn Tree.beginnings_of(self, node: Beginning, lengths: [Length]) -> List<Beginning> {
+  claim result.size == lengths.size
+    and every index, found in result { found.length == lengths[index] }
+  claim if @is_sound() {
+    every found in result { is_beginning_of(found, @content(node)) }
+  }
+
+  var beginnings = List<Beginning>(), at = node
+  for left, length in reverse lengths {
+    invariant beginnings.size == lengths.size - left
+      and every index, found in beginnings { found.length == lengths[left + index] }
+    invariant if @is_sound() {
+      @content(at).is_prefix_of(@content(node))
+        and every found in beginnings { is_beginning_of(found, @content(node)) }
+    }
+
+    at = @node_with_byte(at, length)
+    beginnings = @beginnings_after(@piece(at).parent, @piece_bytes(at), [length]) + beginnings
+  }
+
+  beginnings
+}
+
+// Returns the node on the way to `node` whose piece has the last of the first `length` bytes.
+fn Tree.node_with_byte(self, node: Beginning, length: Length) -> Beginning {
+  claim if @is_sound() { @content(result).is_prefix_of(@content(node)) }
+
+  var at = node
+  while @piece(at).parent.length >= length {
+    invariant if @is_sound() { @content(at).is_prefix_of(@content(node)) }
+
+    at = @piece(at).parent
+  }
+
+  at
+}
+
 // ## Matching
 
 // A beginning that the tree holds, and the node whose piece it ends in.
-data Match { beginning: Beginning, node: Beginning }
+pub data Match { beginning: Beginning, node: Beginning }
 
-// `answers` are a caller's checksums for a search, the shortest first. Any of them may be false.
-// The index only suggests where to look: an answer counts once the stored bytes have its checksum.
-fn Tree.find_match(self, answers: [Beginning]) -> Match? {
-  claim if result is some(found) { answers.has(found.beginning) }
-  claim if @is_sound() and result is some(found) {
-    is_beginning_of(found.beginning, @content(found.node))
-  }
+pub fn Match.empty() -> Match { Match { beginning: beginning.empty, node: beginning.empty } }
 
-  (node, piece) = try answers.filter_map(answer => @pieces.find(it => it.landmark, answer)).last()
-  start = piece.parent.length
-  lengths = answers.map(answer => answer.length).filter(length => start < length <= node.length)
-  stored = @beginnings_after(piece.parent, @piece_bytes(node), lengths)
-  Match { beginning: try stored.last_where(held => answers.has(held)), node }
+pub spec fn Tree.holds_match(self, found: Match) -> Bool {
+  @has_node(found.node) and is_beginning_of(found.beginning, @content(found.node))
 }
 
 // Returns the longest of a search's answers that the tree holds, or else the empty beginning.
-pub fn Tree.longest_match(self, answers: [Beginning]) -> Beginning {
-  @find_match(answers)?.beginning else beginning.empty
+//
+// The answers come shortest first, and any of them may be false. The index only suggests where to
+// look: an answer counts once the stored bytes have its checksum.
+pub fn Tree.longest_match(self, answers: [Beginning]) -> Match {
+  claim result == Match.empty() or answers.has(result.beginning)
+  claim if @is_sound() { @holds_match(result) }
+
+  (node, piece) = answers.filter_map(answer => @pieces.find(it => it.landmark, answer)).last()
+    else return Match.empty()
+  start = piece.parent.length
+  lengths = answers.map(answer => answer.length).filter(length => start < length <= node.length)
+  stored = @beginnings_after(piece.parent, @piece_bytes(node), lengths)
+  longest = stored.last_where(held => answers.has(held)) else return Match.empty()
+  Match { beginning: longest, node }
 }
 
-// Like `longest_match`, but it also makes that beginning a node, which can then be extended.
-pub fn Tree.branch_at_match(edit self, answers: [Beginning]) -> Beginning {
-  claim if (old self).is_sound() { result == beginning.empty or answers.has(result) }
-  claim if (old self).is_sound() {
-    @is_sound() and @keeps_all_of(old self) and @has_node(result)
+// Makes a match's beginning a node, which can then be extended.
+pub fn Tree.branch_at(edit self, found: Match) -> Beginning {
+  claim if (old self).is_sound() and (old self).holds_match(found) {
+    @is_sound() and @keeps_all_of(old self) and @has_node(result) and result == found.beginning
   }
 
-  found = @find_match(answers) else return beginning.empty
+  if found.beginning == found.node { return found.node }
   @split(found.node, found.beginning.length - @piece(found.node).parent.length)
 }
 
@@ -308,7 +350,7 @@ fn Tree.new_piece(self, parent: Beginning, bytes: [u8]) -> (Beginning, Piece) {
   }
 
   length = Length(parent.length + bytes.size)
-  landmarks = @beginnings_after(parent, bytes, search.landmarks(parent.length, length))
+  landmarks = @beginnings_after(parent, bytes, digits.landmarks(parent.length, length))
   var hash = @hash_at(parent)
   hash.add(bytes)
   node = Beginning { length, checksum: hash.digest() }

@@ -41,49 +41,11 @@ test "each recording reads back, however it arrived, and no beginning is stored 
   expect tree.bytes.all().values().sum(bytes => bytes.size) == tree.stored_bytes()
 }
 
-// The answers that a search is left with, for a caller who has `file`.
-fn Tree.question(self, file: [u8]) -> List<Beginning> {
-  search.narrow(
-    file.size,
-    lengths => lengths.map(length => Beginning.of(file[..length])),
-    answers => @longest_match(answers).length,
-  )
-}
-
-test "a search finds the longest stored match, even if the tree is split before it's used" (
-  recordings: Recordings,
-  wanted: Runs,
-  split_at: u16,
-) {
-  files = recordings.map(runs => recording(runs))
-  var tree = Tree()
-  for file in files { _ = tree.extend(empty, file) }
-
-  file = recording(wanted)
-  longest = file[..samples.longest_shared(file, files)]
-  answers = tree.question(file)
-  expect tree.longest_match(answers) == Beginning.of(longest)
-
-  _ = tree.extend(empty, longest.first_items(split_at))
-  expect tree.branch_at_match(answers) == Beginning.of(longest)
-  expect tree.read(Beginning.of(longest)) == longest
-  expect tree.stored_bytes() == distinct_bytes(files)
-}
-
-test "a search picks the right one of many recordings that begin with silence" {
-  var tree = Tree()
-  for pause in 0..200 { _ = tree.extend(empty, "RIFF{".".repeat(pause)}rimay") }
-  for pause in 0..200 {
-    answers = tree.question("RIFF{".".repeat(pause)}rimanakuy")
-    expect tree.longest_match(answers).length == 4 + pause + 4
-  }
-}
-
 test "a false answer doesn't count, even if it's the checksum of other stored bytes" {
   var tree = Tree()
   whole = tree.extend(empty, "market")
   false_answer = Beginning { length: each(2..6), checksum: whole.checksum }
 
-  expect tree.branch_at_match([false_answer]) == empty
-  expect tree.branch_at_match([Beginning.of("m"), false_answer]) == Beginning.of("m")
+  expect tree.branch_at(tree.longest_match([false_answer])) == empty
+  expect tree.branch_at(tree.longest_match([Beginning.of("m"), false_answer])) == Beginning.of("m")
 }

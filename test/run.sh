@@ -24,13 +24,16 @@ start_server() {
   exit 1
 }
 
-# Uploads the first $2 bytes of the file $1, and hangs up.
+# Uploads the first $2 bytes of the file $1, and hangs up. If $3 is given, that upload is removed
+# before the second question is answered.
 upload_part() {
   exec 3<> "/dev/tcp/127.0.0.1/$PORT"
   echo "AUTH $TOKEN" >&3
   read -r reply <&3
   echo "UPLOAD $(wc -c < "$1") $(sha256sum < "$1" | cut -c -64)" >&3
+  questions=0
   while read -r reply words <&3 && [ "$reply" = ASK ]; do
+    if [ $((++questions)) = 2 ] && [ -n "$3" ]; then removal=$(client remove "$3"); fi
     echo SUMS $(for n in $words; do head -c "$n" "$1" | sha256sum | cut -c -64; done) >&3
   done
   expect "$reply" SEND
@@ -81,6 +84,14 @@ for caller in $(seq 10 29); do
 done
 for caller in "${callers[@]}"; do wait "$caller"; done
 expect "$(client list | grep -c ' finished ')" 601
+
+# The longest match is removed during the questions, and the upload resumes after the next longest.
+head -c 20000000 /dev/urandom > song.wav
+head -c 16000000 song.wav > verse.wav
+client send verse.wav > /dev/null
+upload_part song.wav 18000000
+upload_part song.wav 19000000 "$id"
+expect "$removal, resumed at $offset" "removed: 2000000 bytes freed, resumed at 16000000"
 
 kill "$server"
 wait "$server"

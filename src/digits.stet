@@ -1,0 +1,60 @@
+// Chooses which beginnings to ask a caller about.
+//
+// The length of the longest match is found one digit at a time, in base 64, from the highest digit
+// down. A question asks for the checksum at every value that the next digit could have, so the
+// number of questions doesn't depend on how many recordings the server holds.
+import /share/beginning { Length }
+
+const base = 64
+pub const max_count = 6
+
+pub type Count = Int where 0 <= it <= max_count
+
+// What a digit is worth, if this many digits follow it.
+pub table stride(following: Count) -> Int {
+  0    => 1
+  1    => 1 << 6
+  2    => 1 << 12
+  3    => 1 << 18
+  4    => 1 << 24
+  5    => 1 << 30
+  else => 1 << 36
+}
+
+// How many of the last `count` digits can be anything but 0, in a number that's at most `limit`.
+pub fn open_count(count: Count, limit: Length) -> Count {
+  var open = count
+  while open > 0 and stride(open - 1) > limit { open -= 1 }
+  open
+}
+
+// The question for one digit, once the higher digits are known to add up to `matched`.
+pub fn lengths_to_ask(matched: Length, following: Count, file_length: Length) -> List<Length> {
+  var lengths = List<Length>()
+  for digit in 1..base {
+    length = matched + digit * stride(following)
+    if length <= file_length { lengths.push(length) }
+  }
+
+  lengths
+}
+
+// The lengths at which a search can first land among the bytes from `start` to `end`. A search
+// moves from one multiple of a stride to the next, so these are each stride's first multiple there.
+pub fn landmarks(start: Length, end: Length) -> List<Length> {
+  var lengths = List<Length>()
+  for following in 0..max_count {
+    length = (start / stride(following) + 1) * stride(following)
+    if length <= end { lengths.push_unique(length) }
+  }
+
+  lengths
+}
+
+expect lengths_to_ask(4096, 1, 4300) == [4160, 4224, 4288]
+expect lengths_to_ask(0, 2, 4095).is_empty()
+expect lengths_to_ask(0, 0, 1000).size == 63
+
+expect landmarks(0, 300_000) == [1, 64, 4096, 262_144]
+expect landmarks(63, 64) == [64]
+expect landmarks(70, 100) == [71]
