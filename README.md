@@ -60,7 +60,7 @@ These are about the changes that the server saves, and take the store library's 
 - Beginning or continuing an upload changes no other, except that it may replace unfinished ones that announced the same length and checksum. It then has all of their bytes.
 - An upload resumes at 0, or else after stored bytes whose SHA-256 the caller gave for exactly that length.
 - Removing an upload leaves every other upload with all of its bytes.
-- The checksum that decides whether an upload is finished is that of its stored bytes, if it has any.
+- The checksum that decides whether an upload is finished is that of its stored bytes.
 - A finished upload's record is never changed or removed. This is also checked on every change.
 - An upload takes at most six questions.
 

@@ -13,11 +13,27 @@ pub data Beginning { length: Length, checksum: Checksum }
 
 pub Beginning is Ordered
 
-// The beginning that every recording has.
-pub const empty: Beginning = Beginning { length: 0, checksum: sha256.sha256([]) }
+pub spec fn Beginning.describes(self, bytes: [u8]) -> Bool {
+  @length == bytes.size and @checksum == sha256.sha256_of(bytes)
+}
+
+pub spec fn Beginning.is_beginning_of(self, bytes: [u8]) -> Bool {
+  @length <= bytes.size and @describes(bytes[..@length])
+}
 
 pub fn Beginning.of(bytes: [u8]) -> Beginning {
+  claim result.describes(bytes)
+
   Beginning { length: bytes.size, checksum: sha256.sha256(bytes) }
+}
+
+// The beginning that every recording has. As a constant, it would be just 32 numbers to a proof.
+pub fn empty() -> Beginning { Beginning.of([]) }
+
+pub fn Beginning.is_empty(self) -> Bool {
+  claim result == @describes([])
+
+  @length == 0 and self == empty()
 }
 
 // The length and the checksum, as the protocol writes them.
@@ -37,7 +53,8 @@ pub fn parse(length: Str, checksum: Str) -> Beginning? {
   Beginning { length: try parse_length(length), checksum: try parse_checksum(checksum) }
 }
 
-expect Beginning.of("") == empty
+expect Beginning.of("") == empty()
+expect not Beginning { length: 0, checksum: [0; 32] }.is_empty()
 
 expect Beginning.of("abc").words()
   == "3 ba7816bf8f01cfea414140de5dae2223b00361a396177a9cb410ff61f20015ad"

@@ -59,6 +59,11 @@ spec fn Archive.is_sound(self) -> Bool {
   }
 }
 
+// Some upload's bytes end at this node.
+spec fn Archive.ends_at(self, node: Beginning) -> Bool {
+  any id: Text { @uploads.row(id) is some(upload) and upload.held == node }
+}
+
 // The bytes that are stored for an upload.
 spec fn Archive.bytes_of(self, id: Str) -> [u8] {
   upload = @uploads.row(id) else return []
@@ -113,9 +118,9 @@ pub fn Archive.begin(
 
   // **Rule 2.** The bytes that it resumes after have the length and the checksum of those that
   // were verified, or of a beginning of them.
-  claim if began { tree.describes(result.held, @bytes_of(result.id)) }
+  claim if began { result.held.describes(@bytes_of(result.id)) }
   claim if began and search.has_witness(witness) {
-    tree.is_beginning_of(result.held, search.verified_bytes(witness))
+    result.held.is_beginning_of(search.verified_bytes(witness))
   }
 
   // **Rule 1.** It changes no other upload, except to replace tries at the same file.
@@ -162,9 +167,7 @@ pub fn Archive.append(edit self, progress: Progress, bytes: [u8], now: Moment) -
   claim if appended { @is_sound() }
 
   // **Rule 5.** The checksum that decides whether it's finished is that of the stored bytes.
-  claim if appended and result.held != beginning.empty {
-    tree.describes(result.held, @bytes_of(result.id))
-  }
+  claim if appended { result.held.describes(@bytes_of(result.id)) }
 
   // **Rule 1.** This upload gains exactly these bytes. No other changes, except that finishing
   // a file replaces tries at it.
@@ -249,5 +252,7 @@ pub fn Archive.remove(edit self, id: Str, max_pieces: Size) -> Removal {
 }
 
 fn Archive.is_unused(self, node: Beginning) -> Bool {
+  claim result == (not node.describes([]) and @tree.has_no_child(node) and not @ends_at(node))
+
   @tree.is_leaf(node) and @uploads.count_by(it => it.held, node) == 0
 }

@@ -146,7 +146,7 @@ test "a finished upload is listed and read back, even after a power cut" {
 
 test "an empty file is finished at once" {
   with_server(() => {
-    expect ask("UPLOAD {beginning.empty.words()}").words().list() is ["SEND", _, "0", "DONE", _]
+    expect ask("UPLOAD {beginning.empty().words()}").words().list() is ["SEND", _, "0", "DONE", _]
     expect statuses() == ["finished 0"]
   })
 }

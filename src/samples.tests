@@ -30,7 +30,8 @@ pub fn recording(runs: Runs) -> List<u8> {
 pub fn search_for(file: [u8], stored: Tree) -> Search {
   var search = Search(file.size)
   while not search.is_over() {
-    search = search.narrowed(search.question().map(length => Beginning.of(file[..length])), stored)
+    answers = search.question().map(length => Beginning.of(file[..length]))
+    search.narrow(answers, stored.longest_match(search.answers + answers))
   }
 
   search

@@ -10,11 +10,10 @@ import ./tree { Match, Tree }
 
 pub type Search {
   file_length: Length,
-  open_digits: digits.Count,  // How many digits of the match's length are still unknown.
+  // How many digits of the match's length are still unknown.
+  pub readonly open_digits: digits.Count,
   pub readonly answers: List<Beginning>,  // Those up to the match, whose landmark is among them.
-  pub readonly best: Match,  // The longest answer that any tree has held.
-  // Whether it was found in the latest tree, which is then the witness.
-  pub readonly is_held: Bool,
+  pub readonly best: Match,               // The longest answer that any tree has held.
 }
   claim @best.beginning.length == 0 or @answers.has(@best.beginning)
 
@@ -24,14 +23,14 @@ pub spec fn Search.has_witness(self, witness: Tree) -> Bool {
 
 // The stored bytes that were found to have the checksum in the caller's best answer.
 pub spec fn Search.verified_bytes(self, witness: Tree) -> [u8] {
-  claim if @has_witness(witness) { tree.describes(@best.beginning, result) }
+  claim if @has_witness(witness) { @best.beginning.describes(result) }
 
   witness.content(@best.node).first_items(@best.beginning.length)
 }
 
 pub fn Search.new(file_length: Length) -> Search {
   open_digits = digits.open_count(digits.max_count, file_length)
-  Search { file_length, open_digits, answers: [], best: Match.empty(), is_held: false }
+  Search { file_length, open_digits, answers: [], best: Match.empty() }
 }
 
 pub fn Search.is_over(self) -> Bool { @open_digits == 0 }
@@ -44,27 +43,24 @@ pub fn Search.question(self) -> List<Length> {
   digits.lengths_to_ask(@best.beginning.length, @open_digits - 1, @file_length)
 }
 
-// Returns the search once the answers to its question have been looked for in the latest tree.
-pub fn Search.narrowed(self, answers: [Beginning], latest: Tree) -> Search {
-  require not @is_over()
-  claim every answer in result.answers { @answers.has(answer) or answers.has(answer) }
-  claim if result.is_held and latest.is_sound() { result.has_witness(latest) }
-  claim result.is_held or result.best == @best
-
-  all_answers = copy @answers + answers
-  @with_match(all_answers, latest.longest_match(all_answers))
+// Whether `found` is at least as good as the match so far. Its tree is then the new witness.
+pub fn Search.is_matched_by(self, found: Match) -> Bool {
+  found.beginning.length > 0 and found.beginning.length >= @best.beginning.length
 }
 
-fn Search.with_match(self, all_answers: [Beginning], found: Match) -> Search {
-  is_held = found.beginning.length > 0 and found.beginning.length >= @best.beginning.length
-  best = if is_held { found } else { @best }
-  Search {
-    file_length: @file_length,
-    open_digits: digits.open_count(@open_digits - 1, @file_length - best.beginning.length),
-    answers: all_answers.filter(answer => answer.length <= best.beginning.length),
-    best,
-    is_held,
-  }
+// Takes the answers to its question. `found` is the longest of all the answers so far that the
+// latest tree holds.
+pub fn Search.narrow(edit self, answers: [Beginning], found: Match) {
+  require not @is_over()
+  proved require found.beginning.length == 0 or (@answers + answers).has(found.beginning)
+  claim @open_digits < old @open_digits and @file_length == old @file_length
+  claim every answer in @answers { (old @answers).has(answer) or answers.has(answer) }
+  claim @best == if (old self).is_matched_by(found) { found } else { old @best }
+
+  if @is_matched_by(found) { @best = found }
+  matched = @best.beginning.length
+  @answers = (@answers + answers).filter(answer => answer.length <= matched)
+  @open_digits = digits.open_count(@open_digits - 1, @file_length - matched)
 }
 
 // Returns as much of the match as the latest tree holds.
@@ -72,7 +68,7 @@ pub fn Search.remaining_match(self, witness: Tree, latest: Tree) -> Match {
   spec verified = @verified_bytes(witness)
   claim if latest.is_sound() { latest.holds_match(result) }
   claim if latest.is_sound() and @has_witness(witness) {
-    tree.is_beginning_of(result.beginning, verified)
+    result.beginning.is_beginning_of(verified)
   }
 
   found = latest.longest_match(@answers)
@@ -83,10 +79,11 @@ pub fn Search.remaining_match(self, witness: Tree, latest: Tree) -> Match {
     invariant again.file_length == @best.beginning.length
     invariant if latest.is_sound() { again.has_witness(latest) }
     invariant if @has_witness(witness) {
-      every answer in again.answers { tree.is_beginning_of(answer, verified) }
+      every answer in again.answers { answer.is_beginning_of(verified) }
     }
 
-    again = again.narrowed(witness.beginnings_of(@best.node, again.question()), latest)
+    answers = witness.beginnings_of(@best.node, again.question())
+    again.narrow(answers, latest.longest_match(copy again.answers + answers))
   }
 
   again.best

@@ -7,10 +7,9 @@ type Recordings = List<Runs> where it.size <= 5
 fn matching_lengths(longest: Length, file_length: Length) -> List<Length> {
   var search = Search(file_length)
   while not search.is_over() {
-    answers =
-      search.answers + search.question().map(length => Beginning { length, checksum: [0; 32] })
-    held = answers.last_where(answer => answer.length <= longest) else empty
-    search = search.with_match(answers, Match { beginning: held, node: held })
+    answers = search.question().map(length => Beginning { length, checksum: [0; 32] })
+    held = (search.answers + answers).last_where(answer => answer.length <= longest) else empty()
+    search.narrow(answers, Match { beginning: held, node: held })
   }
 
   search.answers.map(answer => answer.length)
@@ -29,7 +28,7 @@ test "a search passes a landmark of whatever piece it ends in" (lengths: [Length
 
 fn tree_of(files: [List<u8>]) -> Tree {
   var stored = Tree()
-  for file in files { _ = stored.extend(empty, file) }
+  for file in files { _ = stored.extend(empty(), file) }
   stored
 }
 
@@ -46,7 +45,7 @@ test "a search finds the longest stored match, even if the tree is split before 
   expect search.best.beginning == Beginning.of(longest)
 
   var latest = copy witness
-  _ = latest.extend(empty, longest.first_items(split_at))
+  _ = latest.extend(empty(), longest.first_items(split_at))
   expect latest.branch_at(search.remaining_match(witness, latest)) == Beginning.of(longest)
   expect latest.read(Beginning.of(longest)) == longest
   expect latest.stored_bytes() == distinct_bytes(files)

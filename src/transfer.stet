@@ -29,12 +29,17 @@ pub fn upload(edit connection: Connection, file: Beginning, label: Str) {
 
 // Questions the caller, and begins its upload after the longest match.
 fn begin(edit connection: Connection, file: Beginning, label: Str) -> Progress {
+  claim ask.calls.size <= 6
+
   var search = Search(file.length), witness = Frozen.of(Archive())
   while not search.is_over() {
+    invariant ask.calls.size + search.open_digits <= 6
+
     answers = ask(edit connection, search.question())
     latest = database.state()
-    search = store.read_state(latest, archive => search.narrowed(answers, archive.tree))
-    if search.is_held { witness = latest }
+    found = longest_match(latest, copy search.answers + answers)
+    if search.is_matched_by(found) { witness = latest }
+    search.narrow(answers, found)
   }
 
   database.change(rules.no_caller(), (archive, tx) => {
@@ -46,6 +51,16 @@ fn ask(edit connection: Connection, lengths: [Length]) -> List<Beginning> {
   connection.send(protocol.question(lengths))
   line = tasks.limit_waits(max_answer_time, () => connection.read_line(protocol.max_line_size))
   protocol.parse_answers(line, lengths) else fail Refusal.bad
+}
+
+fn longest_match(latest: Frozen<Archive>, answers: [Beginning]) -> tree.Match {
+  claim if succeeds {
+    result.beginning.length == 0 or answers.has(result.beginning)
+  }
+
+  claim if succeeds and latest.tree.is_sound() { latest.tree.holds_match(result) }
+
+  store.read_state(latest, archive => archive.tree.longest_match(answers))
 }
 
 // Reads and saves the next `size` bytes. If the connection ends first, it saves those that came.
@@ -72,7 +87,7 @@ fn save(progress: Progress, bytes: [u8]) -> Progress {
 // latest state, so that a slow caller doesn't keep an old one alive.
 pub fn download(edit connection: Connection, id: Str) {
   path = store.read_state(database.state(), archive => archive.tree.path(archive.upload(id).held))
-  connection.send("OK {(path.last() else beginning.empty).words()}\n")
+  connection.send("OK {(path.last() else beginning.empty()).words()}\n")
 
   var sent: Length = 0
   for node in path {

@@ -49,7 +49,7 @@ pub fn Tree.new() -> Tree { Tree {} }
 // ## What the claims speak of
 
 pub spec fn Tree.has_node(self, node: Beginning) -> Bool {
-  node == beginning.empty or @pieces.row(node) is not none
+  node.describes([]) or @pieces.row(node) is not none
 }
 
 // All the stored bytes on the way from the root to a node.
@@ -61,21 +61,13 @@ pub spec fn Tree.content(self, node: Beginning) -> [u8] {
   @content(piece.parent) + (@bytes.row(node) else [])
 }
 
-pub spec fn describes(node: Beginning, bytes: [u8]) -> Bool {
-  node.length == bytes.size and node.checksum == sha256.sha256_of(bytes)
-}
-
-pub spec fn is_beginning_of(start: Beginning, bytes: [u8]) -> Bool {
-  start.length <= bytes.size and describes(start, bytes[..start.length])
-}
-
 // Every node leads back to the root, and has the length and the checksum of its content.
 pub spec fn Tree.is_sound(self) -> Bool {
   every node: Beginning {
     if @pieces.row(node) is some(piece) {
       @has_node(piece.parent)
         and piece.parent.length < node.length
-        and describes(node, @content(node))
+        and node.describes(@content(node))
         and is_hash_state_of(piece.hash_state, @content(node))
     }
   }
@@ -92,7 +84,7 @@ pub spec fn Tree.keeps_all_of(self, before: Tree) -> Bool {
 
 pub fn Tree.stored_bytes(self) -> Size { @pieces.sum_by(it => it.size, "all") }
 
-pub fn Tree.has(self, node: Beginning) -> Bool { node == beginning.empty or @pieces.has(node) }
+pub fn Tree.has(self, node: Beginning) -> Bool { node.is_empty() or @pieces.has(node) }
 
 fn Tree.piece(self, node: Beginning) -> Piece {
   @pieces.get(node) else panic("the node is in the tree")
@@ -106,7 +98,7 @@ fn Tree.hash_at(self, node: Beginning) -> Sha256 {
   claim @has_node(node)
   claim if @is_sound() { result.has_input(@content(node)) }
 
-  if node == beginning.empty { return Sha256.new() }
+  if node.is_empty() { return Sha256.new() }
   Sha256.restore_state(@piece(node).hash_state) else panic("the state came from save_state")
 }
 
@@ -160,7 +152,7 @@ fn Tree.beginnings_after(self, node: Beginning, bytes: [u8], lengths: [Length]) 
   claim result.size == lengths.size
     and every index, found in result { found.length == lengths[index] }
   claim if @is_sound() {
-    every found in result { is_beginning_of(found, whole) }
+    every found in result { found.is_beginning_of(whole) }
   }
 
   var beginnings = List<Beginning>(), hash = @hash_at(node), hashed: Size = 0
@@ -181,7 +173,7 @@ pub fn Tree.beginnings_of(self, node: Beginning, lengths: [Length]) -> List<Begi
   claim result.size == lengths.size
     and every index, found in result { found.length == lengths[index] }
   claim if @is_sound() {
-    every found in result { is_beginning_of(found, @content(node)) }
+    every found in result { found.is_beginning_of(@content(node)) }
   }
 
   var beginnings = List<Beginning>(), at = node
@@ -190,7 +182,7 @@ pub fn Tree.beginnings_of(self, node: Beginning, lengths: [Length]) -> List<Begi
       and every index, found in beginnings { found.length == lengths[left + index] }
     invariant if @is_sound() {
       @content(at).is_prefix_of(@content(node))
-        and every found in beginnings { is_beginning_of(found, @content(node)) }
+        and every found in beginnings { found.is_beginning_of(@content(node)) }
     }
 
     at = @node_with_byte(at, length)
@@ -219,10 +211,12 @@ fn Tree.node_with_byte(self, node: Beginning, length: Length) -> Beginning {
 // A beginning that the tree holds, and the node whose piece it ends in.
 pub data Match { beginning: Beginning, node: Beginning }
 
-pub fn Match.empty() -> Match { Match { beginning: beginning.empty, node: beginning.empty } }
+pub fn Match.empty() -> Match {
+  Match { beginning: beginning.empty(), node: beginning.empty() }
+}
 
 pub spec fn Tree.holds_match(self, found: Match) -> Bool {
-  @has_node(found.node) and is_beginning_of(found.beginning, @content(found.node))
+  @has_node(found.node) and found.beginning.is_beginning_of(@content(found.node))
 }
 
 // Returns the longest of a search's answers that the tree holds, or else the empty beginning.
@@ -230,7 +224,7 @@ pub spec fn Tree.holds_match(self, found: Match) -> Bool {
 // The answers come shortest first, and any of them may be false. The index only suggests where to
 // look: an answer counts once the stored bytes have its checksum.
 pub fn Tree.longest_match(self, answers: [Beginning]) -> Match {
-  claim result == Match.empty() or answers.has(result.beginning)
+  claim result.beginning.length == 0 or answers.has(result.beginning)
   claim if @is_sound() { @holds_match(result) }
 
   (node, piece) = answers.filter_map(answer => @pieces.find(it => it.landmark, answer)).last()
@@ -345,7 +339,7 @@ fn Tree.new_piece(self, parent: Beginning, bytes: [u8]) -> (Beginning, Piece) {
     and result.1.parent == parent
     and result.0.length == parent.length + bytes.size
   claim if @is_sound() {
-    describes(result.0, @content(parent) + bytes)
+    result.0.describes(@content(parent) + bytes)
       and is_hash_state_of(result.1.hash_state, @content(parent) + bytes)
   }
 
@@ -366,14 +360,14 @@ pub spec fn Tree.has_no_child(self, node: Beginning) -> Bool {
 }
 
 pub fn Tree.is_leaf(self, node: Beginning) -> Bool {
-  claim result == (node != beginning.empty and @has_no_child(node))
+  claim result == (not node.describes([]) and @has_no_child(node))
 
-  node != beginning.empty and @pieces.count_by(it => it.parent, node) == 0
+  not node.is_empty() and @pieces.count_by(it => it.parent, node) == 0
 }
 
 // Returns the leaf's parent.
 pub fn Tree.remove_leaf(edit self, leaf: Beginning) -> Beginning {
-  proved require leaf != beginning.empty and @has_no_child(leaf)
+  proved require not leaf.describes([]) and @has_no_child(leaf)
   claim every node: Beginning {
     @has_node(node) == ((old self).has_node(node) and node != leaf)
   }

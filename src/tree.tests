@@ -5,8 +5,8 @@ type Recordings = List<Runs> where it.size <= 5
 
 test "the tree branches at the first byte that differs" {
   var tree = Tree()
-  market = tree.extend(empty, "RIFF....market")
-  harvest = tree.extend(empty, "RIFF....harvest")
+  market = tree.extend(empty(), "RIFF....market")
+  harvest = tree.extend(empty(), "RIFF....harvest")
 
   expect tree.path(market) == [Beginning.of("RIFF...."), Beginning.of("RIFF....market")]
   expect tree.path(harvest) == [Beginning.of("RIFF...."), Beginning.of("RIFF....harvest")]
@@ -17,8 +17,8 @@ test "the tree branches at the first byte that differs" {
 
 test "bytes that are already held aren't stored again" {
   var tree = Tree()
-  whole = tree.extend(empty, "allillanchu")
-  half = tree.extend(empty, "allil")
+  whole = tree.extend(empty(), "allillanchu")
+  half = tree.extend(empty(), "allil")
 
   expect tree.extend(half, "lanchu") == whole
   expect tree.extend(whole, "") == whole
@@ -32,7 +32,7 @@ test "each recording reads back, however it arrived, and no beginning is stored 
   files = recordings.map(runs => recording(runs))
   var tree = Tree()
   for file in files {
-    part = tree.extend(empty, file.first_items(first_part))
+    part = tree.extend(empty(), file.first_items(first_part))
     expect tree.extend(part, file[part.length..]) == Beginning.of(file)
   }
 
@@ -43,9 +43,9 @@ test "each recording reads back, however it arrived, and no beginning is stored 
 
 test "a false answer doesn't count, even if it's the checksum of other stored bytes" {
   var tree = Tree()
-  whole = tree.extend(empty, "market")
+  whole = tree.extend(empty(), "market")
   false_answer = Beginning { length: each(2..6), checksum: whole.checksum }
 
-  expect tree.branch_at(tree.longest_match([false_answer])) == empty
+  expect tree.branch_at(tree.longest_match([false_answer])) == empty()
   expect tree.branch_at(tree.longest_match([Beginning.of("m"), false_answer])) == Beginning.of("m")
 }
