@@ -46,16 +46,50 @@ pub Archive is saved_state.Stored {
     kept = tx.keeps_rule("a finished upload is never changed or removed", only_unfinished)
     proved require kept
 
-    // The claims below are about a sound archive. A new one is, and no change can spoil that.
+    // The claims below are about a sound, tidy archive. A new one is, and no change can spoil that.
     proved require if before.is_sound() { after.is_sound() }
+    proved require if before.is_sound() and before.is_tidy() { after.is_tidy() }
   }
 }
 
-pub proof fn new_archive_is_sound() { claim Archive {}.is_sound() }
+pub proof fn new_archive_is_sound() { claim Archive {}.is_sound() and Archive {}.is_tidy() }
 
 spec fn Archive.is_sound(self) -> Bool {
   @tree.is_sound() and every id: Text {
     if @uploads.row(id) is some(upload) { @tree.has_node(upload.held) }
+  }
+}
+
+// Every branch of the tree ends in an upload.
+spec fn Archive.is_tidy(self) -> Bool {
+  every node: Beginning {
+    if @tree.has_leaf(node) { @ends_at(node) }
+  }
+}
+
+spec fn Archive.is_tidy_but_for(self, spared: Beginning) -> Bool {
+  every node: Beginning {
+    if @tree.has_leaf(node) and node != spared { @ends_at(node) }
+  }
+}
+
+// Some upload's bytes go through this node.
+spec fn Archive.needs(self, node: Beginning) -> Bool {
+  any id: Text {
+    @uploads.row(id) is not none and @tree.content(node).is_prefix_of(@bytes_of(id))
+  }
+}
+
+// **Rule 3.** Whatever bytes are on disk belong to some upload, so a removal leaves none behind.
+pub proof fn all_bytes_are_needed(archive: Archive, node: Beginning) {
+  require archive.is_sound(), archive.is_tidy(), archive.tree.has_bytes_for(node)
+  claim archive.needs(node)
+  decreases beginning.max_length - node.length
+
+  prove every child: Beginning {
+    if archive.tree.parent_of(child) == node { archive.needs(node) }
+  } by {
+    all_bytes_are_needed(archive, child)
   }
 }
 
@@ -115,6 +149,7 @@ pub fn Archive.begin(
   spec began = (old self).is_sound() and succeeds
 
   claim if began { @is_sound() }
+  claim if began and (old self).is_tidy() { @is_tidy() }
 
   // **Rule 2.** The bytes that it resumes after have the length and the checksum of those that
   // were verified, or of a beginning of them.
@@ -141,6 +176,7 @@ pub fn Archive.begin(
 // alone aren't enough, since another recording may have stopped during the same opening silence.
 fn Archive.remove_overtaken_tries(edit self, file: Beginning, held: Beginning) {
   claim identical(@tree, old @tree)
+  claim if (old self).is_tidy_but_for(held) { @is_tidy_but_for(held) }
   claim if @tree.is_sound() {
     every id: Text {
       @uploads.row(id) == (old @uploads).row(id)
@@ -149,6 +185,7 @@ fn Archive.remove_overtaken_tries(edit self, file: Beginning, held: Beginning) {
   }
 
   for id in @uploads.all_with_key(it => it.file, file).keys() {
+    invariant if (old self).is_tidy_but_for(held) { @is_tidy_but_for(held) }
     invariant if @tree.is_sound() {
       every other: Text {
         @uploads.row(other) == (old @uploads).row(other)
@@ -165,6 +202,7 @@ pub fn Archive.append(edit self, progress: Progress, bytes: [u8], now: Moment) -
   spec appended = (old self).is_sound() and succeeds
 
   claim if appended { @is_sound() }
+  claim if appended and (old self).is_tidy() { @is_tidy() }
 
   // **Rule 5.** The checksum that decides whether it's finished is that of the stored bytes.
   claim if appended { result.held.describes(@bytes_of(result.id)) }
@@ -232,12 +270,25 @@ pub fn Archive.remove(edit self, id: Str, max_pieces: Size) -> Removal {
     every other: Text { other == id or @is_unchanged(old self, other) }
   }
 
+  // **Rule 3.** No bytes are left that belong to nothing, and it says how many it freed.
+  claim if (old self).is_sound() and (old self).is_tidy() { @is_tidy() }
+  claim if (old self).is_sound() and succeeds {
+    result.freed_bytes == (old @tree).bytes_on_disk() - @tree.bytes_on_disk()
+      and (result.is_complete or result.freed_bytes >= max_pieces)
+  }
+
   upload = @upload(id)
   if upload.is_finished() { fail Refusal.finished }
   @uploads.remove(id)
 
   var held = upload.held
-  for _ in 0..max_pieces {
+  for _removed in 0..max_pieces {
+    invariant if (old self).is_tidy() { @is_tidy_but_for(held) }
+    invariant if (old self).is_sound() {
+      upload.held.length - held.length == (old @tree).bytes_on_disk() - @tree.bytes_on_disk()
+        and upload.held.length - held.length >= _removed
+    }
+
     invariant if (old self).is_sound() {
       @is_sound() and @tree.has_node(held) and (old @tree).keeps_all_of(@tree)
     }
@@ -252,7 +303,7 @@ pub fn Archive.remove(edit self, id: Str, max_pieces: Size) -> Removal {
 }
 
 fn Archive.is_unused(self, node: Beginning) -> Bool {
-  claim result == (not node.describes([]) and @tree.has_no_child(node) and not @ends_at(node))
+  claim result == (@tree.has_leaf(node) and not @ends_at(node))
 
   @tree.is_leaf(node) and @uploads.count_by(it => it.held, node) == 0
 }

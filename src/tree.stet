@@ -69,6 +69,8 @@ pub spec fn Tree.is_sound(self) -> Bool {
         and piece.parent.length < node.length
         and node.describes(@content(node))
         and is_hash_state_of(piece.hash_state, @content(node))
+    } else {
+      @bytes.row(node) is none
     }
   }
 }
@@ -79,6 +81,36 @@ pub spec fn Tree.keeps_all_of(self, before: Tree) -> Bool {
     if before.has_node(node) { @has_node(node) and @content(node) == before.content(node) }
   }
 }
+
+pub spec fn Tree.parent_of(self, node: Beginning) -> Beginning? { @pieces.row(node)?.parent }
+
+spec fn Tree.has_no_child(self, node: Beginning) -> Bool {
+  every other: Beginning { @parent_of(other) != node }
+}
+
+pub spec fn Tree.has_leaf(self, node: Beginning) -> Bool {
+  @pieces.row(node) is not none and @has_no_child(node)
+}
+
+pub spec fn Tree.has_no_new_leaf(self, before: Tree) -> Bool {
+  every node: Beginning {
+    if @has_leaf(node) { before.has_leaf(node) }
+  }
+}
+
+// The only leaf that may be new is `end`, and `start` is no leaf unless it's that one.
+pub spec fn Tree.moves_leaf(self, before: Tree, start: Beginning, end: Beginning) -> Bool {
+  every node: Beginning {
+    if @has_leaf(node) and node != end { before.has_leaf(node) and node != start }
+  }
+}
+
+pub spec fn Tree.has_bytes_for(self, node: Beginning) -> Bool { @bytes.row(node) is not none }
+
+// How many bytes of recordings are in the table on disk.
+pub spec fn Tree.bytes_on_disk(self) -> Int { @bytes.sum(size_of) }
+
+fn size_of(bytes: List<u8>) -> Int { bytes.size }
 
 // ## Reading
 
@@ -116,9 +148,11 @@ pub fn Tree.path(self, node: Beginning) -> List<Beginning> {
 // Whether `start` is `node` or is on the way to it.
 pub fn Tree.begins_with(self, node: Beginning, start: Beginning) -> Bool {
   claim if @is_sound() and result { @content(start).is_prefix_of(@content(node)) }
+  claim if result and start != node { not @has_leaf(start) }
 
   var at = node
   while at.length > start.length {
+    invariant at == node or not @has_leaf(at)
     invariant if @is_sound() { @content(at).is_prefix_of(@content(node)) }
 
     at = @piece(at).parent
@@ -242,6 +276,8 @@ pub fn Tree.branch_at(edit self, found: Match) -> Beginning {
     @is_sound() and @keeps_all_of(old self) and @has_node(result) and result == found.beginning
   }
 
+  claim if (old self).is_sound() { @has_no_new_leaf(old self) }
+
   if found.beginning == found.node { return found.node }
   @split(found.node, found.beginning.length - @piece(found.node).parent.length)
 }
@@ -255,8 +291,11 @@ pub fn Tree.extend(edit self, from: Beginning, bytes: [u8]) -> Beginning {
     @has_node(result) and @content(result) == (old self).content(from) + bytes
   }
 
+  claim if (old self).is_sound() { @moves_leaf(old self, from, result) }
+
   var node = from
   while node.length - from.length < bytes.size {
+    invariant if (old self).is_sound() { @moves_leaf(old self, from, node) }
     invariant if (old self).is_sound() { @is_sound() and @keeps_all_of(old self) }
 
     // The node stands for `from` and the bytes that have been taken so far.
@@ -280,6 +319,8 @@ fn Tree.descend(edit self, node: Beginning, bytes: [u8]) -> Beginning {
       and @has_node(result)
       and @content(result) == (old self).content(node) + bytes[..result.length - node.length]
   }
+
+  claim if (old self).is_sound() { @moves_leaf(old self, node, result) }
 
   // A piece's first byte is always one of its landmarks.
   next = Beginning { length: node.length + 1, checksum: @hash_at(node).digest_with(bytes[..1]) }
@@ -309,6 +350,8 @@ fn Tree.split(edit self, node: Beginning, size: Size) -> Beginning {
       and @content(result) == (old self).content(node)[..result.length]
   }
 
+  claim if (old self).is_sound() { @has_no_new_leaf(old self) }
+
   bytes = @piece_bytes(node)
   if size == bytes.size { return node }
 
@@ -318,12 +361,18 @@ fn Tree.split(edit self, node: Beginning, size: Size) -> Beginning {
   @pieces.put(node, rest)
   @bytes.put(node, bytes[size..])
   proof one_edit_keeps_content(unsplit, self, node)
+  prove @parent_of(node) == middle and @parent_of(middle) == (old self).parent_of(node)
+  prove every other: Beginning {
+    if other != node and other != middle { @parent_of(other) == (old self).parent_of(other) }
+  }
+
   middle
 }
 
 fn Tree.add_piece(edit self, parent: Beginning, bytes: [u8]) -> Beginning {
   require not bytes.is_empty()
   claim if (old self).is_sound() { @is_sound() and @keeps_all_of(old self) }
+  claim @moves_leaf(old self, parent, result)
   claim @has_node(result) and result.length == parent.length + bytes.size
   claim if (old self).is_sound() { @content(result) == (old self).content(parent) + bytes }
 
@@ -353,23 +402,25 @@ fn Tree.new_piece(self, parent: Beginning, bytes: [u8]) -> (Beginning, Piece) {
 
 // ## Removing
 
-pub spec fn Tree.has_no_child(self, node: Beginning) -> Bool {
-  every other: Beginning {
-    if @pieces.row(other) is some(piece) { piece.parent != node }
-  }
-}
-
 pub fn Tree.is_leaf(self, node: Beginning) -> Bool {
-  claim result == (not node.describes([]) and @has_no_child(node))
+  claim result == @has_leaf(node)
 
-  not node.is_empty() and @pieces.count_by(it => it.parent, node) == 0
+  @pieces.has(node) and @pieces.count_by(it => it.parent, node) == 0
 }
 
 // Returns the leaf's parent.
 pub fn Tree.remove_leaf(edit self, leaf: Beginning) -> Beginning {
-  proved require not leaf.describes([]) and @has_no_child(leaf)
-  claim every node: Beginning {
-    @has_node(node) == ((old self).has_node(node) and node != leaf)
+  proved require @has_leaf(leaf)
+  claim @moves_leaf(old self, leaf, result)
+  claim if (old self).is_sound() {
+    every node: Beginning {
+      @has_node(node) == ((old self).has_node(node) and node != leaf)
+    }
+  }
+
+  claim if (old self).is_sound() {
+    (old self).bytes_on_disk() - @bytes_on_disk() == leaf.length - result.length
+      and result.length < leaf.length
   }
 
   claim if (old self).is_sound() {
