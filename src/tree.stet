@@ -3,7 +3,7 @@
 // A node is a beginning that the server holds, and the root is the empty one. Every other node has
 // a piece, which is the run of bytes that leads to it from its parent. Since a node is named by its
 // content, it keeps its name when the pieces above it are split.
-part tree_proofs
+part tree_proofs, tree_terms
 
 import sha256 { Sha256 }
 import server/store
@@ -45,72 +45,6 @@ pub type Tree {
 pub Tree is store.Tables
 
 pub fn Tree.new() -> Tree { Tree {} }
-
-// ## What the claims speak of
-
-pub spec fn Tree.has_node(self, node: Beginning) -> Bool {
-  node.describes([]) or @pieces.row(node) is not none
-}
-
-// All the stored bytes on the way from the root to a node.
-pub spec fn Tree.content(self, node: Beginning) -> [u8] {
-  decreases node.length
-
-  piece = @pieces.row(node) else return []
-  if piece.parent.length >= node.length { return [] }
-  @content(piece.parent) + (@bytes.row(node) else [])
-}
-
-// Every node leads back to the root, and has the length and the checksum of its content.
-pub spec fn Tree.is_sound(self) -> Bool {
-  every node: Beginning {
-    if @pieces.row(node) is some(piece) {
-      @has_node(piece.parent)
-        and piece.parent.length < node.length
-        and node.describes(@content(node))
-        and is_hash_state_of(piece.hash_state, @content(node))
-    } else {
-      @bytes.row(node) is none
-    }
-  }
-}
-
-// Every node of `before` is still there, with the same content.
-pub spec fn Tree.keeps_all_of(self, before: Tree) -> Bool {
-  every node: Beginning {
-    if before.has_node(node) { @has_node(node) and @content(node) == before.content(node) }
-  }
-}
-
-pub spec fn Tree.parent_of(self, node: Beginning) -> Beginning? { @pieces.row(node)?.parent }
-
-spec fn Tree.has_no_child(self, node: Beginning) -> Bool {
-  every other: Beginning { @parent_of(other) != node }
-}
-
-pub spec fn Tree.has_leaf(self, node: Beginning) -> Bool {
-  @pieces.row(node) is not none and @has_no_child(node)
-}
-
-pub spec fn Tree.has_no_new_leaf(self, before: Tree) -> Bool {
-  every node: Beginning {
-    if @has_leaf(node) { before.has_leaf(node) }
-  }
-}
-
-// The only leaf that may be new is `end`, and `start` is no leaf unless it's that one.
-pub spec fn Tree.moves_leaf(self, before: Tree, start: Beginning, end: Beginning) -> Bool {
-  every node: Beginning {
-    if @has_leaf(node) and node != end { before.has_leaf(node) and node != start }
-  }
-}
-
-pub spec fn Tree.has_bytes_for(self, node: Beginning) -> Bool { @bytes.row(node) is not none }
-
-// How many bytes of recordings are in the table on disk.
-pub spec fn Tree.bytes_on_disk(self) -> Int { @bytes.sum(size_of) }
-
-fn size_of(bytes: List<u8>) -> Int { bytes.size }
 
 // ## Reading
 
@@ -247,10 +181,6 @@ pub data Match { beginning: Beginning, node: Beginning }
 
 pub fn Match.empty() -> Match {
   Match { beginning: beginning.empty(), node: beginning.empty() }
-}
-
-pub spec fn Tree.holds_match(self, found: Match) -> Bool {
-  @has_node(found.node) and found.beginning.is_beginning_of(@content(found.node))
 }
 
 // Returns the longest of a search's answers that the tree holds, or else the empty beginning.
