@@ -4,7 +4,7 @@ part of archive
 pub proof fn new_archive_is_sound() { claim Archive {}.is_sound() and Archive {}.is_tidy() }
 
 spec fn Archive.is_sound(self) -> Bool {
-  @tree.is_sound() and every id: Text {
+  @tree.is_sound() and @tree.branches_at_differences() and every id: Text {
     if @uploads.row(id) is some(upload) { @tree.has_node(upload.held) }
   }
 }

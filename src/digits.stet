@@ -39,12 +39,36 @@ pub fn lengths_to_ask(matched: Length, following: Count, file_length: Length) ->
   lengths
 }
 
+// The first multiple of a digit's stride that's past `start`.
+pub fn next_multiple(start: Length, following: Count) -> Int {
+  claim start < result <= start + stride(following) by { cases following }
+
+  (start / stride(following) + 1) * stride(following)
+}
+
+pub spec fn is_landmark(length: Int, start: Length) -> Bool {
+  opaque
+
+  claim if result { start < length }
+
+  any following in 0..max_count { length == next_multiple(start, following) }
+}
+
 // The lengths at which a search can first land among the bytes from `start` to `end`. A search
 // moves from one multiple of a stride to the next, so these are each stride's first multiple there.
 pub fn landmarks(start: Length, end: Length) -> List<Length> {
+  claim every length: Length {
+    result.has(length) == (is_landmark(length, start) and length <= end)
+  }
+
   var lengths = List<Length>()
   for following in 0..max_count {
-    length = (start / stride(following) + 1) * stride(following)
+    invariant every other: Length {
+      lengths.has(other)
+        == (other <= end and any earlier in 0..following { other == next_multiple(start, earlier) })
+    }
+
+    length = next_multiple(start, following)
     if length <= end { lengths.push_unique(length) }
   }
 

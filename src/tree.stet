@@ -30,6 +30,10 @@ PieceIndexes is store.Indexes<Beginning, Piece> {
       @parent.has(key) == ((old @parent).has(key) or key == piece.parent)
     }
 
+    claim every key: Beginning {
+      @landmark.has(key) == ((old @landmark).has(key) or piece.landmarks.has(key))
+    }
+
     @parent.add(piece.parent)
     for landmark in piece.landmarks { @landmark.add_unique(landmark) }
     @size.add_amount("all", node.length - piece.parent.length)
@@ -203,7 +207,7 @@ pub fn Tree.longest_match(self, answers: [Beginning]) -> Match {
 // Makes a match's beginning a node, which can then be extended.
 pub fn Tree.branch_at(edit self, found: Match) -> Beginning {
   claim if (old self).is_sound() and (old self).holds_match(found) {
-    @is_sound() and @keeps_all_of(old self) and @has_node(result) and result == found.beginning
+    @has_grown_from(old self) and @has_node(result) and result == found.beginning
   }
 
   claim if (old self).is_sound() { @has_no_new_leaf(old self) }
@@ -216,7 +220,7 @@ pub fn Tree.branch_at(edit self, found: Match) -> Beginning {
 
 // Returns the node for `from` followed by `bytes`, and stores whichever of them are new.
 pub fn Tree.extend(edit self, from: Beginning, bytes: [u8]) -> Beginning {
-  claim if (old self).is_sound() { @is_sound() and @keeps_all_of(old self) }
+  claim if (old self).is_sound() { @has_grown_from(old self) }
   claim if (old self).is_sound() and (old self).has_node(from) {
     @has_node(result) and @content(result) == (old self).content(from) + bytes
   }
@@ -226,7 +230,8 @@ pub fn Tree.extend(edit self, from: Beginning, bytes: [u8]) -> Beginning {
   var node = from
   while node.length - from.length < bytes.size {
     invariant if (old self).is_sound() { @moves_leaf(old self, from, node) }
-    invariant if (old self).is_sound() { @is_sound() and @keeps_all_of(old self) }
+
+    invariant if (old self).is_sound() { @has_grown_from(old self) }
 
     // The node stands for `from` and the bytes that have been taken so far.
     invariant if (old self).is_sound() and (old self).has_node(from) {
@@ -243,7 +248,7 @@ pub fn Tree.extend(edit self, from: Beginning, bytes: [u8]) -> Beginning {
 
 // Goes down by one piece, which takes at least one of the bytes.
 fn Tree.descend(edit self, node: Beginning, bytes: [u8]) -> Beginning {
-  claim if (old self).is_sound() { @is_sound() and @keeps_all_of(old self) }
+  claim if (old self).is_sound() { @has_grown_from(old self) }
   claim if (old self).is_sound() {
     0 <= result.length - node.length <= bytes.size
       and @has_node(result)
@@ -252,13 +257,33 @@ fn Tree.descend(edit self, node: Beginning, bytes: [u8]) -> Beginning {
 
   claim if (old self).is_sound() { @moves_leaf(old self, node, result) }
 
-  // A piece's first byte is always one of its landmarks.
-  next = Beginning { length: node.length + 1, checksum: @hash_at(node).digest_with(bytes[..1]) }
-  (child, piece) = @pieces.find(it => it.landmark, next)
-    else return @add_piece(node, bytes.first_items(max_piece_size))
-  if piece.parent != node { panic("no two beginnings have the same SHA-256") }
-
+  child =
+    @find_child(node, bytes[0]) else return @add_piece(node, bytes.first_items(max_piece_size))
   @split(child, common_size(@piece_bytes(child), bytes))
+}
+
+// Returns the child whose piece begins with this byte.
+fn Tree.find_child(self, node: Beginning, byte: u8) -> Beginning? {
+  claim if result is some(child) { @parent_of(child) == node }
+  claim if @is_sound() and result is none {
+    every child: Beginning {
+      if @parent_of(child) == node { @first_byte(child) != byte }
+    }
+  }
+
+  next = @beginnings_after(node, [byte], [Length(node.length + 1)])[0]
+  prove if @is_sound() { next.describes(@content(node) + [byte]) }
+  prove every child: Beginning {
+    if @is_sound() and @parent_of(child) == node and @first_byte(child) == byte {
+      @has_landmark(child, next)
+    }
+  } by {
+    first_byte_is_a_landmark(self, child, node, byte, next)
+  }
+
+  (child, piece) = try @pieces.find(it => it.landmark, next)
+  if piece.parent != node { panic("no two beginnings have the same SHA-256") }
+  child
 }
 
 fn common_size(a: [u8], b: [u8]) -> Size {
@@ -272,7 +297,7 @@ fn common_size(a: [u8], b: [u8]) -> Size {
 
 // Returns the node that is `size` bytes into a node's piece, and adds it if it's inside the piece.
 fn Tree.split(edit self, node: Beginning, size: Size) -> Beginning {
-  claim if (old self).is_sound() { @is_sound() and @keeps_all_of(old self) }
+  claim if (old self).is_sound() { @has_grown_from(old self) }
   claim if (old self).is_sound() and (old @pieces).row(node) is some(piece) {
     @has_node(result)
       and result.length == piece.parent.length + size
@@ -303,6 +328,8 @@ fn Tree.add_piece(edit self, parent: Beginning, bytes: [u8]) -> Beginning {
   require not bytes.is_empty()
   claim if (old self).is_sound() { @is_sound() and @keeps_all_of(old self) }
   claim @moves_leaf(old self, parent, result)
+  claim differ_only_at(old self, self, result) and (old self).parent_of(result) is none
+  claim @parent_of(result) == parent and @first_byte(result) == bytes[0]
   claim @has_node(result) and result.length == parent.length + bytes.size
   claim if (old self).is_sound() { @content(result) == (old self).content(parent) + bytes }
 
@@ -320,6 +347,7 @@ fn Tree.new_piece(self, parent: Beginning, bytes: [u8]) -> (Beginning, Piece) {
   claim if @is_sound() {
     result.0.describes(@content(parent) + bytes)
       and is_hash_state_of(result.1.hash_state, @content(parent) + bytes)
+      and result.1.has_landmarks_of(@content(parent) + bytes)
   }
 
   length = Length(parent.length + bytes.size)
@@ -342,6 +370,10 @@ pub fn Tree.is_leaf(self, node: Beginning) -> Bool {
 pub fn Tree.remove_leaf(edit self, leaf: Beginning) -> Beginning {
   proved require @has_leaf(leaf)
   claim @moves_leaf(old self, leaf, result)
+  claim if (old self).is_sound() and (old self).branches_at_differences() {
+    @branches_at_differences()
+  }
+
   claim if (old self).is_sound() {
     every node: Beginning {
       @has_node(node) == ((old self).has_node(node) and node != leaf)

@@ -41,3 +41,43 @@ proof fn one_edit_keeps_content(before: Tree, after: Tree, edited: Beginning) {
     content_is_kept(before, after, edited, node)
   }
 }
+
+// Recordings that begin alike share the bytes of that beginning.
+pub proof fn no_beginning_is_stored_twice(tree: Tree, bytes: [u8], a: Beginning, b: Beginning) {
+  require tree.is_sound(), tree.branches_at_differences()
+  require tree.stores_end_of(a, bytes), tree.stores_end_of(b, bytes)
+  claim a == b
+  decreases bytes.size
+
+  if tree.parent_of(a) is some(above_a) and tree.parent_of(b) is some(above_b) {
+    prove tree.content(above_a) == bytes[..above_a.length]
+    prove tree.content(above_b) == bytes[..above_b.length]
+    if above_a.length < above_b.length {
+      no_beginning_is_stored_twice(tree, bytes[..above_b.length], a, above_b)
+    }
+
+    if above_b.length < above_a.length {
+      no_beginning_is_stored_twice(tree, bytes[..above_a.length], above_a, b)
+    }
+
+    prove above_a == above_b
+    prove tree.first_byte(a) == bytes[above_a.length]
+      and tree.first_byte(b) == bytes[above_b.length]
+  }
+}
+
+proof fn first_byte_is_a_landmark(
+  tree: Tree,
+  child: Beginning,
+  node: Beginning,
+  byte: u8,
+  next: Beginning,
+) {
+  require tree.is_sound(), tree.parent_of(child) == node, tree.first_byte(child) == byte
+  require next.describes(tree.content(node) + [byte])
+  claim tree.has_landmark(child, next)
+
+  prove next.length == digits.next_multiple(node.length, 0)
+  prove digits.is_landmark(next.length, node.length)
+  prove tree.content(child)[..next.length] == tree.content(node) + [byte]
+}

@@ -24,10 +24,39 @@ pub spec fn Tree.is_sound(self) -> Bool {
         and piece.parent.length < node.length
         and node.describes(@content(node))
         and is_hash_state_of(piece.hash_state, @content(node))
+        and piece.has_landmarks_of(@content(node))
     } else {
       @bytes.row(node) is none
     }
   }
+}
+
+spec fn Piece.has_landmarks_of(self, content: [u8]) -> Bool {
+  opaque
+  every mark: Beginning {
+    @landmarks.has(mark)
+      == (digits.is_landmark(mark.length, @parent.length) and mark.is_beginning_of(content))
+  }
+}
+
+spec fn Tree.first_byte(self, node: Beginning) -> u8? { (@bytes.row(node) else []).first() }
+
+// No two children of a node begin with the same byte.
+pub spec fn Tree.branches_at_differences(self) -> Bool {
+  every a: Beginning {
+    every b: Beginning {
+      if @parent_of(a) is some(parent) and @parent_of(b) == parent and a != b {
+        @first_byte(a) != @first_byte(b)
+      }
+    }
+  }
+}
+
+// The way to `node` begins with these bytes, and the last of them is in that node's own piece.
+pub spec fn Tree.stores_end_of(self, node: Beginning, bytes: [u8]) -> Bool {
+  @parent_of(node) is some(parent)
+    and parent.length < bytes.size
+    and bytes.is_prefix_of(@content(node))
 }
 
 // Every node of `before` is still there, with the same content.
@@ -35,6 +64,13 @@ pub spec fn Tree.keeps_all_of(self, before: Tree) -> Bool {
   every node: Beginning {
     if before.has_node(node) { @has_node(node) and @content(node) == before.content(node) }
   }
+}
+
+// What every edit that adds a node has to keep.
+pub spec fn Tree.has_grown_from(self, before: Tree) -> Bool {
+  @is_sound()
+    and @keeps_all_of(before)
+    and (@branches_at_differences() or not before.branches_at_differences())
 }
 
 // ## Leaves, and the room that bytes take
@@ -73,4 +109,8 @@ fn size_of(bytes: List<u8>) -> Int { bytes.size }
 
 pub spec fn Tree.holds_match(self, found: Match) -> Bool {
   @has_node(found.node) and found.beginning.is_beginning_of(@content(found.node))
+}
+
+spec fn Tree.has_landmark(self, node: Beginning, mark: Beginning) -> Bool {
+  @pieces.row(node) is some(piece) and piece.landmarks.has(mark)
 }
