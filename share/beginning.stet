@@ -21,6 +21,10 @@ pub spec fn Beginning.is_beginning_of(self, bytes: [u8]) -> Bool {
   @length <= bytes.size and @describes(bytes[..@length])
 }
 
+pub spec fn are_true(answers: [Beginning], file: [u8]) -> Bool {
+  every answer in answers { answer.is_beginning_of(file) }
+}
+
 pub fn Beginning.of(bytes: [u8]) -> Beginning {
   claim result.describes(bytes)
 

@@ -3,7 +3,7 @@
 // The length of the longest match is found one digit at a time, in base 64, from the highest digit
 // down. A question asks for the checksum at every value that the next digit could have, so the
 // number of questions doesn't depend on how many recordings the server holds.
-import /share/beginning { Length }
+import /share/beginning { Beginning, Length }
 
 const base = 64
 pub const max_count = 6
@@ -73,6 +73,24 @@ pub fn landmarks(start: Length, end: Length) -> List<Length> {
   }
 
   lengths
+}
+
+// Wherever the piece starts that has byte number `end`, one of its landmarks has been asked about.
+pub spec fn lead_to(answers: [Beginning], end: Length) -> Bool {
+  opaque
+  every start: Length {
+    if start < end {
+      any answer in answers { answer.length <= end and is_landmark(answer.length, start) }
+    }
+  }
+}
+
+// `found` is as long as any answer of up to `held` bytes that the others lead to.
+pub spec fn misses_none(answers: [Beginning], held: Length, found: Length) -> Bool {
+  opaque
+  every answer in answers {
+    if answer.length <= held and lead_to(answers, answer.length) { answer.length <= found }
+  }
 }
 
 expect lengths_to_ask(4096, 1, 4300) == [4160, 4224, 4288]

@@ -194,13 +194,50 @@ pub fn Match.empty() -> Match {
 pub fn Tree.longest_match(self, answers: [Beginning]) -> Match {
   claim result.beginning.length == 0 or answers.has(result.beginning)
   claim if @is_sound() { @holds_match(result) }
+  claim @has_none_longer(answers, result)
 
-  (node, piece) = answers.filter_map(answer => @pieces.find(it => it.landmark, answer)).last()
-    else return Match.empty()
-  start = piece.parent.length
-  lengths = answers.map(answer => answer.length).filter(length => start < length <= node.length)
-  stored = @beginnings_after(piece.parent, @piece_bytes(node), lengths)
-  longest = stored.last_where(held => answers.has(held)) else return Match.empty()
+  landing = @deepest_landmark(answers)
+  found = if landing is some(mark) { @longest_in_piece(mark.node, answers) } else { Match.empty() }
+  proof the_match_is_longest(self, answers, landing, found)
+  found
+}
+
+fn Tree.deepest_landmark(self, answers: [Beginning]) -> Match? {
+  claim is_deepest_landmark(self, answers, result)
+
+  var deepest: Match? = none
+  for done, answer in answers {
+    invariant is_deepest_landmark(self, answers[..done], deepest)
+
+    (node, _) = @pieces.find(it => it.landmark, answer) else continue
+    if deepest is some(mark) and mark.beginning.length >= answer.length { continue }
+    deepest = Match { beginning: answer, node }
+  }
+
+  deepest
+}
+
+fn Tree.longest_in_piece(self, node: Beginning, answers: [Beginning]) -> Match {
+  claim result.beginning.length == 0 or answers.has(result.beginning)
+  claim if @is_sound() {
+    @holds_match(result) and is_longest_in_piece(self, node, answers, result)
+  }
+
+  parent = @piece(node).parent
+  lengths =
+    answers.map(answer => answer.length).filter(length => parent.length < length <= node.length)
+  stored = @beginnings_after(parent, @piece_bytes(node), lengths)
+  prove every answer in answers {
+    if @is_sound() and parent.length < answer.length and answer.is_beginning_of(@content(node)) {
+      stored.has(answer)
+    }
+  } by {
+    prove lengths.has(answer.length)
+    if lengths.find(answer.length) is some(index) { prove stored[index] == answer }
+  }
+
+  longest =
+    stored.filter(held => answers.has(held)).max_by(held => held.length) else return Match.empty()
   Match { beginning: longest, node }
 }
 

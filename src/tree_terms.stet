@@ -114,3 +114,40 @@ pub spec fn Tree.holds_match(self, found: Match) -> Bool {
 spec fn Tree.has_landmark(self, node: Beginning, mark: Beginning) -> Bool {
   @pieces.row(node) is some(piece) and piece.landmarks.has(mark)
 }
+
+pub spec fn Tree.holds(self, bytes: [u8]) -> Bool {
+  any node: Beginning { bytes.is_prefix_of(@content(node)) }
+}
+
+// No stored beginning has the SHA-256 of a different beginning of `file`.
+pub spec fn Tree.has_no_collision_with(self, file: [u8]) -> Bool {
+  opaque
+  every node: Beginning {
+    every start: Beginning {
+      if start.is_beginning_of(@content(node)) and start.is_beginning_of(file) {
+        @content(node)[..start.length] == file[..start.length]
+      }
+    }
+  }
+}
+
+// The tree is in order, and has the first `length` bytes of `file`.
+pub spec fn Tree.offers(self, file: [u8], length: Length) -> Bool {
+  opaque
+  @is_sound()
+    and @branches_at_differences()
+    and @has_no_collision_with(file)
+    and length <= file.size
+    and @holds(file[..length])
+}
+
+// If the answers are true, the tree holds no answer of a search that's longer than `found`.
+pub spec fn Tree.has_none_longer(self, answers: [Beginning], found: Match) -> Bool {
+  every file: List<u8> {
+    every held: Length {
+      if @offers(file, held) and beginning.are_true(answers, file) {
+        digits.misses_none(answers, held, found.beginning.length)
+      }
+    }
+  }
+}
