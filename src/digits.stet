@@ -23,15 +23,32 @@ pub table stride(following: Count) -> Int {
 
 // How many of the last `count` digits can be anything but 0, in a number that's at most `limit`.
 pub fn open_count(count: Count, limit: Length) -> Count {
+  claim result == count or (result < count and limit < stride(result))
+
   var open = count
   while open > 0 and stride(open - 1) > limit { open -= 1 }
   open
 }
 
+pub spec fn is_asked(length: Int, matched: Length, following: Count) -> Bool {
+  opaque
+  any digit in 1..base { length == matched + digit * stride(following) }
+}
+
 // The question for one digit, once the higher digits are known to add up to `matched`.
 pub fn lengths_to_ask(matched: Length, following: Count, file_length: Length) -> List<Length> {
+  claim every length: Length {
+    result.has(length) == (is_asked(length, matched, following) and length <= file_length)
+  }
+
   var lengths = List<Length>()
   for digit in 1..base {
+    invariant every other: Length {
+      lengths.has(other)
+        == (other <= file_length
+          and any earlier in 1..digit { other == matched + earlier * stride(following) })
+    }
+
     length = matched + digit * stride(following)
     if length <= file_length { lengths.push(length) }
   }
@@ -41,7 +58,9 @@ pub fn lengths_to_ask(matched: Length, following: Count, file_length: Length) ->
 
 // The first multiple of a digit's stride that's past `start`.
 pub fn next_multiple(start: Length, following: Count) -> Int {
-  claim start < result <= start + stride(following) by { cases following }
+  claim start < result <= start + stride(following) and result % stride(following) == 0 by {
+    cases following
+  }
 
   (start / stride(following) + 1) * stride(following)
 }
@@ -91,6 +110,27 @@ pub spec fn misses_none(answers: [Beginning], held: Length, found: Length) -> Bo
   every answer in answers {
     if answer.length <= held and lead_to(answers, answer.length) { answer.length <= found }
   }
+}
+
+pub proof fn asked_lengths_are_multiples(length: Int, matched: Length, following: Count) {
+  require following < max_count, matched % stride(following) == 0
+  claim is_asked(length, matched, following)
+      == (length % stride(following) == 0
+        and matched < length < matched + stride(following + 1)) by {
+    cases following
+  }
+
+  digit = (length - matched) / stride(following)
+  prove if length % stride(following) == 0 and matched < length < matched + stride(following + 1) {
+    1 <= digit < base and length == matched + digit * stride(following)
+  } by {
+    cases following
+  }
+}
+
+pub proof fn strides_divide(length: Length, larger: Count, smaller: Count) {
+  require smaller <= larger, length % stride(larger) == 0
+  claim length % stride(smaller) == 0 by { cases larger, smaller }
 }
 
 expect lengths_to_ask(4096, 1, 4300) == [4160, 4224, 4288]

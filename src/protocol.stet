@@ -40,6 +40,8 @@ pub fn question(lengths: [Length]) -> Text { "ASK {lengths.map(length => "{lengt
 
 // Pairs each length that was asked about with the caller's checksum for it.
 pub fn parse_answers(line: [u8], lengths: [Length]) -> List<Beginning>? {
+  claim if result is some(answers) { answers.map(answer => answer.length) == lengths }
+
   words = (try line.utf8()).words().list()
   if words.size != 1 + lengths.size or words[0] != "SUMS" { return none }
 

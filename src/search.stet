@@ -4,18 +4,24 @@
 // answers say nothing about the exact byte where the removal stopped. So whoever runs a search
 // keeps a *witness*, which is the latest tree that held the match, and that can answer for the
 // caller.
+part search_proofs
+
 import /share/beginning { Beginning, Length }
 import ./digits
 import ./tree { Match, Tree }
 
 pub type Search {
-  file_length: Length,
+  pub readonly file_length: Length,
   // How many digits of the match's length are still unknown.
   pub readonly open_digits: digits.Count,
   pub readonly answers: List<Beginning>,  // Those up to the match, whose landmark is among them.
   pub readonly best: Match,               // The longest answer that any tree has held.
 }
   claim @best.beginning.length == 0 or @answers.has(@best.beginning)
+  claim every answer in @answers { answer.length <= @best.beginning.length }
+  claim @best.beginning.length <= @file_length
+  claim @best.beginning.length % digits.stride(@open_digits) == 0
+  claim digits.lead_to(@answers, @best.beginning.length)
 
 pub spec fn Search.has_witness(self, witness: Tree) -> Bool {
   witness.is_sound() and witness.holds_match(@best)
@@ -28,7 +34,38 @@ pub spec fn Search.verified_bytes(self, witness: Tree) -> [u8] {
   witness.content(@best.node).first_items(@best.beginning.length)
 }
 
+// The digits that are known so far don't rule out a match of `length` bytes or more.
+pub spec fn Search.can_reach(self, length: Length) -> Bool {
+  length <= @file_length and length < @best.beginning.length + digits.stride(@open_digits)
+}
+
+// It has verified at least the first `length` bytes of `file`, and no bytes that aren't the file's.
+pub spec fn Search.has_found(self, witness: Tree, file: [u8], length: Length) -> Bool {
+  @has_witness(witness)
+    and @verified_bytes(witness).is_prefix_of(file)
+    and length <= @best.beginning.length
+}
+
+pub spec fn Search.asks_for(self, length: Length) -> Bool {
+  @open_digits > 0
+    and length <= @file_length
+    and digits.is_asked(length, @best.beginning.length, @open_digits - 1)
+}
+
+pub spec fn Search.is_answered_by(self, answers: [Beginning]) -> Bool {
+  (every answer in answers { @asks_for(answer.length) }) and every length: Length {
+    if @asks_for(length) {
+      any answer in answers { answer.length == length }
+    }
+  }
+}
+
 pub fn Search.new(file_length: Length) -> Search {
+  claim result.file_length == file_length
+    and result.answers.is_empty()
+    and result.best == Match.empty()
+  claim result.can_reach(file_length)
+
   open_digits = digits.open_count(digits.max_count, file_length)
   Search { file_length, open_digits, answers: [], best: Match.empty() }
 }
@@ -38,7 +75,7 @@ pub fn Search.is_over(self) -> Bool { @open_digits == 0 }
 // The lengths of the beginnings whose checksums it needs next.
 pub fn Search.question(self) -> List<Length> {
   require not @is_over()
-  claim every length in result { length <= @file_length }
+  claim every length: Length { result.has(length) == @asks_for(length) }
 
   digits.lengths_to_ask(@best.beginning.length, @open_digits - 1, @file_length)
 }
@@ -52,15 +89,32 @@ pub fn Search.is_matched_by(self, found: Match) -> Bool {
 // latest tree holds.
 pub fn Search.narrow(edit self, answers: [Beginning], found: Match) {
   require not @is_over()
+  proved require @is_answered_by(answers)
   proved require found.beginning.length == 0 or (@answers + answers).has(found.beginning)
   claim @open_digits < old @open_digits and @file_length == old @file_length
   claim every answer in @answers { (old @answers).has(answer) or answers.has(answer) }
   claim @best == if (old self).is_matched_by(found) { found } else { old @best }
+  claim every held: Length {
+    if (old self).can_reach(held)
+        and digits.misses_none(old @answers + answers, held, found.beginning.length) {
+      @can_reach(held)
+    }
+  } by {
+    no_digit_is_too_low(old self, answers, held, found.beginning.length)
+  }
 
-  if @is_matched_by(found) { @best = found }
-  matched = @best.beginning.length
-  @answers = (@answers + answers).filter(answer => answer.length <= matched)
-  @open_digits = digits.open_count(@open_digits - 1, @file_length - matched)
+  best = if @is_matched_by(found) { found } else { @best }
+  matched = best.beginning.length
+  kept = (@answers + answers).filter(answer => answer.length <= matched)
+  open_digits = digits.open_count(@open_digits - 1, @file_length - matched)
+  proof {
+    prove matched == @best.beginning.length or @asks_for(matched)
+    the_next_digit_is_whole(self, matched)
+    digits.strides_divide(matched, @open_digits - 1, open_digits)
+    answers_lead_to(self, answers, kept, matched)
+  }
+
+  self = Search { file_length: @file_length, open_digits, answers: kept, best }
 }
 
 // Returns as much of the match as the latest tree holds.
@@ -69,6 +123,14 @@ pub fn Search.remaining_match(self, witness: Tree, latest: Tree) -> Match {
   claim if latest.is_sound() { latest.holds_match(result) }
   claim if latest.is_sound() and @has_witness(witness) {
     result.beginning.is_beginning_of(verified)
+  }
+
+  claim every file: List<u8> {
+    every held: Length {
+      if @has_found(witness, file, held) and latest.offers(file, held) {
+        result.beginning.length >= held
+      }
+    }
   }
 
   found = latest.longest_match(@answers)
@@ -82,7 +144,20 @@ pub fn Search.remaining_match(self, witness: Tree, latest: Tree) -> Match {
       every answer in again.answers { answer.is_beginning_of(verified) }
     }
 
+    invariant every file: List<u8> {
+      every held: Length {
+        if @has_found(witness, file, held) and latest.offers(file, held) { again.can_reach(held) }
+      }
+    }
+
     answers = witness.beginnings_of(@best.node, again.question())
+    prove if @has_witness(witness) { beginning.are_true(again.answers + answers, verified) }
+    prove every file: List<u8> {
+      if @has_witness(witness) and verified.is_prefix_of(file) {
+        beginning.are_true(again.answers + answers, file)
+      }
+    }
+
     again.narrow(answers, latest.longest_match(copy again.answers + answers))
   }
 

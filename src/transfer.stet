@@ -48,6 +48,8 @@ fn begin(edit connection: Connection, file: Beginning, label: Str) -> Progress {
 }
 
 fn ask(edit connection: Connection, lengths: [Length]) -> List<Beginning> {
+  claim if succeeds { result.map(answer => answer.length) == lengths }
+
   connection.send(protocol.question(lengths))
   line = tasks.limit_waits(max_answer_time, () => connection.read_line(protocol.max_line_size))
   protocol.parse_answers(line, lengths) else fail Refusal.bad
