@@ -4,7 +4,7 @@ part archive_terms
 
 import server/saved_state
 import server/store
-import /share/beginning { Beginning }
+import /share/beginning { Beginning, Length }
 import /share/refusal { Refusal }
 import ./search { Search }
 import ./tree { Tree }
@@ -68,7 +68,9 @@ pub fn Archive.list(self, after: Str, limit: Size) -> List<(Text, Upload)> {
 // ## Uploading
 
 // How far a connection has got with its upload.
-pub data Progress { id: Text, held: Beginning }
+pub data Progress { id: Text, file: Beginning, held: Beginning }
+
+pub fn Progress.is_finished(self) -> Bool { @held == @file }
 
 // Begins an upload after as much of a search's match as the tree still holds.
 //
@@ -85,6 +87,7 @@ pub fn Archive.begin(
 ) -> Progress {
   spec began = (old self).is_sound() and succeeds
 
+  claim if succeeds { @records(result) and result.file == file }
   claim if began { @is_sound() }
   claim if began and (old self).is_tidy() { @is_tidy() }
 
@@ -93,6 +96,22 @@ pub fn Archive.begin(
   claim if began { result.held.describes(@bytes_of(result.id)) }
   claim if began and search.has_witness(witness) {
     result.held.is_beginning_of(search.verified_bytes(witness))
+  }
+
+  // **Rule 4.** It resumes after all the verified bytes that are still held.
+  claim every whole: List<u8> {
+    every held: Length {
+      if began and search.has_found(witness, whole, held) and (old @tree).offers(whole, held) {
+        result.held.length >= held
+      }
+    }
+  }
+
+  // It's accepted if the verified bytes are the announced file's.
+  claim every whole: List<u8> {
+    if (old self).is_sound() and file.describes(whole) and search.has_found(witness, whole, 0) {
+      succeeds
+    }
   }
 
   // **Rule 1.** It changes no other upload, except to replace tries at the same file.
@@ -138,6 +157,7 @@ fn Archive.remove_overtaken_tries(edit self, file: Beginning, held: Beginning) {
 pub fn Archive.append(edit self, progress: Progress, bytes: [u8], now: Moment) -> Progress {
   spec appended = (old self).is_sound() and succeeds
 
+  claim if succeeds { @records(result) and result.file == progress.file }
   claim if appended { @is_sound() }
   claim if appended and (old self).is_tidy() { @is_tidy() }
 
@@ -158,8 +178,18 @@ pub fn Archive.append(edit self, progress: Progress, bytes: [u8], now: Moment) -
     }
   }
 
+  // The file's next bytes are accepted, and its last ones finish it.
+  claim every whole: List<u8> {
+    if (old self).is_sound()
+        and (old self).records(progress)
+        and progress.file.describes(whole)
+        and ((old self).bytes_of(progress.id) + bytes).is_prefix_of(whole) {
+      succeeds and result.is_finished() == (progress.held.length + bytes.size == whole.size)
+    }
+  }
+
   upload = @uploads.get(progress.id) else fail Refusal.gone
-  if upload.held != progress.held { fail Refusal.gone }
+  if upload.file != progress.file or upload.held != progress.held { fail Refusal.gone }
   if upload.is_finished() { panic("nothing is read for a finished upload") }
 
   held = @tree.extend(upload.held, bytes)
@@ -170,18 +200,18 @@ pub fn Archive.append(edit self, progress: Progress, bytes: [u8], now: Moment) -
 
 // Adds an upload, unless it's a second copy of a finished one. Then it returns the first.
 fn Archive.record(edit self, id: Str, upload: Upload) -> Progress {
-  held = upload.held
-  if held.length >= upload.file.length {
+  (file, held) = (upload.file, upload.held)
+  if held.length >= file.length {
     if not upload.is_finished() { fail Refusal.mismatch }
-    if @find_finished(held) is some(first) { return Progress { id: first, held } }
+    if @find_finished(held) is some(first) { return Progress { id: first, file, held } }
   }
 
   @uploads.insert(id, upload)
-  Progress { id, held }
+  Progress { id, file, held }
 }
 
 fn Archive.find_finished(self, file: Beginning) -> Text? {
-  claim if result is some(id) { @uploads.row(id)?.held == file }
+  claim if result is some(id) { @records(Progress { id, file, held: file }) }
 
   for row in @uploads.all_with_key(it => it.held, file) {
     if row.value().is_finished() { return row.key() }

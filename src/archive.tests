@@ -29,7 +29,11 @@ fn begin_in_both(edit archive: Archive, edit plain: List<PlainUpload>, id: Str, 
 fn append_in_both(edit archive: Archive, edit upload: PlainUpload, size: RunSize) {
   bytes = copy upload.file[upload.held.size..].first_items(size.bytes)
   if bytes.is_empty() { return }
-  _ = archive.append(Progress { id: upload.id, held: Beginning.of(upload.held) }, bytes, now)
+  _ = archive.append(
+    Progress { id: upload.id, file: Beginning.of(upload.file), held: Beginning.of(upload.held) },
+    bytes,
+    now,
+  )
   upload.held.extend(bytes)
 }
 

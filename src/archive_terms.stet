@@ -3,7 +3,7 @@ part of archive
 
 pub proof fn new_archive_is_sound() { claim Archive {}.is_sound() and Archive {}.is_tidy() }
 
-spec fn Archive.is_sound(self) -> Bool {
+pub spec fn Archive.is_sound(self) -> Bool {
   @tree.is_sound() and @tree.branches_at_differences() and every id: Text {
     if @uploads.row(id) is some(upload) { @tree.has_node(upload.held) }
   }
@@ -48,9 +48,18 @@ spec fn Archive.ends_at(self, node: Beginning) -> Bool {
 }
 
 // The bytes that are stored for an upload.
-spec fn Archive.bytes_of(self, id: Str) -> [u8] {
+pub spec fn Archive.bytes_of(self, id: Str) -> [u8] {
   upload = @uploads.row(id) else return []
   @tree.content(upload.held)
+}
+
+// The archive has that upload, just as far along as the connection thinks.
+pub spec fn Archive.records(self, progress: Progress) -> Bool {
+  claim if result and @is_sound() { progress.held.describes(@bytes_of(progress.id)) }
+
+  @uploads.row(progress.id) is some(upload)
+    and upload.file == progress.file
+    and upload.held == progress.held
 }
 
 spec fn Archive.is_unchanged(self, before: Archive, id: Str) -> Bool {

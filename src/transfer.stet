@@ -19,7 +19,7 @@ pub fn upload(edit connection: Connection, file: Beginning, label: Str) {
 
   var progress = begin(edit connection, file, label)
   connection.send("SEND {progress.id} {progress.held.length}\n")
-  while progress.held != file {
+  while not progress.is_finished() {
     size = min(file.length - progress.held.length, tree.max_piece_size)
     progress = receive(edit connection, progress, size)
   }
