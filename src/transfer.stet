@@ -4,20 +4,20 @@ import server/listener { Connection }
 import server/rules
 import server/store
 import /share/beginning { Beginning, Length }
-import /share/refusal { Refusal }
 import ./archive { Archive, Progress, database }
-import ./protocol
+import ./questions
 import ./search { Search }
 import ./tree
 
-// A search keeps an old archive in memory, so a caller can't trickle an answer in for ever.
-const max_answer_time = 2m
-
 pub fn upload(edit connection: Connection, file: Beginning, label: Str) {
   // **Rule 4.** However large the file or the archive is, there are at most six questions.
-  claim ask.calls.size <= 6
+  claim questions.ask.calls.size <= 6
 
-  var progress = begin(edit connection, file, label)
+  (search, witness) = questions.find_match(edit connection, file.length)
+  var progress = database.change(rules.no_caller(), (archive, tx) => {
+    archive.begin(tx.new_id(), file, label, search, witness.tree, tx.now)
+  })
+
   connection.send("SEND {progress.id} {progress.held.length}\n")
   while not progress.is_finished() {
     size = min(file.length - progress.held.length, tree.max_piece_size)
@@ -25,44 +25,6 @@ pub fn upload(edit connection: Connection, file: Beginning, label: Str) {
   }
 
   connection.send("DONE {progress.id}\n")
-}
-
-// Questions the caller, and begins its upload after the longest match.
-fn begin(edit connection: Connection, file: Beginning, label: Str) -> Progress {
-  claim ask.calls.size <= 6
-
-  var search = Search(file.length), witness = Frozen.of(Archive())
-  while not search.is_over() {
-    invariant ask.calls.size + search.open_digits <= 6
-
-    answers = ask(edit connection, search.question())
-    latest = database.state()
-    found = longest_match(latest, copy search.answers + answers)
-    if search.is_matched_by(found) { witness = latest }
-    search.narrow(answers, found)
-  }
-
-  database.change(rules.no_caller(), (archive, tx) => {
-    archive.begin(tx.new_id(), file, label, search, witness.tree, tx.now)
-  })
-}
-
-fn ask(edit connection: Connection, lengths: [Length]) -> List<Beginning> {
-  claim if succeeds { result.map(answer => answer.length) == lengths }
-
-  connection.send(protocol.question(lengths))
-  line = tasks.limit_waits(max_answer_time, () => connection.read_line(protocol.max_line_size))
-  protocol.parse_answers(line, lengths) else fail Refusal.bad
-}
-
-fn longest_match(latest: Frozen<Archive>, answers: [Beginning]) -> tree.Match {
-  claim if succeeds {
-    result.beginning.length == 0 or answers.has(result.beginning)
-  }
-
-  claim if succeeds and latest.tree.is_sound() { latest.tree.holds_match(result) }
-
-  store.read_state(latest, archive => archive.tree.longest_match(answers))
 }
 
 // Reads and saves the next `size` bytes. If the connection ends first, it saves those that came.
