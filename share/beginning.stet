@@ -25,6 +25,11 @@ pub spec fn are_true(answers: [Beginning], file: [u8]) -> Bool {
   every answer in answers { answer.is_beginning_of(file) }
 }
 
+// These are beginnings of `bytes`, and the last is all of them.
+pub spec fn lead_through(path: [Beginning], bytes: [u8]) -> Bool {
+  are_true(path, bytes) and (path.last()?.length else 0) == bytes.size
+}
+
 pub fn Beginning.of(bytes: [u8]) -> Beginning {
   claim result.describes(bytes)
 

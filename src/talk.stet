@@ -7,6 +7,7 @@ import server/listener { Connection }
 import server/rules
 import /share/refusal { Refusal }
 import ./archive { database }
+import ./download
 import ./protocol { Command }
 import ./transfer
 import ./tree
@@ -63,7 +64,7 @@ fn check_token(edit connection: Connection, tokens: config.Tokens) {
 fn run_command(edit connection: Connection, command: Command) {
   match command {
     :upload(file, label) => transfer.upload(edit connection, file, label)
-    :get(id) => transfer.download(edit connection, id)
+    :get(id) => download.send(edit connection, id)
     :remove(id) => connection.send("OK {remove(id)}\n")
     :usage => {
       archive = database.state()

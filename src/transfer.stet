@@ -1,9 +1,8 @@
-// Moves a recording's bytes between a connection and the archive, a piece at a time.
+// Moves a recording's bytes from a connection to the archive, a piece at a time.
 import tasks
 import server/listener { Connection }
 import server/rules
 import server/saved_state { Database }
-import server/store
 import /share/beginning { Beginning, Length }
 import ./archive { Archive, Progress, database }
 import ./questions
@@ -102,30 +101,4 @@ fn save(progress: Progress, bytes: [u8]) -> Progress {
   claim if succeeds { result.file == progress.file and was_saved(result) }
 
   database.change(rules.no_caller(), (archive, tx) => archive.append(progress, bytes, tx.now))
-}
-
-// Sends what the server holds of an upload, even an unfinished one. Each piece is read from the
-// latest state, so that a slow caller doesn't keep an old one alive.
-pub fn download(edit connection: Connection, id: Str) {
-  path = store.read_state(database.state(), archive => archive.tree.path(archive.upload(id).held))
-  connection.send("OK {(path.last() else beginning.empty()).words()}\n")
-
-  var sent: Length = 0
-  for node in path {
-    connection.send(read_or_abort(node, sent))
-    sent = node.length
-  }
-}
-
-// A refusal in the middle of a download would be taken for the recording's bytes. So this ends the
-// connection if the bytes can't be read, or have been removed meanwhile.
-fn read_or_abort(node: Beginning, from: Length) -> List<u8> {
-  bytes = store.read_state(database.state(), archive => {
-    if archive.tree.has(node) { some(archive.tree.read(node, from)) } else { none }
-  }) catch failure {
-    Log.line("the store failed: {failure}")
-    none
-  }
-
-  bytes else fail listener.EndReason.aborted
 }

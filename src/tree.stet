@@ -74,8 +74,15 @@ fn Tree.hash_at(self, node: Beginning) -> Sha256 {
 
 // Returns the nodes on the way from the root to `node`, without the root.
 pub fn Tree.path(self, node: Beginning) -> List<Beginning> {
+  claim if @is_sound() and @has_node(node) { beginning.lead_through(result, @content(node)) }
+
   var nodes = List<Beginning>(), at = node
   while at.length > 0 {
+    invariant (nodes.first() else at) == node
+    invariant if @is_sound() {
+      @content(at).is_prefix_of(@content(node)) and beginning.are_true(nodes, @content(node))
+    }
+
     nodes.push(at)
     at = @piece(at).parent
   }
