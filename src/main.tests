@@ -100,7 +100,18 @@ test "a new server lists no uploads" {
 
 test "nothing is answered without the right token" {
   with_server(() => {
-    first_line = each("LIST", "AUTH wrong", "AUTH ", "")
+    id: Text = if each(false, true) { upload("RIFF....market").id } else { "0".repeat(32) }
+    announcement = "UPLOAD {Beginning.of("RIFF....market").words()}"
+    first_line: Text = each(
+      "LIST",
+      "AUTH wrong",
+      "AUTH ",
+      "",
+      "AUTH {token[..10]}",
+      "USAGE",
+      "GET {id}",
+      announcement,
+    )
     reply = write_bytes("stranger", "{first_line}\nLIST\n", 10s)
     expect reply.bytes() == "ERR denied\n"
     expect reply.is_closed()

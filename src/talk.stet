@@ -5,8 +5,9 @@ import server/auth_throttle
 import server/config
 import server/listener { Connection }
 import server/rules
+import server/saved_state
 import /share/refusal { Refusal }
-import ./archive { database }
+import ./archive { Archive, Removal, database }
 import ./download
 import ./protocol { Command }
 import ./transfer
@@ -24,6 +25,15 @@ pub const options: listener.Options = listener.Options {
 // A refusal closes the connection, so that whatever was sent behind the refused request, such as a
 // recording's bytes, is never run as commands.
 pub fn handle_connection(edit connection: Connection, tokens: config.Tokens) {
+  // Nothing reads or changes the archive until the caller has given one of the tokens.
+  claim before run_command(_, _) {
+    any auth_throttle.verify_token_text(_, _, allowed) returned :valid(_) {
+      identical(allowed, tokens)
+    }
+  }
+
+  claim never uses saved_state.Store except [run_command]
+
   converse(edit connection, tokens) catch e {
     refusal = match e {
       listener.EndReason(reason) => fail reason
@@ -77,6 +87,12 @@ fn run_command(edit connection: Connection, command: Command) {
 // Returns the number of bytes that were freed. A long upload takes many changes, so that other
 // callers' bytes can be saved in between.
 fn remove(id: Str) -> Size {
+  // **Rule 3.** It removes this upload alone, and doesn't return until the last step is saved.
+  claim before Archive.remove(_, removed, _) { removed == id }
+  claim if succeeds {
+    any saved_state.Database<Archive>.change<Removal> returned removal { removal.is_complete }
+  }
+
   var freed_bytes: Size = 0
   loop {
     removal = database.change(rules.no_caller(), (archive, tx) => {
