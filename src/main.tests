@@ -1,93 +1,15 @@
 // These tests run the real server on a simulated network, disk and clock.
-import codec
 import net
-import sha256
 import server/scenarios {
   checkpoint, close, power_loss, send_sigterm, set_disk_fault, start, wait, write_bytes,
 }
 import /share/beginning { Beginning }
+import ./callers {
+  Invitation, announce, answer, answer_all, ask, begin, expect_holds, say, send, sign_in, statuses,
+  token, upload, upload_part, with_server,
+}
 
 with scenarios
-
-const token = "a-token-for-the-tests"
-
-fn with_server(scene: fn()) {
-  scenarios.run(main, settings: ["--listen", "127.0.0.1:8090", "TOKENS=killa:{token}"], scene)
-}
-
-// Sends bytes on the named connection, which stays open, and returns the reply.
-fn send(caller: Str, bytes: [u8]) -> Text { write_bytes(caller, bytes, 10s).bytes().utf8_lossy() }
-
-fn say(caller: Str, line: Str) -> Text { send(caller, "{line}\n").trim_suffix("\n") }
-
-fn sign_in(caller: Str) { expect say(caller, "AUTH {token}") == "OK" }
-
-// The server's invitation to send a file from `offset` on.
-data Invitation { id: Text, offset: Size }
-
-fn announce(caller: Str, file: [u8], label: Str = "") -> Text {
-  sign_in(caller)
-  say(caller, "UPLOAD {Beginning.of(file).words()} {label}")
-}
-
-fn number(word: Str) -> Size { word.to_int() else panic("it isn't a number") }
-
-// Answers a question about `file`, and returns what the server says next.
-fn answer(caller: Str, question: Str, file: [u8]) -> Text {
-  lengths = question.words().list()[1..].map(word => number(word))
-  checksums = lengths.map(length => codec.hex(sha256.sha256(file[..length])))
-  say(caller, "SUMS {checksums.join(" ")}")
-}
-
-// Returns the first reply that isn't a question.
-fn answer_all(caller: Str, first: Str, file: [u8]) -> Text {
-  var reply: Text = first
-  while reply.starts_with("ASK ") { reply = answer(caller, reply, file) }
-  reply
-}
-
-fn Invitation.parse(reply: Str) -> Invitation {
-  ["SEND", id, offset, ..] = reply.words().list() else panic("the upload was refused")
-  Invitation { id, offset: number(offset) }
-}
-
-fn begin(caller: Str, file: [u8], label: Str = "") -> Invitation {
-  Invitation.parse(answer_all(caller, announce(caller, file, label), file))
-}
-
-// Uploads a file that the server doesn't have all of.
-fn upload(file: [u8], label: Str = "") -> Invitation {
-  invitation = begin("uploader", file, label)
-  expect send("uploader", file[invitation.offset..]) == "DONE {invitation.id}\n"
-  close("uploader")
-  invitation
-}
-
-// Uploads a file, and hangs up once the server has `length` bytes of it.
-fn upload_part(file: [u8], length: Size, label: Str = "") -> Invitation {
-  invitation = begin("uploader", file, label)
-  expect send("uploader", file[invitation.offset..length]) == ""
-  close("uploader")
-  wait(1s)
-  invitation
-}
-
-// Runs one command on a new connection.
-fn ask(line: Str) -> Text {
-  sign_in("asker")
-  reply = say("asker", line)
-  close("asker")
-  reply
-}
-
-fn expect_holds(id: Str, text: Str) {
-  expect ask("GET {id}") == "OK {Beginning.of(text).words()}\n{text}"
-}
-
-// Each upload's status and the number of its bytes that are held.
-fn statuses() -> List<Text> {
-  ask("LIST").lines()[1..].map(line => line.words().list()[1..3].join(" "))
-}
 
 // ## Connections
 
