@@ -79,7 +79,9 @@ pub fn ask(line: Str) -> Text {
 }
 
 pub fn expect_holds(id: Str, text: Str) {
-  expect ask("GET {id}") == "OK {Beginning.of(text).words()}\n{text}"
+  sign_in("asker")
+  expect send("asker", "GET {id}\n") == "OK {Beginning.of(text).words()}\n{text}"
+  close("asker")
 }
 
 // Each upload's status and the number of its bytes that are held.

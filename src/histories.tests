@@ -1,0 +1,201 @@
+// Compares the real server with a plain list of uploads. Its callers give false checksums, spoil
+// bytes and break off, and others act in the middle of their questions.
+import codec
+import sha256
+import server/scenarios { close, power_loss, start, wait }
+import ./callers { Invitation, announce, ask, expect_holds, say, send, with_server }
+import ./samples { distinct_bytes, longest_shared }
+
+with scenarios
+
+// There are few of these, so that callers often meet at the same byte.
+table Place  | offset: Size {
+  first      | 0
+  early      | 70
+  under_4096 | 4095
+  at_4096    | 4096
+  middle     | 4500
+  late       | 8300
+  last       | 8999
+  nowhere    | 10_000
+}
+
+type File = market | extended | shortened | harvest
+
+// A caller answers truly, or about a file with one other byte, or with every third checksum wrong.
+type Answers = truthful | of_another(Place) | garbled
+
+data Try { file: File, answers: Answers, spoils: Place?, stops: Place }
+type Event = upload(Try) | remove(pick: u8)
+type Events = List<Event> where it.size <= 2
+
+// A file takes up to three answers, and then its bytes.
+type Message = u8 where it <= 3
+
+data Step { attempt: Try, meanwhile: Events, before_message: Message }
+type Steps = List<Step> where it.size <= 8
+
+data PlainUpload { id: Text, file: Text, held: Text }
+data Plain { uploads: List<PlainUpload> = [] }
+
+fn spoiled(text: Str, place: Place?) -> Text {
+  at = place?.offset else text.size
+  if at < text.size { "{text[..at]}?{text[at + 1..]}" } else { text }
+}
+
+fn File.contents(self) -> Text {
+  market = "allillanchu ".repeat(750)
+  match self {
+    :market => market
+    :extended => "{market}paqarin"
+    :shortened => market[..4096]
+    :harvest => "{market[..4400]}harvest"
+  }
+}
+
+// ## The plain list
+
+fn Plain.held(self) -> List<List<u8>> { @uploads.map(upload => copy upload.held.bytes) }
+
+// Returns the id that the upload is listed under.
+fn Plain.add(edit self, added: PlainUpload) -> Text {
+  @uploads.retain(upload => {
+    upload.file != added.file
+      or upload.held == upload.file
+      or not added.held.starts_with(upload.held)
+  })
+
+  twin = @uploads.first_where(upload => upload.file == added.file and upload.held == added.held)
+  if twin is some(finished) { return finished.id }
+  @uploads.push(added)
+  added.id
+}
+
+fn Plain.expect_same_as_server(self) {
+  listed = ask("LIST").lines()[1..].map(line => line.words().list()[..3].join(" "))
+  expect listed
+    == @uploads
+      .map(upload => {
+        status = if upload.held == upload.file { "finished" } else { "unfinished" }
+        "{upload.id} {status} {upload.held.size}"
+      })
+      .sorted()
+
+  expect ask("USAGE") == "OK {@uploads.size} {distinct_bytes(@held())}"
+  for upload in @uploads { expect_holds(upload.id, upload.held) }
+}
+
+// ## What callers do, to both the server and the list
+
+fn Plain.remove(edit self, pick: u8) {
+  if @uploads.is_empty() { return }
+  index = @uploads.size - 1 - pick % @uploads.size
+  reply = ask("REMOVE {@uploads[index].id}")
+  if @uploads[index].held == @uploads[index].file {
+    expect reply == "ERR finished"
+  } else {
+    stored_before = distinct_bytes(@held())
+    @uploads.remove(index)
+    expect reply == "OK {stored_before - distinct_bytes(@held())}"
+  }
+}
+
+// Returns the longest beginning of `file` that was held all through the events.
+fn Plain.interrupt(edit self, events: [Event], file: Str) -> Size {
+  var always_held = longest_shared(file, @held())
+  for event in events {
+    match event {
+      :upload(attempt) => @upload("other", Step { attempt, meanwhile: [], before_message: 0 })
+      :remove(pick) => @remove(pick)
+    }
+
+    always_held = min(always_held, longest_shared(file, @held()))
+  }
+
+  always_held
+}
+
+// Answers the questions, and returns the upload if it has begun and needs more bytes.
+fn Plain.begin(edit self, caller: Str, step: Step) -> PlainUpload? {
+  file = step.attempt.file.contents()
+  claimed = if step.attempt.answers is :of_another(place) { spoiled(file, place) } else { file }
+  is_garbled = step.attempt.answers is :garbled
+
+  var reply = announce(caller, file), questions = 0
+  var always_held = longest_shared(claimed, @held()), longest_true_answer = 0
+  while reply.starts_with("ASK ") {
+    if questions == step.before_message { always_held = @interrupt(step.meanwhile, claimed) }
+    var line = "SUMS"
+    for index, word in reply.words().list()[1..] {
+      length = word.to_int() else panic("a question lists numbers")
+      is_false = is_garbled and index % 3 == 1
+      if not is_false { longest_true_answer = max(longest_true_answer, length) }
+      line.add(" {codec.hex(sha256.sha256(claimed[..if is_false { length - 1 } else { length }]))}")
+    }
+
+    reply = say(caller, line)
+    questions += 1
+  }
+
+  if reply == "ERR mismatch" {
+    expect claimed != file and longest_shared(claimed, @held()) == file.size
+    return none
+  }
+
+  Invitation { id, offset } = Invitation.parse(reply)
+  expect offset <= min(longest_true_answer, longest_shared(claimed, @held()))
+  expect is_garbled or offset >= always_held
+
+  begun = PlainUpload { id, file, held: claimed[..offset] }
+  expect @add(begun) == id
+  expect reply.ends_with("\nDONE {id}") == (begun.held == file)
+  if begun.held == file { none } else { begun }
+}
+
+fn Plain.send_bytes(edit self, caller: Str, begun: PlainUpload, attempt: Try) {
+  offset = begun.held.size
+  end = attempt.stops.offset.clamp(offset, begun.file.size)
+  bytes = copy spoiled(begun.file, attempt.spoils)[offset..end]
+  held = "{begun.held}{bytes}"
+  reply = send(caller, bytes)
+
+  index = @uploads.find_where(upload => upload.id == begun.id) else {
+    expect reply == if end == begun.file.size { "ERR gone\n" } else { "" }
+    return
+  }
+
+  if end < begun.file.size {
+    expect reply == ""
+    @uploads[index].held = held
+  } else if held == begun.file {
+    @uploads.remove(index)
+    id = @add(PlainUpload { ..begun, held })
+    expect reply == "DONE {id}\n"
+  } else {
+    expect reply == "ERR mismatch\n"
+  }
+}
+
+fn Plain.upload(edit self, caller: Str, step: Step) {
+  if @begin(caller, step) is some(begun) {
+    if step.before_message == 3 { _ = @interrupt(step.meanwhile, begun.file) }
+    @send_bytes(caller, begun, step.attempt)
+  }
+
+  close(caller)
+  wait(1s)
+}
+
+test "the server agrees with a plain list, whatever its callers do" (steps: Steps) {
+  with_server(() => {
+    var plain = Plain {}
+    for step in steps {
+      plain.upload("caller", step)
+      plain.expect_same_as_server()
+    }
+
+    power_loss()
+    start([])
+    plain.expect_same_as_server()
+  })
+}
