@@ -194,6 +194,10 @@ pub fn Archive.append(edit self, progress: Progress, bytes: [u8], now: Moment) -
 
   held = @tree.extend(upload.held, bytes)
   @uploads.remove(progress.id)
+
+  // The node that this upload ended at now has a child, or else is `held`.
+  prove if (old self).is_sound() and (old self).is_tidy() { @is_tidy_but_for(held) }
+
   if held == upload.file { @remove_overtaken_tries(upload.file, held) }
   @record(progress.id, Upload { ..upload, held, active_at: now })
 }
@@ -249,12 +253,8 @@ pub fn Archive.remove(edit self, id: Str, max_pieces: Size) -> Removal {
   @uploads.remove(id)
 
   var held = upload.held
-  for _removed in 0..max_pieces {
+  for _ in 0..max_pieces {
     invariant if (old self).is_tidy() { @is_tidy_but_for(held) }
-    invariant if (old self).is_sound() {
-      upload.held.length - held.length == (old @tree).bytes_on_disk() - @tree.bytes_on_disk()
-        and upload.held.length - held.length >= _removed
-    }
 
     invariant if (old self).is_sound() {
       @is_sound() and @tree.has_node(held) and (old @tree).keeps_all_of(@tree)

@@ -43,12 +43,6 @@ pub fn lengths_to_ask(matched: Length, following: Count, file_length: Length) ->
 
   var lengths = List<Length>()
   for digit in 1..base {
-    invariant every other: Length {
-      lengths.has(other)
-        == (other <= file_length
-          and any earlier in 1..digit { other == matched + earlier * stride(following) })
-    }
-
     length = matched + digit * stride(following)
     if length <= file_length { lengths.push(length) }
   }
@@ -58,9 +52,7 @@ pub fn lengths_to_ask(matched: Length, following: Count, file_length: Length) ->
 
 // The first multiple of a digit's stride that's past `start`.
 pub fn next_multiple(start: Length, following: Count) -> Int {
-  claim start < result <= start + stride(following) and result % stride(following) == 0 by {
-    cases following
-  }
+  claim start < result <= start + stride(following) and result % stride(following) == 0
 
   (start / stride(following) + 1) * stride(following)
 }
@@ -82,11 +74,6 @@ pub fn landmarks(start: Length, end: Length) -> List<Length> {
 
   var lengths = List<Length>()
   for following in 0..max_count {
-    invariant every other: Length {
-      lengths.has(other)
-        == (other <= end and any earlier in 0..following { other == next_multiple(start, earlier) })
-    }
-
     length = next_multiple(start, following)
     if length <= end { lengths.push_unique(length) }
   }
@@ -115,22 +102,12 @@ pub spec fn misses_none(answers: [Beginning], held: Length, found: Length) -> Bo
 pub proof fn asked_lengths_are_multiples(length: Int, matched: Length, following: Count) {
   require following < max_count, matched % stride(following) == 0
   claim is_asked(length, matched, following)
-      == (length % stride(following) == 0
-        and matched < length < matched + stride(following + 1)) by {
-    cases following
-  }
+    == (length % stride(following) == 0 and matched < length < matched + stride(following + 1))
 
   digit = (length - matched) / stride(following)
   prove if length % stride(following) == 0 and matched < length < matched + stride(following + 1) {
     1 <= digit < base and length == matched + digit * stride(following)
-  } by {
-    cases following
   }
-}
-
-pub proof fn strides_divide(length: Length, larger: Count, smaller: Count) {
-  require smaller <= larger, length % stride(larger) == 0
-  claim length % stride(smaller) == 0 by { cases larger, smaller }
 }
 
 expect lengths_to_ask(4096, 1, 4300) == [4160, 4224, 4288]

@@ -108,9 +108,7 @@ pub fn Search.narrow(edit self, answers: [Beginning], found: Match) {
   kept = (@answers + answers).filter(answer => answer.length <= matched)
   open_digits = digits.open_count(@open_digits - 1, @file_length - matched)
   proof {
-    prove matched == @best.beginning.length or @asks_for(matched)
     the_next_digit_is_whole(self, matched)
-    digits.strides_divide(matched, @open_digits - 1, open_digits)
     answers_lead_to(self, answers, kept, matched)
   }
 

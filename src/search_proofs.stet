@@ -11,7 +11,6 @@ proof fn the_next_digit_is_whole(search: Search, length: Length) {
   claim search.asks_for(length)
     == (length % stride == 0 and matched < length and search.can_reach(length))
 
-  digits.strides_divide(matched, search.open_digits, search.open_digits - 1)
   digits.asked_lengths_are_multiples(length, matched, search.open_digits - 1)
 }
 
@@ -54,14 +53,9 @@ proof fn no_digit_is_too_low(search: Search, answers: [Beginning], held: Length,
   claim held < max(search.best.beginning.length, found) + stride
 
   rounded = held - held % stride
-  prove rounded % stride == 0 and 0 <= rounded <= held < rounded + stride by {
-    cases search.open_digits
-  }
 
   if rounded > search.best.beginning.length {
     the_next_digit_is_whole(search, rounded)
     answers_lead_to(search, answers, search.answers + answers, rounded)
-    prove any answer in search.answers + answers { answer.length == rounded }
-    unfold digits.misses_none(search.answers + answers, held, found)
   }
 }

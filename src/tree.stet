@@ -97,7 +97,6 @@ pub fn Tree.begins_with(self, node: Beginning, start: Beginning) -> Bool {
 
   var at = node
   while at.length > start.length {
-    invariant at == node or not @has_leaf(at)
     invariant if @is_sound() { @content(at).is_prefix_of(@content(node)) }
 
     at = @piece(at).parent
@@ -176,11 +175,7 @@ fn Tree.node_with_byte(self, node: Beginning, length: Length) -> Beginning {
   claim if @is_sound() { @content(result).is_prefix_of(@content(node)) }
 
   var at = node
-  while @piece(at).parent.length >= length {
-    invariant if @is_sound() { @content(at).is_prefix_of(@content(node)) }
-
-    at = @piece(at).parent
-  }
+  while @piece(at).parent.length >= length { at = @piece(at).parent }
 
   at
 }
@@ -238,9 +233,6 @@ fn Tree.longest_in_piece(self, node: Beginning, answers: [Beginning]) -> Match {
     if @is_sound() and parent.length < answer.length and answer.is_beginning_of(@content(node)) {
       stored.has(answer)
     }
-  } by {
-    prove lengths.has(answer.length)
-    if lengths.find(answer.length) is some(index) { prove stored[index] == answer }
   }
 
   longest =
@@ -273,8 +265,6 @@ pub fn Tree.extend(edit self, from: Beginning, bytes: [u8]) -> Beginning {
 
   var node = from
   while node.length - from.length < bytes.size {
-    invariant if (old self).is_sound() { @moves_leaf(old self, from, node) }
-
     invariant if (old self).is_sound() { @has_grown_from(old self) }
 
     // The node stands for `from` and the bytes that have been taken so far.
@@ -321,8 +311,6 @@ fn Tree.find_child(self, node: Beginning, byte: u8) -> Beginning? {
     if @is_sound() and @parent_of(child) == node and @first_byte(child) == byte {
       @has_landmark(child, next)
     }
-  } by {
-    first_byte_is_a_landmark(self, child, node, byte, next)
   }
 
   (child, piece) = try @pieces.find(it => it.landmark, next)

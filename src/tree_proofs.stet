@@ -50,8 +50,6 @@ pub proof fn no_beginning_is_stored_twice(tree: Tree, bytes: [u8], a: Beginning,
   decreases bytes.size
 
   if tree.parent_of(a) is some(above_a) and tree.parent_of(b) is some(above_b) {
-    prove tree.content(above_a) == bytes[..above_a.length]
-    prove tree.content(above_b) == bytes[..above_b.length]
     if above_a.length < above_b.length {
       no_beginning_is_stored_twice(tree, bytes[..above_b.length], a, above_b)
     }
@@ -60,26 +58,9 @@ pub proof fn no_beginning_is_stored_twice(tree: Tree, bytes: [u8], a: Beginning,
       no_beginning_is_stored_twice(tree, bytes[..above_a.length], above_a, b)
     }
 
-    prove above_a == above_b
-    prove tree.first_byte(a) == bytes[above_a.length]
-      and tree.first_byte(b) == bytes[above_b.length]
+    // So they have the same parent, and their pieces begin with the same byte.
+    prove above_a == above_b and tree.first_byte(a) == tree.first_byte(b)
   }
-}
-
-proof fn first_byte_is_a_landmark(
-  tree: Tree,
-  child: Beginning,
-  node: Beginning,
-  byte: u8,
-  next: Beginning,
-) {
-  require tree.is_sound(), tree.parent_of(child) == node, tree.first_byte(child) == byte
-  require next.describes(tree.content(node) + [byte])
-  claim tree.has_landmark(child, next)
-
-  prove next.length == digits.next_multiple(node.length, 0)
-  prove digits.is_landmark(next.length, node.length)
-  prove tree.content(child)[..next.length] == tree.content(node) + [byte]
 }
 
 // ## The longest match
@@ -119,8 +100,6 @@ proof fn some_piece_has_the_end(tree: Tree, node: Beginning, bytes: [u8]) {
 
   if tree.parent_of(node) is some(parent) and parent.length >= bytes.size {
     some_piece_has_the_end(tree, parent, bytes)
-  } else {
-    prove tree.stores_end_of(node, bytes)
   }
 }
 
@@ -159,15 +138,11 @@ proof fn the_landing_is_deep_enough(
     ) is some(passed) {
       prove tree.content(last)[..passed.length] == file[..passed.length]
       landmarks_are_exact(tree, last, passed)
-      prove tree.has_landmark(last, passed)
     }
-
-    prove landing is some(mark) and parent.length < mark.beginning.length
   }
 
   if landing is some(mark) and mark.beginning.length <= wanted {
     landmarks_are_exact(tree, mark.node, mark.beginning)
-    prove tree.content(mark.node)[..mark.beginning.length] == file[..mark.beginning.length]
     no_beginning_is_stored_twice(tree, file[..mark.beginning.length], mark.node, last)
   }
 }
@@ -188,7 +163,6 @@ proof fn no_answer_is_missed(
   require answers.has(answer), 0 < answer.length <= held, digits.lead_to(answers, answer.length)
   claim answer.length <= found.beginning.length
 
-  unfold tree.offers(file, held)
   wanted = file[..answer.length]
   prove every node: Beginning {
     if file[..held].is_prefix_of(tree.content(node)) {
@@ -202,7 +176,6 @@ proof fn no_answer_is_missed(
     if tree.stores_end_of(last, wanted) { answer.length <= found.beginning.length }
   } by {
     the_landing_is_deep_enough(tree, answers, landing, file, answer.length, last)
-    prove answer.is_beginning_of(tree.content(last))
     if landing is some(mark) { landmarks_are_exact(tree, mark.node, mark.beginning) }
   }
 }
@@ -222,7 +195,6 @@ proof fn the_match_is_longest(tree: Tree, answers: [Beginning], landing: Match?,
       }
     }
   } by {
-    prove tree.is_sound()
     prove every answer in answers {
       if answer.length <= held and digits.lead_to(answers, answer.length) {
         answer.length <= found.beginning.length
