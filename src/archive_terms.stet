@@ -74,3 +74,8 @@ spec fn Archive.has_replaced(self, before: Archive, id: Str, file: Beginning, by
     and upload.held != file
     and before.bytes_of(id).is_prefix_of(bytes)
 }
+
+// This is the state that the store last handed out.
+pub spec fn is_latest(archive: Frozen<Archive>) -> Bool {
+  last saved_state.Database<Archive>.state returned latest and identical(latest, archive)
+}

@@ -2,7 +2,7 @@
 import server/listener { Connection }
 import server/store
 import /share/beginning { Beginning, Length }
-import ./archive { Archive, database }
+import ./archive { Archive, database, is_latest }
 
 // Sends what the server holds of an upload, even an unfinished one.
 pub fn send(edit connection: Connection, id: Str) {
@@ -13,6 +13,7 @@ pub fn send(edit connection: Connection, id: Str) {
     }
   }
 
+  claim before find_path(searched, _) { is_latest(searched) }
   claim if succeeds { send_path returned _ and send_path.calls.size == 1 }
 
   send_path(edit connection, find_path(database.state(), id))

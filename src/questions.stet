@@ -4,7 +4,7 @@ import server/listener { Connection }
 import server/store
 import /share/beginning { Beginning, Length }
 import /share/refusal { Refusal }
-import ./archive { Archive, database }
+import ./archive { Archive, database, is_latest }
 import ./protocol
 import ./search { Search }
 import ./tree
@@ -15,6 +15,7 @@ const max_answer_time = 2m
 // Questions the caller, and returns the finished search and its witness.
 pub fn find_match(edit connection: Connection, file_length: Length) -> (Search, Frozen<Archive>) {
   claim ask.calls.size <= 6
+  claim before longest_match(searched, _) { is_latest(searched) }
 
   // **Rule 2.** The verified bytes were stored, and have a checksum that the caller gave.
   claim if succeeds and result.0.best.beginning.length > 0 { was_answered(result.0.best.beginning) }

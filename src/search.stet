@@ -14,7 +14,7 @@ pub type Search {
   pub readonly file_length: Length,
   // How many digits of the match's length are still unknown.
   pub readonly open_digits: digits.Count,
-  pub readonly answers: List<Beginning>,  // Those up to the match, whose landmark is among them.
+  pub readonly answers: List<Beginning>,  // Those up to the match. One is a landmark of its piece.
   pub readonly best: Match,               // The longest answer that any tree has held.
 }
   claim @best.beginning.length == 0 or @answers.has(@best.beginning)
