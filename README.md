@@ -50,24 +50,50 @@ A refusal is `ERR reason`, and closes the connection. share/refusal.stet lists t
 - **src/digits.stet** chooses the questions. Each finds one base-64 digit of the match's length, across all branches at once.
 - **src/search.stet** looks for the answers in the tree. If the match is removed during the questions, it finds what's left of it by questioning an earlier version of the tree in the caller's place.
 - **src/archive.stet** has the uploads, each of which points to a node of the tree, and the claims about them.
-- **src/talk.stet**, **transfer.stet** and **protocol.stet** handle a connection, and **src/client/** is the client.
+- **src/talk.stet** and **protocol.stet** handle a connection. **questions.stet** and **transfer.stet** take an upload, and **download.stet** sends one back.
+- **src/client/** is the client.
+
+The files that end in `_terms` define the words that claims use, and those that end in `_proofs` have lemmas.
 
 ## What's proved
 
-These are about the changes that the server saves, and take the store library's word for its tables.
-
-- Continuing an upload adds exactly the given bytes to it.
+Recordings stay apart:
+- Continuing an upload adds exactly the bytes that were read from its connection.
 - Beginning or continuing an upload changes no other, except that it may replace unfinished ones that announced the same length and checksum. It then has all of their bytes.
-- An upload resumes at 0, or else after stored bytes whose SHA-256 the caller gave for exactly that length.
-- Removing an upload leaves every other upload with all of its bytes.
-- The checksum that decides whether an upload is finished is that of its stored bytes.
 - A finished upload's record is never changed or removed. This is also checked on every change.
-- An upload takes at most six questions.
+
+Resuming:
+- Whatever a caller answers, its upload resumes at 0, or else after stored bytes whose SHA-256 it gave, or after a beginning of those.
+- If its answers are true, the upload resumes after every beginning of the file that the server held from the first question until `SEND`, whatever was added or removed meanwhile.
+- That takes at most six questions.
+- The archive accepts an upload whose answers were true, and then the file's next bytes, unless the upload has been removed or replaced. The file's last bytes finish it.
+
+Removing:
+- Every other upload keeps all of its bytes.
+- Every stored byte belongs to some upload, even between the steps of a long removal, and no beginning is stored twice. So a removal frees all that no other upload uses.
+- Any unfinished upload can be removed, and each step reports exactly what it freed.
+
+On the connection:
+- No command is run, and the archive isn't read, until the library has accepted the caller's token.
+- `SEND` has the id of the upload that was just saved, and the number of bytes that it has.
+- `DONE` has the id of a saved, finished upload whose stored bytes have the announced length and checksum.
+- `GET` sends the length and the checksum of the upload's stored bytes, and then just those bytes, in order. It sends all of them unless the connection is ended.
+
+Where the proofs stop:
+- They take the libraries' word for the store's tables, its saving and the socket. The store may still refuse a change, as when the disk is full.
+- Wherever a checksum stands for bytes, they suppose that no stored beginning has the SHA-256 of a different beginning of that file.
+- They're about a sound archive. A new one is sound and every change keeps it so, but nothing checks the data on disk for that.
+- They don't rule out a panic, which ends that connection and discards its change, or a loop that never ends.
+- Each step of an upload has its own claims, which fit those of the next. No one claim spans a whole connection.
 
 ## What's only tested
 
-- The match is the longest one, no beginning is stored twice, and a removal frees all that no other upload uses. These are compared with a plain list of files, on generated recordings.
-- Honest uploads are accepted, and the protocol, downloads and client pass on the right bytes and checksums.
+- Commands and checksums are parsed correctly and reach the right handler, and an honest upload gets all the way to `DONE`.
+- Every try that an upload has overtaken is replaced, and a finished file is listed once.
+- The replies to `LIST` and `USAGE`, the total in the reply to `REMOVE`, and each refusal's reason.
+- The client.
 - What was confirmed survives crashes, power cuts and failing disks, and callers who act at once don't disturb each other.
 
-test/run.sh runs the built programs on 100 MB files. The largest that has been tried, by hand, is 8 GB, which went up at about 100 MB/s with the server under 100 MB of memory.
+src/histories.tests compares the whole server with a plain list of files. Its generated callers give false checksums, spoil bytes, break off, and upload or remove things in the middle of each other's questions.
+
+test/run.sh runs the built programs on 100 MB files. The largest that has been tried, by hand, is 8 GB, which went up at about 100 MB/s with the server under 100 MB of memory. A caller that stalls in its questions, after a match, keeps an earlier version of the archive in memory until it answers or times out. Twenty of those, spread over 740 MB of other uploads, took about 13 MB each.
