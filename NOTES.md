@@ -20,6 +20,7 @@
 - Bytes are saved every 256 KiB, and when a connection ends. A crash loses only those since the last save.
 - If an upload's bytes turn out not to have the announced checksum, its last 256 KiB or less aren't saved, and it stays unfinished.
 - In rule 4, "already holds" means from the first question until `SEND`, whatever else is removed meanwhile. Bytes that another caller adds during the questions may be asked for again, and are stored once.
+- If a caller's match is removed during its questions, and another upload also branches off just where that removal stops, the server needs the removed bytes to find the resume point. The store may keep those for only seconds. After that the caller gets `ERR down`, and sending the file again resumes at the right byte.
 - An unfinished upload can be removed while it's being sent, which ends that connection, or fetched, which may cut the download off.
 - A long removal goes backward in steps. If it's interrupted, a shorter unfinished upload remains, and if another caller resumes or removes that upload meanwhile, it ends with `ERR missing`.
 - Freed bytes leave the disk a little later, when the store merges its files.

@@ -48,7 +48,7 @@ A refusal is `ERR reason`, and closes the connection. share/refusal.stet lists t
 
 - **src/tree.stet** keeps the bytes on disk, in a tree that branches at the byte where recordings first differ.
 - **src/digits.stet** chooses the questions. Each finds one base-64 digit of the match's length, across all branches at once.
-- **src/search.stet** looks for the answers in the tree. If the match is removed during the questions, it finds what's left of it by questioning an earlier version of the tree in the caller's place.
+- **src/search.stet** looks for the answers in the tree. If the match is removed during the questions, it finds what's left of it from an earlier version of the tree, without asking the caller again.
 - **src/archive.stet** has the uploads, each of which points to a node of the tree, and the claims about them.
 - **src/talk.stet** and **protocol.stet** handle a connection. **questions.stet** and **transfer.stet** take an upload, and **download.stet** sends one back.
 - **src/client/** is the client.
@@ -80,7 +80,7 @@ On the connection:
 - `GET` sends the length and the checksum of the upload's stored bytes, and then just those bytes, in order. It sends all of them unless the connection is ended.
 
 Where the proofs stop:
-- They take the libraries' word for the store's tables, its saving and the socket. The store may still refuse a change, as when the disk is full.
+- They take the libraries' word for the store's tables, its saving and the socket. The store may still refuse a change, as when the disk is full, or in the rare race where NOTES.md says that a caller gets `ERR down`.
 - Wherever a checksum stands for bytes, they suppose that no stored beginning has the SHA-256 of a different beginning of that file.
 - They're about a sound archive. A new one is sound and every change keeps it so, but nothing checks the data on disk for that.
 - They don't rule out a panic, which ends that connection and discards its change, or a loop that never ends.
@@ -96,4 +96,4 @@ Where the proofs stop:
 
 src/histories.tests compares the whole server with a plain list of files. Its generated callers give false checksums, spoil bytes, break off, and upload or remove things in the middle of each other's questions.
 
-test/run.sh runs the built programs on 100 MB files. The largest that has been tried, by hand, is 8 GB, which went up at about 100 MB/s with the server under 100 MB of memory. A caller that stalls in its questions, after a match, keeps an earlier version of the archive in memory until it answers or times out. Twenty of those, spread over 740 MB of other uploads, took about 13 MB each.
+test/run.sh runs the built programs on 100 MB files, and slow/slow_caller.sh, which the gate doesn't run, has a very slow caller's match removed. The largest file that has been tried, by hand, is 8 GB, which went up at about 100 MB/s with the server under 100 MB of memory. A caller that stalls in its questions, after a match, keeps an earlier version of the archive in memory until it answers or times out. Twenty of those, spread over 740 MB of other uploads, took about 13 MB each.

@@ -133,7 +133,10 @@ pub fn Search.remaining_match(self, witness: Tree, latest: Tree) -> Match {
 
   found = latest.longest_match(@answers)
   if found.beginning == @best.beginning { return found }
+  if latest.cut_short(@best, witness) is some(cut) { return cut }
 
+  // Someone has also branched off in the piece where the removal stopped, or sent it again. Only
+  // this needs the witness's bytes. If the store has given them up, it refuses the change.
   var again = Search(@best.beginning.length)
   while not again.is_over() {
     invariant again.file_length == @best.beginning.length

@@ -1,5 +1,5 @@
 import /share/beginning { empty }
-import ./samples { Runs, distinct_bytes, recording }
+import ./samples { Runs, distinct_bytes, recording, search_for }
 
 type Recordings = List<Runs> where it.size <= 5
 
@@ -48,4 +48,16 @@ test "a false answer doesn't count, even if it's the checksum of other stored by
 
   expect tree.branch_at(tree.longest_match([false_answer])) == empty()
   expect tree.branch_at(tree.longest_match([Beginning.of("m"), false_answer])) == Beginning.of("m")
+}
+
+test "after a removal, what's left of a match is found without the earlier tree's bytes" {
+  var latest = Tree()
+  ends = ["RIFF", "RIFF....", "RIFF....market"].map(bytes => latest.extend(empty(), bytes))
+  search = search_for("RIFF....marriage", latest)
+  var witness = copy latest
+  witness.bytes.clear()
+
+  var left = empty()
+  for end in reverse ends.last_items(each(1..=3)) { left = latest.remove_leaf(end) }
+  expect search.remaining_match(witness, latest).beginning == left
 }

@@ -1,0 +1,46 @@
+# What the scripts that run the built programs share. They need PROGRAM, BIN and PORT.
+set -e
+trap 'kill "$server" 2> /dev/null || true' EXIT
+
+export TOKEN=a-token-for-the-tests SERVER=127.0.0.1:$PORT
+
+client() { "$BIN/client" "$@"; }
+
+# Exits with an error unless the text $1 matches the pattern $2.
+expect() { [[ $1 == $2 ]] || { echo "expected '$2', but got '$1'" >&2; exit 1; }; }
+
+start_server() {
+  : > ready
+  TOKENS=killa:$TOKEN "$PROGRAM" --listen "$SERVER" --data data > ready 2>> server.log &
+  server=$!
+  for _ in $(seq 600); do
+    [ -s ready ] && return
+    sleep 0.1
+  done
+  cat server.log
+  exit 1
+}
+
+# Uploads the first $2 bytes of the file $1, and hangs up. Before each answer, it calls any
+# function $3 with the question's number.
+upload_part() {
+  exec 3<> "/dev/tcp/127.0.0.1/$PORT"
+  echo "AUTH $TOKEN" >&3
+  read -r reply <&3
+  echo "UPLOAD $(wc -c < "$1") $(sha256sum < "$1" | cut -c -64)" >&3
+  questions=0
+  while read -r reply words <&3 && [ "$reply" = ASK ]; do
+    "${3:-true}" $((++questions))
+    echo SUMS $(for n in $words; do head -c "$n" "$1" | sha256sum | cut -c -64; done) >&3
+  done
+  expect "$reply" SEND
+  read -r id offset <<< "$words"
+  head -c "$2" "$1" | tail -c "+$((offset + 1))" >&3
+  exec 3>&-
+
+  for _ in $(seq 600); do
+    [[ $(client list) == *"$id unfinished $2 "* ]] && return
+    sleep 0.1
+  done
+  expect "$(client list)" "*$id unfinished $2 *"
+}
