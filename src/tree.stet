@@ -268,7 +268,6 @@ pub fn Tree.cut_short(self, found: Match, earlier: Tree) -> Match? {
   proof if was_held {
     landmarks_are_exact(earlier, lost, next)
     prove matched[..next.length] == earlier.content(lost)[..next.length]
-    prove matched[..piece.parent.length] == earlier.content(piece.parent)
     nothing_follows(self, matched, piece.parent, next)
   }
 

@@ -176,7 +176,6 @@ proof fn no_answer_is_missed(
     if tree.stores_end_of(last, wanted) { answer.length <= found.beginning.length }
   } by {
     the_landing_is_deep_enough(tree, answers, landing, file, answer.length, last)
-    if landing is some(mark) { landmarks_are_exact(tree, mark.node, mark.beginning) }
   }
 }
 
@@ -220,8 +219,6 @@ proof fn nothing_follows(tree: Tree, bytes: [u8], node: Beginning, next: Beginni
       }
     }
   } by {
-    unfold tree.offers(file, held)
-    prove file[..node.length] == bytes[..node.length]
     prove node.is_beginning_of(file) and node.is_beginning_of(tree.content(node))
     prove tree.content(node) == bytes[..node.length]
     prove every end: Beginning {
@@ -237,9 +234,7 @@ proof fn nothing_follows(tree: Tree, bytes: [u8], node: Beginning, next: Beginni
         no_beginning_is_stored_twice(tree, bytes[..node.length], node, last)
       }
 
-      prove next.length == digits.next_multiple(node.length, 0)
       prove digits.is_landmark(next.length, node.length)
-      landmarks_are_exact(tree, last, next)
     }
   }
 }
