@@ -212,6 +212,19 @@ test "a caller who comes back isn't disturbed by the connection that it left ope
   })
 }
 
+test "a caller whose link keeps dying without a word gets further each time" {
+  with_server(() => {
+    file = "allillanchu ".repeat(50_000)
+    for arrived in [0, 200_000] {
+      caller = "from {arrived}"
+      expect begin(caller, file).offset == arrived
+      expect send(caller, file[arrived..arrived + 200_000]) == ""
+    }
+
+    expect upload(file).offset == 400_000
+  })
+}
+
 test "a true try is replaced, even if a spoiled one got further" {
   with_server(() => {
     file = "allillanchu ".repeat(50)
