@@ -16,6 +16,14 @@ pub fn send(caller: Str, bytes: [u8]) -> Text {
   write_bytes(caller, bytes, 10s).bytes().utf8_lossy()
 }
 
+// Leaves no pause between the last bytes and the end of the connection.
+pub fn send_and_hang_up(caller: Str, bytes: [u8]) -> Text {
+  reply = write_bytes(caller, bytes, 500ms).bytes().utf8_lossy()
+  close(caller)
+  wait(1s)
+  reply
+}
+
 pub fn say(caller: Str, line: Str) -> Text { send(caller, "{line}\n").trim_suffix("\n") }
 
 pub fn sign_in(caller: Str) { expect say(caller, "AUTH {token}") == "OK" }
@@ -64,9 +72,7 @@ pub fn upload(file: [u8], label: Str = "") -> Invitation {
 // Uploads a file, and hangs up once the server has `length` bytes of it.
 pub fn upload_part(file: [u8], length: Size, label: Str = "") -> Invitation {
   invitation = begin("uploader", file, label)
-  expect send("uploader", file[invitation.offset..length]) == ""
-  close("uploader")
-  wait(1s)
+  expect send_and_hang_up("uploader", file[invitation.offset..length]) == ""
   invitation
 }
 

@@ -1,9 +1,11 @@
 // Compares the real server with a plain list of uploads. Its callers give false checksums, spoil
-// bytes and break off, and others act in the middle of their questions.
+// bytes, and hang up or fall silent, and others act in the middle of their questions.
 import codec
 import sha256
-import server/scenarios { close, power_loss, start, wait }
-import ./callers { Invitation, announce, ask, expect_holds, say, send, with_server }
+import server/scenarios { power_loss, start }
+import ./callers {
+  Invitation, announce, ask, expect_holds, say, send, send_and_hang_up, with_server,
+}
 import ./samples { distinct_bytes, longest_shared }
 
 with scenarios
@@ -25,7 +27,10 @@ type File = market | extended | shortened | harvest
 // A caller answers truly, or about a file with one other byte, or with every third checksum wrong.
 type Answers = truthful | of_another(Place) | garbled
 
-data Try { file: File, answers: Answers, spoils: Place?, stops: Place }
+// When a link dies, nothing tells the server that the caller has gone.
+type Ending = hangs_up | falls_silent
+
+data Try { file: File, answers: Answers, spoils: Place?, stops: Place, ending: Ending }
 type Event = upload(Try) | remove(pick: u8)
 type Events = List<Event> where it.size <= 2
 
@@ -36,7 +41,7 @@ data Step { attempt: Try, meanwhile: Events, before_message: Message }
 type Steps = List<Step> where it.size <= 8
 
 data PlainUpload { id: Text, file: Text, held: Text }
-data Plain { uploads: List<PlainUpload> = [] }
+data Plain { uploads: List<PlainUpload> = [], caller_count: Int = 0 }
 
 fn spoiled(text: Str, place: Place?) -> Text {
   at = place?.offset else text.size
@@ -105,7 +110,7 @@ fn Plain.interrupt(edit self, events: [Event], file: Str) -> Size {
   var always_held = longest_shared(file, @held())
   for event in events {
     match event {
-      :upload(attempt) => @upload("other", Step { attempt, meanwhile: [], before_message: 0 })
+      :upload(attempt) => @upload(Step { attempt, meanwhile: [], before_message: 0 })
       :remove(pick) => @remove(pick)
     }
 
@@ -157,10 +162,12 @@ fn Plain.send_bytes(edit self, caller: Str, begun: PlainUpload, attempt: Try) {
   end = attempt.stops.offset.clamp(offset, begun.file.size)
   bytes = copy spoiled(begun.file, attempt.spoils)[offset..end]
   held = "{begun.held}{bytes}"
-  reply = send(caller, bytes)
+  is_silent = attempt.ending is :falls_silent
+  reply = if is_silent { send(caller, bytes) } else { send_and_hang_up(caller, bytes) }
 
   index = @uploads.find_where(upload => upload.id == begun.id) else {
-    expect reply == if end == begun.file.size { "ERR gone\n" } else { "" }
+    is_told = end == begun.file.size or (is_silent and not bytes.is_empty())
+    expect reply == if is_told { "ERR gone\n" } else { "" }
     return
   }
 
@@ -176,21 +183,19 @@ fn Plain.send_bytes(edit self, caller: Str, begun: PlainUpload, attempt: Try) {
   }
 }
 
-fn Plain.upload(edit self, caller: Str, step: Step) {
-  if @begin(caller, step) is some(begun) {
-    if step.before_message == 3 { _ = @interrupt(step.meanwhile, begun.file) }
-    @send_bytes(caller, begun, step.attempt)
-  }
-
-  close(caller)
-  wait(1s)
+fn Plain.upload(edit self, step: Step) {
+  @caller_count += 1
+  caller = "caller {@caller_count}"
+  begun = @begin(caller, step) else return
+  if step.before_message == 3 { _ = @interrupt(step.meanwhile, begun.file) }
+  @send_bytes(caller, begun, step.attempt)
 }
 
 test "the server agrees with a plain list, whatever its callers do" (steps: Steps) {
   with_server(() => {
     var plain = Plain {}
     for step in steps {
-      plain.upload("caller", step)
+      plain.upload(step)
       plain.expect_same_as_server()
     }
 
