@@ -17,7 +17,7 @@
 - An upload gets a new id each time that it's resumed. When it begins, and again when it finishes, it replaces every unfinished try at the same file whose bytes it has. A connection that's still sending one of those gets `ERR gone`. A try with a spoiled byte stays listed.
 - An extended file is a new upload. The shorter one stays listed, even if it's unfinished, since it could be another recording.
 - Sending a finished file again gives the first copy's id, and keeps its label. So the id in `DONE` can differ from the one in `SEND`.
-- Bytes are saved every 256 KiB, and when a connection ends. A crash loses only those since the last save.
+- Bytes are saved every 256 KiB, after two seconds of silence, and when a connection ends. A crash loses only those since the last save, and so does a new try at the same file.
 - If an upload's bytes turn out not to have the announced checksum, its last 256 KiB or less aren't saved, and it stays unfinished.
 - In rule 4, "already holds" means from the first question until `SEND`, whatever else is removed meanwhile. Bytes that another caller adds during the questions may be asked for again, and are stored once.
 - If a caller's match is removed during its questions, and another upload also branches off just where that removal stops, the server needs the removed bytes to find the resume point. The store may keep those for only seconds. After that the caller gets `ERR down`, and sending the file again resumes at the right byte.

@@ -5,8 +5,8 @@ import server/scenarios {
 }
 import /share/beginning { Beginning }
 import ./callers {
-  Invitation, announce, answer, answer_all, ask, begin, expect_holds, say, send, sign_in, statuses,
-  token, upload, upload_part, with_server,
+  Invitation, announce, answer, answer_all, ask, begin, expect_holds, say, send, send_and_hang_up,
+  sign_in, statuses, token, upload, upload_part, with_server,
 }
 
 with scenarios
@@ -96,11 +96,19 @@ test "every byte that arrived is kept when a caller hangs up or falls silent" {
   })
 }
 
+test "an upload carries on after each pause" {
+  with_server(() => {
+    id = begin("a", "RIFF....market").id
+    expect ["RIFF", "....", "market"].map(bytes => send("a", bytes)) == ["", "", "DONE {id}\n"]
+    expect_holds(id, "RIFF....market")
+  })
+}
+
 test "a shutdown in the middle of an upload keeps every byte that arrived" {
   with_server(() => {
     file = "allillanchu ".repeat(50_000)
     _ = begin("a", file)
-    expect send("a", file[..300_000]) == ""
+    expect write_bytes("a", file[..300_000], 100ms).bytes().is_empty()
     since = checkpoint()
     send_sigterm()
     expect since.exit_codes() == [0]
@@ -248,10 +256,8 @@ test "a try whose last bytes are saved during the next one's questions is replac
   with_server(() => {
     file = "allillanchu ".repeat(50)
     _ = begin("first", file)
-    expect send("first", file[..300]) == ""
     question = answer("second", announce("second", file), file)
-    close("first")
-    wait(1s)
+    expect send_and_hang_up("first", file[..300]) == ""
 
     Invitation { id, offset } = Invitation.parse(answer_all("second", question, file))
     expect statuses() == ["unfinished 300", "unfinished 63"]

@@ -9,6 +9,10 @@ import ./questions
 import ./search { Search }
 import ./tree
 
+// A link can die without closing its connection. The bytes that came have to be saved before the
+// caller is back, since its next try takes this one's place.
+const max_unsaved_pause = 2s
+
 pub fn upload(edit connection: Connection, file: Beginning, label: Str) {
   // **Rule 4.** However large the file or the archive is, there are at most six questions.
   claim questions.ask.calls.size <= 6
@@ -71,7 +75,7 @@ fn take_rest(edit connection: Connection, begun: Progress) {
   connection.send("DONE {progress.id}\n")
 }
 
-// Reads and saves the next `size` bytes. If the connection ends first, it saves those that came.
+// Reads and saves the next `size` bytes, or those that came before the connection paused or ended.
 fn receive(edit connection: Connection, progress: Progress, size: Size) -> Progress {
   claim if succeeds { result.file == progress.file and save returned result }
   claim save.calls.size <= 1
@@ -84,7 +88,10 @@ fn receive(edit connection: Connection, progress: Progress, size: Size) -> Progr
   while bytes.size < size {
     invariant connection.consumed == old connection.consumed + bytes
 
-    more = connection.read_some(size - bytes.size) catch reason {
+    more = {
+      if not bytes.is_empty() and has_paused(edit connection) { break }
+      connection.read_some(size - bytes.size)
+    } catch reason {
       // A shutdown ends the read by canceling this task, which would cancel the save too.
       if not bytes.is_empty() { _ = tasks.uncanceled(10s, () => save(progress, bytes)) }
       fail reason
@@ -94,6 +101,10 @@ fn receive(edit connection: Connection, progress: Progress, size: Size) -> Progr
   }
 
   save(progress, bytes)
+}
+
+fn has_paused(edit connection: Connection) -> Bool {
+  connection.wait_for_input_or(tasks.Notify.new(), max_unsaved_pause, () => false) is :timed_out
 }
 
 fn save(progress: Progress, bytes: [u8]) -> Progress {
