@@ -1,7 +1,8 @@
 // These tests run the real client and the real server, each on simulated machines.
 import tasks
 import server/scenarios {
-  CommandResult, close, host, listen_at, read_file, run_command, set_disk_fault, wait, write_bytes,
+  CommandResult, HostProcess, close, count_files_containing, host, listen_at, read_file,
+  run_command, set_disk_fault, start_command, wait, write_bytes, write_file,
 }
 import /share/beginning { Beginning }
 import ./client/main as client
@@ -88,5 +89,27 @@ test "a download that's damaged or cut short leaves no file" {
     expect result.exit_code == 1
     expect result.stderr.contains(if body.size == 14 { "wrong checksum" } else { "was lost" })
     expect read_file("copy.wav") is none
+  })
+}
+
+// Starts a download of "RIFF....market" to copy.wav, from a server that has only sent "RIFF" yet.
+fn start_slow_download() -> HostProcess {
+  listen_at("slow", 9000)
+  command = "SERVER=127.0.0.1:9000 TOKEN={token} get {"0".repeat(32)} copy.wav"
+  download = start_command(command, program: "client")
+  _ = write_bytes("slow", "", 1s)
+  _ = write_bytes("slow", "OK\nOK {Beginning.of("RIFF....market").words()}\nRIFF", 1s)
+  download
+}
+
+test "a download doesn't replace a file that was made while it ran" {
+  with_server(() => {
+    download = start_slow_download()
+    write_file("copy.wav", "RIFF....harvest")
+    _ = write_bytes("slow", "....market", 1s)
+
+    expect read_file("copy.wav") == "RIFF....harvest"
+    expect download.wait_for_exit(1s) == 1
+    expect count_files_containing("market") == 0
   })
 }
