@@ -1,8 +1,8 @@
 // These tests run the real client and the real server, each on simulated machines.
 import tasks
 import server/scenarios {
-  CommandResult, HostProcess, close, count_files_containing, host, listen_at, read_file,
-  run_command, set_disk_fault, start_command, wait, write_bytes, write_file,
+  CommandResult, HostProcess, TestHost, close, main_host, host, listen_at, read_file, run_command,
+  set_disk_fault, start_command, wait, write_bytes, write_file,
 }
 import /share/beginning { Beginning }
 import ./client/main as client
@@ -102,14 +102,36 @@ fn start_slow_download() -> HostProcess {
   download
 }
 
+// These include the hidden file that a download is first written to.
+fn downloaded_files(machine: TestHost) -> List<Text> {
+  machine.edit_disk(disk => disk.files.keys()).filter(name => name.contains("copy.wav"))
+}
+
 test "a download doesn't replace a file that was made while it ran" {
   with_server(() => {
     download = start_slow_download()
     write_file("copy.wav", "RIFF....harvest")
+    expect downloaded_files(main_host()).size == 2
     _ = write_bytes("slow", "....market", 1s)
 
     expect read_file("copy.wav") == "RIFF....harvest"
     expect download.wait_for_exit(1s) == 1
-    expect count_files_containing("market") == 0
+    expect downloaded_files(main_host()).size == 1
+  })
+}
+
+test "a download survives a power cut, and one that can't be written leaves no file" {
+  with_server(() => {
+    host("cafe").write_file("a.wav", "RIFF....market")
+    id = copy run_client("cafe", "send a.wav").stdout[..32]
+    home = host("home")
+    home.set_disk_fault(:full)
+    expect run_client("home", "get {id} copy.wav").exit_code == 1
+    expect downloaded_files(home).is_empty()
+
+    home.set_disk_fault(:ok)
+    expect run_client("home", "get {id} copy.wav").exit_code == 0
+    home.power_loss()
+    expect home.read_file("copy.wav") == "RIFF....market"
   })
 }

@@ -1,6 +1,5 @@
 // The caller's side of the protocol.
 import codec
-import io
 import net
 import settings
 import sha256 { Sha256 }
@@ -8,6 +7,7 @@ import tasks
 import server/listener
 import /share/beginning { Beginning, Length }
 import /share/refusal { Refusal }
+import ./new_file
 import ./recording { Recording }
 
 const max_line_size = 8 << 10
@@ -102,12 +102,12 @@ fn Session.has_reply(edit self) -> Bool {
 pub fn Session.download(edit self, id: Str, path: Path) {
   ["OK", length, checksum] = @request("GET {id}") else fail UnexpectedReply {}
   expected = beginning.parse(length, checksum) else fail UnexpectedReply {}
-  io.save_with(path, add => {
+  new_file.save_with(path, file => {
     var hash = Sha256.new()
     while hash.size() < expected.length {
       bytes = @connection.read_some(expected.length - hash.size())
       hash.add(bytes)
-      add(bytes)
+      file.add(bytes)
     }
 
     if hash.digest() != expected.checksum { fail DamagedDownload {} }
