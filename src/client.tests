@@ -135,3 +135,14 @@ test "a download survives a power cut, and one that can't be written leaves no f
     expect home.read_file("copy.wav") == "RIFF....market"
   })
 }
+
+test "a download that's stopped by a signal leaves nothing on the computer" {
+  with_server(() => {
+    download = start_slow_download()
+    download.signal(each(:int, :term, :hup))
+
+    expect download.wait_for_exit(1s) is some(exit_code) and exit_code > 128
+    expect download.stderr() == ""
+    expect downloaded_files(main_host()).is_empty()
+  })
+}
