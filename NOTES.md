@@ -26,3 +26,4 @@
 - Freed bytes leave the disk a little later, when the store merges its files.
 - A connection that's silent for a minute is closed, and so is one that takes two minutes over an answer.
 - A label can't have control characters, and its runs of spaces become one.
+- `client get` never replaces a file, and leaves nothing behind if it fails or gets Ctrl-C. Only a kill or a power cut can leave its hidden `.FILE.….saving~`, which the next `get` to that name removes.

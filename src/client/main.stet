@@ -2,6 +2,8 @@
 import cli
 import io
 import settings
+import sockets
+import tasks
 import server/listener
 import /share/refusal { Refusal }
 import ./recording { Recording }
@@ -49,6 +51,21 @@ fn send(path: Path, label: Str) {
   Console.print("{receipt.id} finished: {receipt.resumed_at} bytes already held, {sent} sent")
 }
 
+fn get(id: Str, path: Path) {
+  // Part of an upload mustn't replace the whole recording that it came from.
+  if io.exists(path) { fail io.error(path, :exists) }
+  var session = connect()
+
+  // A signal cancels the download, which then removes what it has written.
+  (_, received) = sockets.until_signal([:int, :term, :hup], 5s, () => {
+    session.download(id, path) catch e {
+      if not tasks.is_canceled() { fail e }
+    }
+  })
+
+  if received is some(signal) { Signals.exit_with_signal(signal) }
+}
+
 fn list() {
   var session = connect(), after = ""
   loop {
@@ -61,12 +78,7 @@ fn list() {
 fn run(command: Command) {
   match command {
     :send(file) => send(file.path(), label_for(file.text()))
-    :get(id, file) => {
-      // Part of an upload mustn't replace the whole recording that it came from.
-      if io.exists(file.path()) { fail io.error(file.path(), :exists) }
-      var session = connect()
-      session.download(id, file.path())
-    }
+    :get(id, file) => get(id, file.path())
     :list => list()
     :remove(id) => {
       var session = connect()
