@@ -1,4 +1,5 @@
 // Compares the archive with a plain list of uploads, each of which has its own copy of its bytes.
+import tasks
 import ./samples { RunSize, Runs, distinct_bytes, longest_shared, recording, search_for }
 
 data PlainUpload { id: Text, file: List<u8>, held: List<u8> }
@@ -86,4 +87,24 @@ test "an upload that's partly removed takes no more bytes from its old connectio
   expect archive.remove("a", 1) == Removal { freed_bytes: 4, is_complete: false }
   expect archive.append(progress, "market", now) fails :gone
   expect archive.upload("a").held == Beginning.of("RIFF")
+}
+
+test "many spoiled tries don't make a long upload slow to resume" {
+  file = ".".repeat(501)
+  var archive = Archive {}
+  for number in 0..500 {
+    spoiled = archive.begin("{number}", Beginning.of(file), "", Search(0), Tree(), now)
+    _ = archive.append(spoiled, number.zero_pad(3), now)
+  }
+
+  var progress = archive.begin_file("true", file)
+  for _ in 0..500 { progress = archive.append(progress, ".", now) }
+
+  // A test's processor time is a count of its steps, so it's the same on every machine.
+  resumed = tasks.isolated(limits: tasks.Limits { cpu: :total(50ms) }, () => {
+    var draft = copy archive
+    draft.begin_file("again", file)
+  })
+
+  expect resumed.held == progress.held
 }
