@@ -131,6 +131,9 @@ pub fn Archive.begin(
 // Removes each unfinished upload of `file` that has no byte but those of `held`. Matching bytes
 // alone aren't enough, since another recording may have stopped during the same opening silence.
 fn Archive.remove_overtaken_tries(edit self, file: Beginning, held: Beginning) {
+  // All other changes wait for this, so more tries mustn't mean more trips through the tree.
+  claim if @tree.is_sound() { tree.pieces_looked_up() <= held.length }
+
   claim identical(@tree, old @tree)
   claim if (old self).is_tidy_but_for(held) { @is_tidy_but_for(held) }
   claim if @tree.is_sound() {

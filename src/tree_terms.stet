@@ -160,3 +160,7 @@ pub spec fn Tree.holds_no_more_of(self, bytes: [u8], length: Length) -> Bool {
     }
   }
 }
+
+// ## Work
+
+pub spec fn pieces_looked_up() -> Int { Tree.piece.calls.size }
