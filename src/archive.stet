@@ -143,7 +143,9 @@ fn Archive.remove_overtaken_tries(edit self, file: Beginning, held: Beginning) {
     }
   }
 
-  for id in @uploads.all_with_key(it => it.file, file).keys() {
+  tries = @uploads.all_with_key(it => it.file, file)
+  overtaken = @tree.on_the_way_to(held, tries.values().map(upload => upload.held))
+  for id in tries.keys() {
     invariant if (old self).is_tidy_but_for(held) { @is_tidy_but_for(held) }
     invariant if @tree.is_sound() {
       every other: Text {
@@ -153,7 +155,7 @@ fn Archive.remove_overtaken_tries(edit self, file: Beginning, held: Beginning) {
     }
 
     upload = @uploads.get(id) else panic("the index lists each upload once")
-    if not upload.is_finished() and @tree.begins_with(held, upload.held) { @uploads.remove(id) }
+    if not upload.is_finished() and overtaken.has(upload.held) { @uploads.remove(id) }
   }
 }
 

@@ -90,19 +90,29 @@ pub fn Tree.path(self, node: Beginning) -> List<Beginning> {
   nodes.reversed()
 }
 
-// Whether `start` is `node` or is on the way to it.
-pub fn Tree.begins_with(self, node: Beginning, start: Beginning) -> Bool {
-  claim if @is_sound() and result { @content(start).is_prefix_of(@content(node)) }
-  claim if result and start != node { not @has_leaf(start) }
-
-  var at = node
-  while at.length > start.length {
-    invariant if @is_sound() { @content(at).is_prefix_of(@content(node)) }
-
-    at = @piece(at).parent
+// Returns those of `starts` that are `node` or are on the way to it.
+pub fn Tree.on_the_way_to(self, node: Beginning, starts: [Beginning]) -> Set<Beginning> {
+  claim every start: Beginning {
+    if result.has(start) { @leads_to(start, node) }
   }
 
-  at == start
+  claim if @is_sound() { pieces_looked_up() <= node.length }
+
+  wanted = Set.of(starts)
+  shortest = starts.map(start => start.length).min() else node.length
+  var passed = Set<Beginning>(), at = node
+  loop {
+    invariant @leads_to(at, node)
+    invariant every start: Beginning {
+      if passed.has(start) { @leads_to(start, node) }
+    }
+
+    invariant if @is_sound() { pieces_looked_up() <= node.length - at.length }
+
+    if wanted.has(at) { passed.add(at) }
+    if at.length <= shortest { return passed }
+    at = @piece(at).parent
+  }
 }
 
 // Returns a node's bytes, without the first `from` of them.

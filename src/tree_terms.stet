@@ -85,6 +85,12 @@ pub spec fn Tree.has_leaf(self, node: Beginning) -> Bool {
   @pieces.row(node) is not none and @has_no_child(node)
 }
 
+// `node` has all the bytes of `start`, and keeps it from being a leaf of its own.
+pub spec fn Tree.leads_to(self, start: Beginning, node: Beginning) -> Bool {
+  (not @is_sound() or @content(start).is_prefix_of(@content(node)))
+    and (start == node or not @has_leaf(start))
+}
+
 pub spec fn Tree.has_no_new_leaf(self, before: Tree) -> Bool {
   every node: Beginning {
     if @has_leaf(node) { before.has_leaf(node) }
