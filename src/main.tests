@@ -1,7 +1,7 @@
 // These tests run the real server on a simulated network, disk and clock.
 import net
 import server/scenarios {
-  checkpoint, close, power_loss, send_sigterm, set_disk_fault, start, wait, write_bytes,
+  checkpoint, close, main_host, power_loss, send_sigterm, set_disk_fault, start, wait, write_bytes,
 }
 import /share/beginning { Beginning }
 import ./callers {
@@ -308,6 +308,15 @@ test "a finished upload can't be removed" {
     id = upload("RIFF....market").id
     expect ask("REMOVE {id}") == "ERR finished"
     expect_holds(id, "RIFF....market")
+  })
+}
+
+test "an upload can be removed when the disk is full" {
+  with_server(() => {
+    id = upload_part("allillanchu ".repeat(50_000), 500_000).id
+    main_host().edit_disk(disk => { disk.free_bytes = 0 })
+    expect ask("UPLOAD {beginning.empty().words()}") == "ERR full"
+    expect ask("REMOVE {id}") == "OK 500000"
   })
 }
 
