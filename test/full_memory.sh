@@ -1,11 +1,15 @@
 #!/bin/bash
-# Fills the server's memory, which a scenario test can't do.
+# Fills the server's memory, which a scenario test can't do. Whatever adds nothing has to go on
+# working.
 source "$(dirname "$0")/helpers.sh"
 
 mkdir -m 700 data
 STET_MEMORY=96M start_server
 
-head -c 40000000 /dev/urandom > market.wav
+head -c 10000000 /dev/zero > silence.wav
+receipt=$(client send silence.wav)
+finished=${receipt%% *}
+{ printf RIFF; head -c 40000000 /dev/urandom; } > market.wav
 upload_part market.wav 39999999
 
 # Abandons uploads with the longest label until one is refused. $1 keeps its checksums distinct.
@@ -27,6 +31,9 @@ for caller in 1 2 3 4; do
 done
 for caller in "${callers[@]}"; do wait "$caller"; done
 
+expect "$(client usage | tr -d ,)" "$(client list | wc -l) uploads in 49999999 bytes"
+client get "$finished" copy.wav
+cmp silence.wav copy.wav
 expect "$(client remove "$id")" "removed: 39999999 bytes freed"
 
 kill "$server"
