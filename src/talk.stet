@@ -14,7 +14,7 @@ import ./transfer
 import ./tree
 
 const page_size = 500
-const pieces_per_removal = 128
+const max_pieces_per_removal = 128
 
 pub const options: listener.Options = listener.Options {
   shutdown_timeout: 4s,
@@ -95,14 +95,21 @@ fn remove(id: Str) -> Size {
 
   var freed_bytes: Size = 0
   loop {
+    max_pieces = pieces_per_removal()
     removal = database.change(rules.no_caller(), (archive, tx) => {
       tx.allow_when_full()
-      archive.remove(id, pieces_per_removal)
+      archive.remove(id, max_pieces)
     })
 
     freed_bytes += removal.freed_bytes
     if removal.is_complete { return freed_bytes }
   }
+}
+
+// The store reads each piece that it removes, so a server that's short of memory takes small steps.
+fn pieces_per_removal() -> Size {
+  has_room = config.has_memory_for_growth(max_pieces_per_removal * tree.max_piece_size)
+  if has_room { max_pieces_per_removal } else { 1 }
 }
 
 pub fn send_goodbye(socket: net.Conn, reason: listener.EndReason) {
