@@ -144,7 +144,10 @@ fn Archive.remove_overtaken_tries(edit self, file: Beginning, held: Beginning) {
   }
 
   tries = @uploads.all_with_key(it => it.file, file)
-  overtaken = @tree.on_the_way_to(held, tries.values().map(upload => upload.held))
+  var ends = List<Beginning>()
+  for row in (copy tries) { ends.push(row.value().held) }
+
+  overtaken = @tree.on_the_way_to(held, ends)
   for id in tries.keys() {
     invariant if (old self).is_tidy_but_for(held) { @is_tidy_but_for(held) }
     invariant if @tree.is_sound() {
