@@ -8,5 +8,5 @@ pub table Refusal | meaning: Str {
   mismatch        | "the bytes don't have the file's checksum, so the file may have changed"
   gone            | "the upload was removed, or another caller has resumed it"
   full            | "the server has no room"
-  down            | "the server can't use its disk"
+  down            | "the server couldn't use its disk just now, so try again"
 }
