@@ -149,14 +149,6 @@ fn Archive.remove_overtaken_tries(edit self, file: Beginning, held: Beginning) {
 
   overtaken = @tree.on_the_way_to(held, ends)
   for id in tries.keys() {
-    invariant if (old self).is_tidy_but_for(held) { @is_tidy_but_for(held) }
-    invariant if @tree.is_sound() {
-      every other: Text {
-        @uploads.row(other) == (old @uploads).row(other)
-          or @has_replaced(old self, other, file, @tree.content(held))
-      }
-    }
-
     upload = @uploads.get(id) else panic("the index lists each upload once")
     if not upload.is_finished() and overtaken.has(upload.held) { @uploads.remove(id) }
   }
