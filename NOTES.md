@@ -5,6 +5,12 @@
 - **When is an upload abandoned?** The spec gives no age, and part of a recording may be its only copy. So today a caller decides, and nothing is removed by itself.
 - **Who may call?** The server's questions would let a stranger guess a recording byte by byte. So today every caller needs a token, and all who have one share one archive.
 - **Do the recorders rewrite a file's header when they extend it?** Many do, to update a WAV's length. Only beginnings are matched, so today such a file is sent again from the first byte that changed.
+- **Is everyone who has a token trusted?** Today they are, and there are no quotas. One who isn't can:
+  - fill the disk with finished uploads, which can't be removed.
+  - fill the memory for good, by beginning and removing an upload at each byte of a recording. The tree doesn't join split pieces again, and 60,000 splits take 48 MB.
+  - stall in the questions on many connections while it uploads. With a limit of 256 MB, 53 of those gave everyone `ERR full` until they left.
+  - announce my file's checksum, which `LIST` shows, and so replace my unfinished try and end its connection. My bytes stay, under the new id.
+- **May the server ask more than six questions in a rare race?** The spec only says "a few". If it asked again when a match is removed, it wouldn't need an earlier archive, which is the cause of both the `ERR down` below and the stalled callers' memory. Today it keeps to six.
 
 ## Rules that must always hold
 1. Continuing one recording never changes another, even one with the same header and silence.

@@ -59,7 +59,8 @@ The files that end in `_terms` define the words that claims use, and those that 
 
 Recordings stay apart:
 - Continuing an upload adds exactly the bytes that were read from its connection.
-- Beginning or continuing an upload changes no other, except that it may replace unfinished ones that announced the same length and checksum. It then has all of their bytes.
+- Beginning or continuing an upload changes no other, except that it may replace unfinished ones that announced the same length and checksum. It then has all of their bytes, though nothing shows that its further bytes are that file's.
+- However many of those there are, finding them takes at most one lookup in the tree for each byte that the upload has.
 - A finished upload's record is never changed or removed. This is also checked on every change.
 
 Resuming:
@@ -83,7 +84,7 @@ Where the proofs stop:
 - They take the libraries' word for the store's tables, its saving and the socket. The store may still refuse a change, as when the disk is full, or in the rare race where NOTES.md says that a caller gets `ERR down`.
 - Wherever a checksum stands for bytes, they suppose that no stored beginning has the SHA-256 of a different beginning of that file.
 - They're about a sound archive. A new one is sound and every change keeps it so, but nothing checks the data on disk for that.
-- They don't rule out a panic, which ends that connection and discards its change, or a loop that never ends.
+- They don't rule out a panic, which ends that connection and discards its change, or running out of memory, or a loop that never ends.
 - Each step of an upload has its own claims, which fit those of the next. No one claim spans a whole connection.
 
 ## What's only tested
@@ -91,9 +92,17 @@ Where the proofs stop:
 - Commands and checksums are parsed correctly and reach the right handler, and an honest upload gets all the way to `DONE`.
 - Every try that an upload has overtaken is replaced, and a finished file is listed once.
 - The replies to `LIST` and `USAGE`, the total in the reply to `REMOVE`, and each refusal's reason.
+- Bytes are saved once their connection pauses.
+- Removing works when the disk or the memory is full, and so does reading when the memory is.
 - The client.
 - What was confirmed survives crashes, power cuts and failing disks, and callers who act at once don't disturb each other.
 
 src/histories.tests compares the whole server with a plain list of files. Its generated callers give false checksums, spoil bytes, break off, and upload or remove things in the middle of each other's questions.
 
-test/run.sh runs the built programs on 100 MB files, and slow/slow_caller.sh, which the gate doesn't run, has a very slow caller's match removed. The largest file that has been tried, by hand, is 8 GB, which went up at about 100 MB/s with the server under 100 MB of memory. A caller that stalls in its questions, after a match, keeps an earlier version of the archive in memory until it answers or times out. Twenty of those, spread over 740 MB of other uploads, took about 13 MB each.
+test/run.sh runs the built programs on 100 MB files, test/full_memory.sh fills the server's memory, and slow/slow_caller.sh, which the gate doesn't run, has a very slow caller's match removed. The largest file that has been tried, by hand, is 8 GB, which went up at about 100 MB/s with the server under 100 MB of memory.
+
+## Memory
+
+The tree keeps about 1 KB in memory for each piece of up to 256 KiB, so allow some 4 MB for each GB of recordings. A piece also ends wherever an upload paused, stopped or branched off. At three quarters of the memory limit, which is `STET_MEMORY` or else the machine's, uploads get `ERR full`. Under 96 MB, a full server may also be unable to answer other commands.
+
+A caller that stalls in its questions, after a match, keeps an earlier version of the archive in memory until it answers or times out. Twenty of those, spread over 740 MB of other uploads, took about 13 MB each.
