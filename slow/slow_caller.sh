@@ -1,6 +1,6 @@
 #!/bin/bash
-# A caller's match is removed, and it answers so slowly that the store gives up the old bytes.
-# Run it from the project's top, after building tmp/server and tmp/client. It takes a few minutes.
+# A caller answers so slowly that the store merges its files meanwhile, as others remove and upload.
+# Run it from the project's top, after building tmp/server and tmp/client. It takes ten minutes.
 PROGRAM=$PWD/tmp/server BIN=$PWD/tmp PORT=${PORT:-9000}
 source "$(dirname "$0")/../test/helpers.sh"
 
@@ -8,24 +8,50 @@ cd "$(mktemp -d tmp/slow_caller.XXXX)"
 mkdir -m 700 data
 start_server
 
-head -c 20000000 /dev/urandom > song.wav
-head -c 16000000 song.wav > verse.wav
-client send verse.wav > /dev/null
-upload_part song.wav 18000000
+# Has the server hold 18 MB of a new song, and then sends the song while the function $1 interferes.
+# That has to resume at byte $2, after at most $3 questions.
+send_song() {
+  head -c 20000000 /dev/urandom > song.wav
+  head -c 16000000 song.wav > verse.wav
+  client send verse.wav > /dev/null
+  upload_part song.wav 18000000
 
-interfere() {
+  upload_part song.wav 20000000 "$1"
+  expect "$offset" "$2"
+  expect "$((questions <= $3))" 1
+  client get "$id" copy.wav
+  cmp song.wav copy.wav
+  rm copy.wav
+}
+
+send_unrelated() {
+  head -c "$1" /dev/urandom > other.wav
+  client send other.wav > /dev/null
+}
+
+remove_match() {
   if [ "$1" = 2 ]; then
     expect "$(client remove "$id")" "removed: 2000000 bytes freed"
-
-    # This is enough to make the store merge its files.
-    head -c 300000000 /dev/urandom > other.wav
-    client send other.wav > /dev/null
+    if [ -n "$branch" ]; then
+      { head -c "$branch" song.wav; tail -c "+$((branch + 1))" song.wav | tr '\000-\377' '\001-\377\000'; } > other.wav
+      client send other.wav > /dev/null
+    fi
+    send_unrelated 300000000
   fi
   sleep 25
 }
 
-upload_part song.wav 19000000 interfere
-expect "$offset" 16000000
+# The subshell keeps the song's connection and id apart from this upload's.
+remove_unrelated() (
+  head -c 3000000 /dev/urandom > other.wav
+  upload_part other.wav 2000000
+  client remove "$id" > /dev/null
+  send_unrelated 3000000
+)
+
+branch=16000100 send_song remove_match 16000100 12
+branch= send_song remove_match 16000000 12
+send_song remove_unrelated 18000000 6
 
 kill "$server"
 wait "$server"

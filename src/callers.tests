@@ -84,9 +84,10 @@ pub fn ask(line: Str) -> Text {
   reply
 }
 
-pub fn expect_holds(id: Str, text: Str) {
+pub fn expect_holds(id: Str, bytes: [u8]) {
   sign_in("asker")
-  expect send("asker", "GET {id}\n") == "OK {Beginning.of(text).words()}\n{text}"
+  expect write_bytes("asker", "GET {id}\n", 10s).bytes()
+    == concat(["OK {Beginning.of(bytes).words()}\n", bytes])
   close("asker")
 }
 

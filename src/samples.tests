@@ -1,4 +1,5 @@
 // Recordings for generated tests, and answers about them.
+import random
 import /share/beginning { Beginning }
 import ./search { Search }
 import ./tree { Tree }
@@ -25,6 +26,15 @@ pub fn recording(runs: Runs) -> List<u8> {
   for (sound, size) in runs { bytes.grow_by(size.bytes, u8(Int(sound))) }
   bytes
 }
+
+// Bytes that share next to no beginning with those of another seed.
+pub fn noise(seed: u64, size: Size) -> List<u8> {
+  var rng = random.new(seed)
+  List.filled_by(size, _ => u8(rng.below(256)))
+}
+
+// A file that has just the first `length` bytes of `file`, and then one that differs.
+pub fn branch_of(file: [u8], length: Size) -> List<u8> { file[..length] + [~file[length]] }
 
 // Runs a whole search for a caller who has `file`.
 pub fn search_for(file: [u8], stored: Tree) -> Search {

@@ -22,7 +22,7 @@ start_server() {
 }
 
 # Uploads the first $2 bytes of the file $1, and hangs up. Before each answer, it calls any
-# function $3 with the question's number.
+# function $3 with the question's number. If that's the whole file, it waits for DONE.
 upload_part() {
   exec 3<> "/dev/tcp/127.0.0.1/$PORT"
   echo "AUTH $TOKEN" >&3
@@ -36,6 +36,12 @@ upload_part() {
   expect "$reply" SEND
   read -r id offset <<< "$words"
   head -c "$2" "$1" | tail -c "+$((offset + 1))" >&3
+  if [ "$2" = "$(wc -c < "$1")" ]; then
+    read -r reply <&3
+    exec 3>&-
+    expect "$reply" "DONE $id"
+    return
+  fi
   exec 3>&-
 
   for _ in $(seq 600); do
