@@ -40,9 +40,13 @@ fn number(word: Str) -> Size { word.to_int() else panic("it isn't a number") }
 
 // Answers a question about `file`, and returns what the server says next.
 pub fn answer(caller: Str, question: Str, file: [u8]) -> Text {
-  lengths = question.words().list()[1..].map(word => number(word))
-  checksums = lengths.map(length => codec.hex(sha256.sha256(file[..length])))
-  say(caller, "SUMS {checksums.join(" ")}")
+  var line = "SUMS", hash = sha256.Sha256.new()
+  for word in question.words().list()[1..] {
+    hash.add(file[hash.size()..number(word)])
+    line.add(" {codec.hex(hash.digest())}")
+  }
+
+  say(caller, line)
 }
 
 // Returns the first reply that isn't a question.

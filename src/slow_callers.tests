@@ -2,7 +2,8 @@
 // merge its files.
 import server/scenarios { wait }
 import ./callers {
-  Invitation, announce, answer, ask, expect_holds, send, upload, upload_part, with_server,
+  Invitation, announce, answer, ask, begin, expect_holds, send, send_and_hang_up, upload,
+  upload_part, with_server,
 }
 import ./samples { branch_of, noise }
 
@@ -57,5 +58,79 @@ test "removing and adding unrelated files costs a slow caller no more questions"
     })
 
     expect outcome.offset == 1_800_000 and outcome.questions <= 6
+  })
+}
+
+// ## Whatever others do
+
+table Place    | offset: Size {
+  start        | 0
+  early        | 70
+  first_piece  | 160_000
+  piece_end    | 262_144
+  second_piece | 262_244
+  late         | 1_300_000
+}
+
+type Event = remove_longest | remove_shortest | branch_off(Place) | abandon(Place) | add_unrelated
+type Question = u8 where 1 <= it <= 10
+type Before = List<Event> where it.size <= 2
+type During = List<(Question, Event)> where it.size <= 6
+
+// How much of the song the others' uploads have.
+data Others {
+  finished: Size = 0,
+  abandoned: List<(Size, Text)> = [],  // Each one's length and id, the shortest first.
+  event_count: u64 = 0,
+}
+
+fn Others.held(self) -> Size { max(@finished, @abandoned.last()?.0 else 0) }
+
+fn Others.act(edit self, event: Event, song: [u8]) {
+  @event_count += 1
+  ending = noise(100 + @event_count, 8)
+  match event {
+    :remove_longest | :remove_shortest if @abandoned.is_empty() => {}
+    :remove_longest | :remove_shortest => {
+      (_, id) = @abandoned.remove(if event is :remove_shortest { 0 } else { @abandoned.size - 1 })
+      expect ask("REMOVE {id}").starts_with("OK ")
+    }
+    :branch_off(place) => {
+      _ = upload(branch_of(song, place.offset) + ending)
+      @finished = max(@finished, place.offset)
+    }
+    :abandon(place) => {
+      Invitation { id, offset } = begin("other", concat([song, ending]))
+      end = max(offset, place.offset)
+      expect send_and_hang_up("other", song[offset..end]) == ""
+      @abandoned.push((end, id))
+    }
+    :add_unrelated => _ = upload(branch_of(song, 0) + noise(@event_count, 300_000))
+  }
+}
+
+test "a true answer in time is never refused, and only a cut match costs more questions" (
+  before: Before,
+  during: During,
+) {
+  with_server(() => {
+    song = noise(0, 1_400_000)
+    var others = Others {}
+    for event in before + [Event.abandon(:late)] { others.act(event, song) }
+
+    var always_held = others.held(), cuts = 0
+    outcome = upload_slowly(
+      song,
+      question => for (turn, event) in during {
+        if turn != question { continue }
+        held_before = others.held()
+        others.act(event, song)
+        if others.held() < held_before { cuts += 1 }
+        always_held = min(always_held, others.held())
+      },
+    )
+
+    expect always_held <= outcome.offset <= others.held()
+    expect outcome.questions <= 6 * (1 + cuts)
   })
 }
