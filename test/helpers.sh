@@ -21,6 +21,9 @@ start_server() {
   exit 1
 }
 
+# Prints on one line the checksums of the file $1's beginnings, whose lengths follow it.
+checksums() { echo $(for n in "${@:2}"; do head -c "$n" "$1" | sha256sum | cut -c -64; done); }
+
 # Uploads the first $2 bytes of the file $1, and hangs up. Before each answer, it calls any
 # function $3 with the question's number. If that's the whole file, it waits for DONE.
 upload_part() {
@@ -31,7 +34,7 @@ upload_part() {
   questions=0
   while read -r reply words <&3 && [ "$reply" = ASK ]; do
     "${3:-true}" $((++questions))
-    echo SUMS $(for n in $words; do head -c "$n" "$1" | sha256sum | cut -c -64; done) >&3
+    echo "SUMS $(checksums "$1" $words)" >&3
   done
   expect "$reply" SEND
   read -r id offset <<< "$words"
