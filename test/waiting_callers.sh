@@ -27,6 +27,7 @@ answer() {
 
 connect() {
   exec {caller}<> "/dev/tcp/127.0.0.1/$PORT"
+  connected+=("$caller")
   say "$caller" "AUTH $TOKEN"
 }
 
@@ -38,8 +39,33 @@ wait_in_questions() {
   waiting+=("$caller")
 }
 
+# A new caller sends one byte of a file of two, whose checksum is the number $1, and waits.
+wait_in_bytes() {
+  connect
+  say "$caller" "$(printf 'UPLOAD 2 %064d' "$1")"
+  say "$caller" "$(printf 'SUMS %064d %064d' 0 0)"
+  expect "$reply" "SEND * 0"
+  printf R >&"$caller"
+}
+
 nobody() { :; }
 one_answer() { wait_in_questions 1; }
+
+# Callers wait in turn at each place where the server waits for one, and others remove uploads too.
+anywhere() {
+  case $(($1 % 7)) in
+    4) connect; say "$caller" "USAGE" ;;
+    5) connect; say "$caller" "GET $latest" ;;
+    6) wait_in_bytes "$1" ;;
+    *) wait_in_questions $(($1 % 7)) ;;
+  esac
+
+  if (($1 % 10 == 0)); then
+    head -c 1000000 /dev/urandom > abandoned.wav
+    upload_part abandoned.wav 900000
+    client remove "$id" > /dev/null
+  fi
+}
 
 # Uploads 100 files of 10 MB, and calls the function $1 before each of the first 50. Then the
 # waiting callers answer on. This sets peak to the server's peak memory, in KB.
@@ -49,11 +75,12 @@ measure() {
   STET_MEMORY=256M start_server
   client send first.wav > /dev/null
 
-  waiting=()
+  connected=() waiting=()
   for number in $(seq 100); do
     if ((number <= 50)); then "$1" "$number"; fi
     { printf %03d "$number"; tail -c +4 noise; } > other.wav
-    client send other.wav > /dev/null
+    receipt=$(client send other.wav)
+    latest=${receipt%% *}
 
     # A space keeps a connection from timing out for silence, on a slow machine.
     for caller in "${waiting[@]}"; do printf ' ' >&"$caller"; done
@@ -62,8 +89,8 @@ measure() {
   for caller in "${waiting[@]}"; do
     while [[ ${asked[$caller]} == ASK* ]]; do answer "$caller"; done
     expect "${asked[$caller]}" "SEND * 1000000"
-    exec {caller}>&-
   done
+  for caller in "${connected[@]}"; do exec {caller}>&-; done
 
   peak=$(awk '/^VmHWM/ { print $2 }' "/proc/$server/status")
   kill "$server"
@@ -72,7 +99,7 @@ measure() {
 
 measure nobody
 alone=$peak
-for callers in one_answer; do
+for callers in one_answer anywhere; do
   measure "$callers"
   echo "$callers: $peak KB, against $alone KB"
   expect "$((peak - alone <= 20000))" 1
