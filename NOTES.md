@@ -1,6 +1,7 @@
 # Notes
 
 ## Open questions
+- **Does rule 6 reach past `SEND`?** Today it's about the questions. After `SEND`, a caller still gets `ERR gone` if someone removes that very upload, or resumes the same file and so takes its place.
 - **May a finished recording be removed?** The spec only speaks of removing abandoned uploads, and a token that's typed on a borrowed computer can leak. So today it can't be.
 - **When is an upload abandoned?** The spec gives no age, and part of a recording may be its only copy. So today a caller decides, and nothing is removed by itself.
 - **Who may call?** The server's questions would let a stranger guess a recording byte by byte. So today every caller needs a token, and all who have one share one archive.
@@ -8,16 +9,16 @@
 - **Is everyone who has a token trusted?** Today they are, and there are no quotas. One who isn't can:
   - fill the disk with finished uploads, which can't be removed.
   - fill the memory for good, by beginning and removing an upload at each byte of a recording. The tree doesn't join split pieces again, and 60,000 splits take 48 MB.
-  - stall in the questions on many connections while it uploads. With a limit of 256 MB, 53 of those gave everyone `ERR full` until they left.
   - announce my file's checksum, which `LIST` shows, and so replace my unfinished try and end its connection. My bytes stay, under the new id.
-- **May the server ask more than six questions in a rare race?** The spec only says "a few". If it asked again when a match is removed, it wouldn't need an earlier archive, which is the cause of both the `ERR down` below and the stalled callers' memory. Today it keeps to six.
 
 ## Rules that must always hold
 1. Continuing one recording never changes another, even one with the same header and silence.
 2. An upload never resumes beyond the bytes that were verified as matching.
 3. Removing an abandoned upload frees the bytes that no other upload uses, and only those.
-4. I never send a beginning that the server already holds, and it finds that out in at most six questions.
+4. I never send a beginning that the server already holds. It finds that out in at most six questions, and at most six more for each time that a removal cuts my match short.
 5. A recording that the server calls done comes back exactly as I sent it, even after a power cut.
+6. If I answer truly and in time, nobody else's removing or uploading gets me refused by a server that has room and a working disk.
+7. What a waiting caller costs doesn't grow with what others upload or remove meanwhile.
 
 ## Other rules that a user would notice
 - An upload gets a new id each time that it's resumed. When it begins, and again when it finishes, it replaces every unfinished try at the same file whose bytes it has. A connection that's still sending one of those gets `ERR gone`. A try with a spoiled byte stays listed.
@@ -26,7 +27,7 @@
 - Bytes are saved every 256 KiB, after two seconds of silence, and when a connection ends. A crash loses only those since the last save, and so does a new try at the same file.
 - If an upload's bytes turn out not to have the announced checksum, its last 256 KiB or less aren't saved, and it stays unfinished.
 - In rule 4, "already holds" means from the first question until `SEND`, whatever else is removed meanwhile. Bytes that another caller adds during the questions may be asked for again, and are stored once.
-- If a caller's match is removed during its questions, and another upload also branches off just where that removal stops, the server needs the removed bytes to find the resume point. The store may keep those for only seconds. After that the caller gets `ERR down`, and sending the file again resumes at the right byte.
+- When a caller's match has been cut short, the server finishes that round of questions, and then starts again from the first. Each step of a long removal can cut it again.
 - An unfinished upload can be removed while it's being sent, which ends that connection, or fetched, which may cut the download off.
 - A long removal goes backward in steps. If it's interrupted, a shorter unfinished upload remains, and if another caller resumes or removes that upload meanwhile, it ends with `ERR missing`.
 - Freed bytes leave the disk a little later, when the store merges its files.

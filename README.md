@@ -29,11 +29,13 @@ TOKENS is a list of `name:token` pairs with commas between them. Everyone who ha
 Messages are lines of words. Lengths are decimal, and a checksum is a SHA-256 in hex, as `head -c LENGTH FILE | sha256sum` prints it. The first line is `AUTH token`, which gets `OK`. An upload then goes like this:
 
     caller: UPLOAD length checksum [label]    the whole file, and a note for people
-    server: ASK length length …               up to 63 beginnings, in each of up to six questions
+    server: ASK length length …               up to 63 beginnings
     caller: SUMS checksum checksum …          one for each length
     server: SEND id offset
     caller: the file's bytes from offset on, if there are any
     server: DONE id                           it's all on disk, and has the file's checksum
+
+There are at most six questions, and at most six more for each time that a removal cuts the caller's match short. So answer until `SEND` comes, even if a question repeats.
 
 | Other commands | Reply |
 |-|-|
@@ -48,7 +50,7 @@ A refusal is `ERR reason`, and closes the connection. share/refusal.stet lists t
 
 - **src/tree.stet** keeps the bytes on disk, in a tree that branches at the byte where recordings first differ.
 - **src/digits.stet** chooses the questions. Each finds one base-64 digit of the match's length, across all branches at once.
-- **src/search.stet** looks for the answers in the tree. If the match is removed during the questions, it finds what's left of it from an earlier version of the tree, without asking the caller again.
+- **src/search.stet** looks for the answers in the tree. It keeps only those answers, so a caller who waits costs next to nothing. If the match is cut short during the questions, a new search finds what's left.
 - **src/archive.stet** has the uploads, each of which points to a node of the tree, and the claims about them.
 - **src/talk.stet** and **protocol.stet** handle a connection. **questions.stet** and **transfer.stet** take an upload, and **download.stet** sends one back.
 - **src/client/** is the client.
@@ -64,10 +66,10 @@ Recordings stay apart:
 - A finished upload's record is never changed or removed. This is also checked on every change.
 
 Resuming:
-- Whatever a caller answers, its upload resumes at 0, or else after stored bytes whose SHA-256 it gave, or after a beginning of those.
+- Whatever a caller answers, its upload resumes at 0, or else after stored bytes whose SHA-256 it gave.
 - If its answers are true, the upload resumes after every beginning of the file that the server held from the first question until `SEND`, whatever was added or removed meanwhile.
-- That takes at most six questions.
-- The archive accepts an upload whose answers were true, and then the file's next bytes, unless the upload has been removed or replaced. The file's last bytes finish it.
+- That takes at most six questions. Up to six more follow only when a match that the server had found is no longer all there.
+- The archive never refuses an upload whose answers were true, and then accepts the file's next bytes, unless the upload has been removed or replaced. The file's last bytes finish it.
 
 Removing:
 - Every other upload keeps all of its bytes.
@@ -81,7 +83,7 @@ On the connection:
 - `GET` sends the length and the checksum of the upload's stored bytes, and then just those bytes, in order. It sends all of them unless the connection is ended.
 
 Where the proofs stop:
-- They take the libraries' word for the store's tables, its saving and the socket. The store may still refuse a change, as when the disk is full, or in the rare race where NOTES.md says that a caller gets `ERR down`.
+- They take the libraries' word for the store's tables, its saving and the socket. The store may still refuse a change or a read, as when the disk is full or failing.
 - Wherever a checksum stands for bytes, they suppose that no stored beginning has the SHA-256 of a different beginning of that file.
 - They're about a sound archive. A new one is sound and every change keeps it so, but nothing checks the data on disk for that.
 - They don't rule out a panic, which ends that connection and discards its change, or running out of memory, or a loop that never ends.
@@ -92,17 +94,18 @@ Where the proofs stop:
 - Commands and checksums are parsed correctly and reach the right handler, and an honest upload gets all the way to `DONE`.
 - Every try that an upload has overtaken is replaced, and a finished file is listed once.
 - The replies to `LIST` and `USAGE`, the total in the reply to `REMOVE`, and each refusal's reason.
+- A slow, honest caller isn't refused while others remove and upload, and one who waits doesn't use more memory for that.
 - Bytes are saved once their connection pauses.
 - Removing works when the disk or the memory is full, and so does reading when the memory is.
 - The client.
 - What was confirmed survives crashes, power cuts and failing disks, and callers who act at once don't disturb each other.
 
-src/histories.tests compares the whole server with a plain list of files. Its generated callers give false checksums, spoil bytes, break off, and upload or remove things in the middle of each other's questions.
+src/histories.tests compares the whole server with a plain list of files. Its generated callers give false checksums, spoil bytes, break off, and upload or remove things in the middle of each other's questions. src/slow_callers.tests does that to a caller who's slow enough for the store to merge its files.
 
-test/run.sh runs the built programs on 100 MB files, test/full_memory.sh fills the server's memory, and slow/slow_caller.sh, which the gate doesn't run, has a very slow caller's match removed. The largest file that has been tried, by hand, is 8 GB, which went up at about 100 MB/s with the server under 100 MB of memory.
+test/run.sh runs the built programs on 100 MB files, test/full_memory.sh fills the server's memory, and test/waiting_callers.sh measures it while callers wait. slow/slow_caller.sh, which the gate doesn't run, has a very slow caller's match removed. The largest file that has been tried, by hand, is 8 GB, which went up at about 100 MB/s with the server under 100 MB of memory.
 
 ## Memory
 
 The tree keeps about 1 KB in memory for each piece of up to 256 KiB, so allow some 4 MB for each GB of recordings. A piece also ends wherever an upload paused, stopped or branched off. At three quarters of the memory limit, which is `STET_MEMORY` or else the machine's, uploads get `ERR full`. Under 96 MB, a full server may also be unable to answer other commands.
 
-A caller that stalls in its questions, after a match, keeps an earlier version of the archive in memory until it answers or times out. Twenty of those, spread over 740 MB of other uploads, took about 13 MB each.
+Fifty callers who waited in their questions, while others uploaded 1 GB, added about 1 MB to the peak.

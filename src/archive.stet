@@ -72,7 +72,7 @@ pub data Progress { id: Text, file: Beginning, held: Beginning }
 
 pub fn Progress.is_finished(self) -> Bool { @held == @file }
 
-// Begins an upload after as much of a search's match as the tree still holds.
+// Begins an upload after a search's match, or returns none if the tree no longer holds all of that.
 //
 // It always gets a new id, so only one connection ever adds to an upload. If it carries on from
 // earlier tries at the same file, it takes their place, and their connections are refused.
@@ -82,48 +82,38 @@ pub fn Archive.begin(
   file: Beginning,
   label: Str,
   search: Search,
-  witness: Tree,
   now: Moment,
-) -> Progress {
-  spec began = (old self).is_sound() and succeeds
+) -> Progress? {
+  spec was_sound = (old self).is_sound()
 
-  claim if succeeds { @records(result) and result.file == file }
-  claim if began { @is_sound() }
-  claim if began and (old self).is_tidy() { @is_tidy() }
+  claim if succeeds and result is some(begun) { @records(begun) and begun.file == file }
+  claim if succeeds and result is none { identical(self, old self) }
+  claim if was_sound and succeeds { @is_sound() }
+  claim if was_sound and succeeds and (old self).is_tidy() { @is_tidy() }
 
-  // **Rule 2.** The bytes that it resumes after have the length and the checksum of those that
-  // were verified, or of a beginning of them.
-  claim if began { result.held.describes(@bytes_of(result.id)) }
-  claim if began and search.has_witness(witness) {
-    result.held.is_beginning_of(search.verified_bytes(witness))
+  // **Rules 2 and 4.** The bytes that it resumes after have the length and the checksum of those
+  // that were verified.
+  claim if was_sound and succeeds and result is some(begun) {
+    begun.held == search.best and begun.held.describes(@bytes_of(begun.id))
   }
 
-  // **Rule 4.** It resumes after all the verified bytes that are still held.
+  // **Rule 4.** True answers are never refused, and need a new search only if their match is gone.
   claim every whole: List<u8> {
-    every held: Length {
-      if began and search.has_found(witness, whole, held) and (old @tree).offers(whole, held) {
-        result.held.length >= held
-      }
-    }
-  }
-
-  // It's accepted if the verified bytes are the announced file's.
-  claim every whole: List<u8> {
-    if (old self).is_sound() and file.describes(whole) and search.has_found(witness, whole, 0) {
-      succeeds
+    if was_sound and file.describes(whole) and search.is_true_of(whole) {
+      succeeds and (result is not none or not (old @tree).offers(whole, search.best.length))
     }
   }
 
   // **Rule 1.** It changes no other upload, except to replace tries at the same file.
-  claim if began {
+  claim if was_sound and succeeds and result is some(begun) {
     every other: Text {
       other == id
         or @is_unchanged(old self, other)
-        or @has_replaced(old self, other, file, @bytes_of(result.id))
+        or @has_replaced(old self, other, file, @bytes_of(begun.id))
     }
   }
 
-  held = @tree.branch_at(search.remaining_match(witness, @tree))
+  held = @tree.branch_at(try search.locate(@tree))
   @remove_overtaken_tries(file, held)
   @record(id, Upload { file, held, label, active_at: now })
 }

@@ -11,7 +11,7 @@ type Steps = List<Step> where it.size <= 16
 const now = Moment.epoch()
 
 fn Archive.begin_file(edit self, id: Str, file: [u8]) -> Progress {
-  @begin(id, Beginning.of(file), "", search_for(file, @tree), copy @tree, now)
+  @begin(id, Beginning.of(file), "", search_for(file, @tree), now) else panic("nothing is removed")
 }
 
 fn begin_in_both(edit archive: Archive, edit plain: List<PlainUpload>, id: Str, file: [u8]) {
@@ -93,7 +93,8 @@ test "many spoiled tries don't make a long upload slow to resume" {
   file = ".".repeat(501)
   var archive = Archive {}
   for number in 0..500 {
-    spoiled = archive.begin("{number}", Beginning.of(file), "", Search(0), Tree(), now)
+    spoiled = archive.begin("{number}", Beginning.of(file), "", Search(0), now)
+      else panic("the empty beginning is always held")
     _ = archive.append(spoiled, number.zero_pad(3), now)
   }
 

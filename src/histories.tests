@@ -34,7 +34,7 @@ data Try { file: File, answers: Answers, spoils: Place?, stops: Place, ending: E
 type Event = upload(Try) | remove(pick: u8)
 type Events = List<Event> where it.size <= 2
 
-// A file takes up to three answers, and then its bytes.
+// A file takes up to three answers, unless its match is cut short, and then its bytes.
 type Message = u8 where it <= 3
 
 data Step { attempt: Try, meanwhile: Events, before_message: Message }
@@ -105,19 +105,23 @@ fn Plain.remove(edit self, pick: u8) {
   }
 }
 
-// Returns the longest beginning of `file` that was held all through the events.
-fn Plain.interrupt(edit self, events: [Event], file: Str) -> Size {
-  var always_held = longest_shared(file, @held())
+// Returns the longest beginning of `file` that was held all through the events, and how many of
+// them cut the match short.
+fn Plain.interrupt(edit self, events: [Event], file: Str) -> (Size, Int) {
+  var always_held = longest_shared(file, @held()), cuts = 0
   for event in events {
+    held_before = longest_shared(file, @held())
     match event {
       :upload(attempt) => @upload(Step { attempt, meanwhile: [], before_message: 0 })
       :remove(pick) => @remove(pick)
     }
 
-    always_held = min(always_held, longest_shared(file, @held()))
+    held = longest_shared(file, @held())
+    if held < held_before { cuts += 1 }
+    always_held = min(always_held, held)
   }
 
-  always_held
+  (always_held, cuts)
 }
 
 // Answers the questions, and returns the upload if it has begun and needs more bytes.
@@ -126,10 +130,13 @@ fn Plain.begin(edit self, caller: Str, step: Step) -> PlainUpload? {
   claimed = if step.attempt.answers is :of_another(place) { spoiled(file, place) } else { file }
   is_garbled = step.attempt.answers is :garbled
 
-  var reply = announce(caller, file), questions = 0
+  var reply = announce(caller, file), questions = 0, cuts = 0
   var always_held = longest_shared(claimed, @held()), longest_true_answer = 0
   while reply.starts_with("ASK ") {
-    if questions == step.before_message { always_held = @interrupt(step.meanwhile, claimed) }
+    if questions == step.before_message {
+      (always_held, cuts) = @interrupt(step.meanwhile, claimed)
+    }
+
     var line = "SUMS"
     for index, word in reply.words().list()[1..] {
       length = word.to_int() else panic("a question lists numbers")
@@ -142,6 +149,7 @@ fn Plain.begin(edit self, caller: Str, step: Step) -> PlainUpload? {
     questions += 1
   }
 
+  expect is_garbled or questions <= 3 * (1 + cuts)
   if reply == "ERR mismatch" {
     expect claimed != file and longest_shared(claimed, @held()) == file.size
     return none

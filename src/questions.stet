@@ -9,63 +9,73 @@ import ./protocol
 import ./search { Search }
 import ./tree
 
-// A search keeps an old archive in memory, so a caller can't trickle an answer in for ever.
+// A caller can't keep its connection for ever by trickling an answer in.
 const max_answer_time = 2m
 
-// Questions the caller, and returns the finished search and its witness.
-pub fn find_match(edit connection: Connection, file_length: Length) -> (Search, Frozen<Archive>) {
+// Questions the caller, and returns the finished search.
+//
+// No version of the archive may be kept while the caller thinks. It would hold on to all that the
+// store had in memory then, and the store soon gives up its bytes on disk.
+pub fn find_match(edit connection: Connection, file_length: Length) -> Search {
   claim ask.calls.size <= 6
   claim before longest_match(searched, _) { is_latest(searched) }
 
   // **Rule 2.** The verified bytes were stored, and have a checksum that the caller gave.
-  claim if succeeds and result.0.best.beginning.length > 0 { was_answered(result.0.best.beginning) }
-  claim if succeeds and was_always_sound() { result.0.has_witness(result.1.tree) }
+  claim if succeeds and result.best.length > 0 {
+    was_answered(result.best) and was_found(result.best)
+  }
 
   // **Rule 4.** True answers find at least as much of a file as was held at every question.
   claim every file: List<u8> {
+    if succeeds and were_answers_true(file) { result.is_true_of(file) }
+  }
+
+  claim every file: List<u8> {
     every held: Length {
       if succeeds and held <= file_length and was_always_offered(file, held) {
-        result.0.has_found(result.1.tree, file, held)
+        held <= result.best.length
       }
     }
   }
 
-  var search = Search(file_length), witness = Frozen.of(Archive())
+  var search = Search(file_length)
   while not search.is_over() {
     invariant ask.calls.size + search.open_digits <= 6
     invariant every answer in search.answers { was_answered(answer) }
-    invariant if was_always_sound() { search.has_witness(witness.tree) }
+    invariant search.best == beginning.empty() or was_found(search.best)
+    invariant every file: List<u8> {
+      if were_answers_true(file) { search.is_true_of(file) }
+    }
+
     invariant every file: List<u8> {
       every held: Length {
-        if held <= file_length and was_always_offered(file, held) {
-          beginning.are_true(search.answers, file)
-            and search.can_reach(held)
-            and search.has_found(witness.tree, file, 0)
-        }
+        if held <= file_length and was_always_offered(file, held) { search.can_reach(held) }
       }
     }
 
     answers = ask(edit connection, search.question())
-    latest = database.state()
-    found = longest_match(latest, copy search.answers + answers)
-    if search.is_matched_by(found) { witness = latest }
-    search.narrow(answers, found)
+    found = longest_match(database.state(), copy search.answers + answers)
+    search.narrow(answers, found.beginning)
   }
 
-  (search, witness)
+  search
 }
 
 pub spec fn was_answered(answer: Beginning) -> Bool {
   any ask returned answers { answers.has(answer) }
 }
 
-pub spec fn was_always_sound() -> Bool {
-  every longest_match(latest, _) returned _ { latest.tree.is_sound() }
+pub spec fn was_found(answer: Beginning) -> Bool {
+  any longest_match returned found { found.beginning == answer }
+}
+
+pub spec fn were_answers_true(file: [u8]) -> Bool {
+  every ask returned answers { beginning.are_true(answers, file) }
 }
 
 // At every question, the answers were true of `file` and the server held this much of it.
 pub spec fn was_always_offered(file: [u8], held: Length) -> Bool {
-  (every ask returned answers { beginning.are_true(answers, file) })
+  were_answers_true(file)
     and every longest_match(latest, _) returned _ { latest.tree.offers(file, held) }
 }
 

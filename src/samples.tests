@@ -41,7 +41,7 @@ pub fn search_for(file: [u8], stored: Tree) -> Search {
   var search = Search(file.size)
   while not search.is_over() {
     answers = search.question().map(length => Beginning.of(file[..length]))
-    search.narrow(answers, stored.longest_match(search.answers + answers))
+    search.narrow(answers, stored.longest_match(search.answers + answers).beginning)
   }
 
   search

@@ -9,7 +9,7 @@ fn matching_lengths(longest: Length, file_length: Length) -> List<Length> {
   while not search.is_over() {
     answers = search.question().map(length => Beginning { length, checksum: [0; 32] })
     held = (search.answers + answers).last_where(answer => answer.length <= longest) else empty()
-    search.narrow(answers, Match { beginning: held, node: held })
+    search.narrow(answers, held)
   }
 
   search.answers.map(answer => answer.length)
@@ -38,34 +38,33 @@ test "a search finds the longest stored match, even if the tree is split before 
   split_at: u16,
 ) {
   files = recordings.map(runs => recording(runs))
-  witness = tree_of(files)
+  var stored = tree_of(files)
   file = recording(wanted)
   longest = file[..longest_shared(file, files)]
-  search = search_for(file, witness)
-  expect search.best.beginning == Beginning.of(longest)
+  search = search_for(file, stored)
+  expect search.best == Beginning.of(longest)
 
-  var latest = copy witness
-  _ = latest.extend(empty(), longest.first_items(split_at))
-  expect latest.branch_at(search.remaining_match(witness, latest)) == Beginning.of(longest)
-  expect latest.read(Beginning.of(longest)) == longest
-  expect latest.stored_bytes() == distinct_bytes(files)
+  _ = stored.extend(empty(), longest.first_items(split_at))
+  expect search.locate(stored) is some(found) and stored.branch_at(found) == Beginning.of(longest)
+  expect stored.read(Beginning.of(longest)) == longest
+  expect stored.stored_bytes() == distinct_bytes(files)
 }
 
-test "whatever is left of a match is found, without asking the caller" (
+test "a match is found in another tree just if that holds all of it" (
   recordings: Recordings,
   wanted: Runs,
 ) {
   files = recordings.map(runs => recording(runs))
   file = recording(wanted)
-  witness = tree_of([file])
-  found = search_for(file, witness).remaining_match(witness, tree_of(files))
-  expect found.beginning == Beginning.of(file[..longest_shared(file, files)])
+  found = search_for(file, tree_of([file])).locate(tree_of(files))
+  is_held = longest_shared(file, files) == file.size
+  expect found?.beginning == if is_held { Beginning.of(file) } else { none }
 }
 
 test "a search picks the right one of many recordings that begin with silence" {
   stored = tree_of(List.filled_by(200, pause => concat(["RIFF", ".".repeat(pause), "rimay"])))
   for pause in 0..200 {
     search = search_for("RIFF{".".repeat(pause)}rimanakuy", stored)
-    expect search.best.beginning.length == 4 + pause + 4
+    expect search.best.length == 4 + pause + 4
   }
 }

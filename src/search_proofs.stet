@@ -5,7 +5,7 @@ part of search
 proof fn the_next_digit_is_whole(search: Search, length: Length) {
   require search.open_digits > 0
 
-  spec matched = search.best.beginning.length
+  spec matched = search.best.length
   spec stride = digits.stride(search.open_digits - 1)
   claim matched % stride == 0
   claim search.asks_for(length)
@@ -16,7 +16,7 @@ proof fn the_next_digit_is_whole(search: Search, length: Length) {
 
 proof fn answers_lead_to(search: Search, answers: [Beginning], kept: [Beginning], end: Length) {
   require search.open_digits > 0, search.is_answered_by(answers)
-  require end == search.best.beginning.length or search.asks_for(end)
+  require end == search.best.length or search.asks_for(end)
   require every answer in search.answers + answers {
     if answer.length <= end { kept.has(answer) }
   }
@@ -31,8 +31,8 @@ proof fn answers_lead_to(search: Search, answers: [Beginning], kept: [Beginning]
       }
     }
   } by {
-    if start < search.best.beginning.length {
-      unfold digits.lead_to(search.answers, search.best.beginning.length)
+    if start < search.best.length {
+      unfold digits.lead_to(search.answers, search.best.length)
       prove every answer in search.answers { kept.has(answer) }
     } else {
       next = digits.next_multiple(start, search.open_digits - 1)
@@ -50,11 +50,11 @@ proof fn no_digit_is_too_low(search: Search, answers: [Beginning], held: Length,
   require digits.misses_none(search.answers + answers, held, found)
 
   spec stride = digits.stride(search.open_digits - 1)
-  claim held < max(search.best.beginning.length, found) + stride
+  claim held < max(search.best.length, found) + stride
 
   rounded = held - held % stride
 
-  if rounded > search.best.beginning.length {
+  if rounded > search.best.length {
     the_next_digit_is_whole(search, rounded)
     answers_lead_to(search, answers, search.answers + answers, rounded)
   }

@@ -1,8 +1,8 @@
 // Callers who answer truly but slowly, while others remove and upload enough to make the store
 // merge its files.
-import server/scenarios { wait }
+import server/scenarios { set_disk_fault, wait, write_bytes }
 import ./callers {
-  Invitation, announce, answer, ask, begin, expect_holds, send, send_and_hang_up, upload,
+  Invitation, announce, answer, ask, begin, expect_holds, send, send_and_hang_up, sign_in, upload,
   upload_part, with_server,
 }
 import ./samples { branch_of, noise }
@@ -58,6 +58,27 @@ test "removing and adding unrelated files costs a slow caller no more questions"
     })
 
     expect outcome.offset == 1_800_000 and outcome.questions <= 6
+  })
+}
+
+test "a removal that the disk is still saving cuts a match only once" {
+  with_server(() => {
+    song = noise(1, 100_000)
+    _ = upload(song[..60_000])
+    abandoned = upload_part(song, 90_000).id
+    sign_in("remover")
+    var reply = announce("a", song), questions = 0
+    while reply.starts_with("ASK ") {
+      questions += 1
+      if questions == 3 {
+        set_disk_fault(:slow(4s))
+        expect write_bytes("remover", "REMOVE {abandoned}\n", 100ms).bytes().is_empty()
+      }
+
+      reply = answer("a", reply, song)
+    }
+
+    expect Invitation.parse(reply).offset == 60_000 and questions == 3 + 3
   })
 }
 

@@ -14,39 +14,60 @@ import ./tree
 const max_unsaved_pause = 2s
 
 pub fn upload(edit connection: Connection, file: Beginning, label: Str) {
-  // **Rule 4.** However large the file or the archive is, there are at most six questions.
-  claim questions.ask.calls.size <= 6
-
-  // **Rules 2 and 4.** The upload begins where the questions' search says.
-  claim before begin(announced, _, search, witness) {
-    announced == file and any questions.find_match(_, length) returned found {
-      length == file.length and identical(found, (search, witness))
-    }
+  // **Rule 4.** However large the file or the archive is, there are at most six questions, and six
+  // more for each time that the match was gone by the end of them.
+  claim before questions.ask(_, _) {
+    questions.ask.calls.size < 6 + 6 * begin.calls.size and was_always_cut_short()
   }
 
-  claim before take_rest(_, progress) { progress.file == file and begin returned progress }
+  // **Rules 2 and 4.** The upload begins where the latest search says, which is tried once.
+  claim before begin(announced, _, search) {
+    announced == file
+      and questions.find_match.calls.size == begin.calls.size + 1
+      and last questions.find_match(_, length) returned found
+      and length == file.length
+      and identical(found, search)
+  }
 
-  (search, witness) = questions.find_match(edit connection, file.length)
-  take_rest(edit connection, begin(file, label, search, witness))
+  claim before take_rest(_, progress) { progress.file == file and begin returned some(progress) }
+
+  loop {
+    invariant questions.ask.calls.size <= 6 * begin.calls.size and was_always_cut_short()
+    invariant questions.find_match.calls.size == begin.calls.size
+
+    search = questions.find_match(edit connection, file.length)
+    if begin(file, label, search) is some(begun) { return take_rest(edit connection, begun) }
+  }
 }
 
-fn begin(file: Beginning, label: Str, search: Search, witness: Frozen<Archive>) -> Progress {
-  claim before Archive.begin(search: given, witness: earlier) {
-    given == search and identical(earlier, witness.tree)
+spec fn was_always_cut_short() -> Bool {
+  every begin returned begun { begun is none }
+}
+
+// Returns none if a removal has cut the match short.
+fn begin(file: Beginning, label: Str, search: Search) -> Progress? {
+  claim before Archive.begin(file: announced, search: given) {
+    announced == file and given == search
   }
 
-  claim if succeeds { result.file == file and was_saved(result) }
+  claim if succeeds and result is none { Archive.begin returned none }
+  claim if succeeds and result is some(begun) { begun.file == file and was_begun(begun) }
 
   database.change(rules.no_caller(), (archive, tx) => {
-    archive.begin(tx.new_id(), file, label, search, witness.tree, tx.now)
+    archive.begin(tx.new_id(), file, label, search, tx.now)
   })
+}
+
+// A change that began this upload has been synced to the disk.
+spec fn was_begun(progress: Progress) -> Bool {
+  Database<Archive>.change<Progress?> returned some(progress)
+    and any Archive.begin(saved) returned begun { begun == progress and saved.records(progress) }
 }
 
 // A change that recorded this progress has been synced to the disk.
 spec fn was_saved(progress: Progress) -> Bool {
   Database<Archive>.change<Progress> returned progress
-    and ((any Archive.begin(saved) returned begun { begun == progress and saved.records(progress) })
-      or any Archive.append(saved) returned grown { grown == progress and saved.records(progress) })
+    and any Archive.append(saved) returned grown { grown == progress and saved.records(progress) }
 }
 
 fn take_rest(edit connection: Connection, begun: Progress) {

@@ -156,41 +156,6 @@ fn Tree.beginnings_after(self, node: Beginning, bytes: [u8], lengths: [Length]) 
   beginnings
 }
 
-// Returns some beginnings of a node. The lengths are in order, and none is 0.
-pub fn Tree.beginnings_of(self, node: Beginning, lengths: [Length]) -> List<Beginning> {
-  claim result.size == lengths.size
-    and every index, found in result { found.length == lengths[index] }
-  claim if @is_sound() {
-    every found in result { found.is_beginning_of(@content(node)) }
-  }
-
-  var beginnings = List<Beginning>(), at = node
-  for left, length in reverse lengths {
-    invariant beginnings.size == lengths.size - left
-      and every index, found in beginnings { found.length == lengths[left + index] }
-    invariant if @is_sound() {
-      @content(at).is_prefix_of(@content(node))
-        and every found in beginnings { found.is_beginning_of(@content(node)) }
-    }
-
-    at = @node_with_byte(at, length)
-    beginnings = @beginnings_after(@piece(at).parent, @piece_bytes(at), [length]) + beginnings
-  }
-
-  beginnings
-}
-
-// Returns the node on the way to `node` whose piece has the last of the first `length` bytes.
-fn Tree.node_with_byte(self, node: Beginning, length: Length) -> Beginning {
-  claim if @is_sound() { @content(result).is_prefix_of(@content(node)) }
-  claim @parent_of(result) is some(parent) and parent.length < length
-
-  var at = node
-  while @piece(at).parent.length >= length { at = @piece(at).parent }
-
-  at
-}
-
 // ## Matching
 
 // A beginning that the tree holds, and the node whose piece it ends in.
@@ -249,39 +214,6 @@ fn Tree.longest_in_piece(self, node: Beginning, answers: [Beginning]) -> Match {
   longest =
     stored.filter(held => answers.has(held)).max_by(held => held.length) else return Match.empty()
   Match { beginning: longest, node }
-}
-
-// Returns what's left of a match in an earlier tree, if that ends at one of the earlier tree's
-// nodes. It reads nothing from the disk, where the store soon gives up an earlier tree's bytes.
-pub fn Tree.cut_short(self, found: Match, earlier: Tree) -> Match? {
-  spec matched = earlier.content(found.node).first_items(found.beginning.length)
-  spec was_held = earlier.is_sound() and earlier.holds_match(found)
-  claim if @is_sound() and result is some(cut) { @holds_match(cut) }
-  claim if was_held and result is some(cut) { cut.beginning.is_beginning_of(matched) }
-  claim if was_held and result is some(cut) { @holds_no_more_of(matched, cut.beginning.length) }
-
-  var lost = earlier.node_with_byte(found.node, found.beginning.length)
-  while not @has(earlier.piece(lost).parent) {
-    invariant if earlier.is_sound() {
-      earlier.content(lost).is_prefix_of(earlier.content(found.node))
-        and (earlier.parent_of(lost)?.length else 0) < found.beginning.length
-    }
-
-    lost = earlier.piece(lost).parent
-  }
-
-  piece = earlier.piece(lost)
-  next = piece.landmarks.first_where(mark => mark.length == piece.parent.length + 1)
-    else panic("a piece's first byte is one of its landmarks")
-  if @pieces.find(it => it.landmark, next) is not none { return none }
-
-  proof if was_held {
-    landmarks_are_exact(earlier, lost, next)
-    prove matched[..next.length] == earlier.content(lost)[..next.length]
-    nothing_follows(self, matched, piece.parent, next)
-  }
-
-  Match { beginning: piece.parent, node: piece.parent }
 }
 
 // Makes a match's beginning a node, which can then be extended.

@@ -50,14 +50,13 @@ test "a false answer doesn't count, even if it's the checksum of other stored by
   expect tree.branch_at(tree.longest_match([Beginning.of("m"), false_answer])) == Beginning.of("m")
 }
 
-test "after a removal, what's left of a match is found without the earlier tree's bytes" {
-  var latest = Tree()
-  ends = ["RIFF", "RIFF....", "RIFF....market"].map(bytes => latest.extend(empty(), bytes))
-  search = search_for("RIFF....marriage", latest)
-  var witness = copy latest
-  witness.bytes.clear()
+test "after a removal, a match is known to be cut short, and a new search finds what's left" {
+  var tree = Tree()
+  ends = ["RIFF", "RIFF....", "RIFF....market"].map(bytes => tree.extend(empty(), bytes))
+  search = search_for("RIFF....marriage", tree)
 
   var left = empty()
-  for end in reverse ends.last_items(each(1..=3)) { left = latest.remove_leaf(end) }
-  expect search.remaining_match(witness, latest).beginning == left
+  for end in reverse ends.last_items(each(1..=3)) { left = tree.remove_leaf(end) }
+  expect search.locate(tree) is none
+  expect search_for("RIFF....marriage", tree).locate(tree)?.beginning == left
 }

@@ -203,38 +203,3 @@ proof fn the_match_is_longest(tree: Tree, answers: [Beginning], landing: Match?,
     }
   }
 }
-
-// If the tree had the byte after `node`, a child's piece would begin with it, and be found by
-// `next`.
-proof fn nothing_follows(tree: Tree, bytes: [u8], node: Beginning, next: Beginning) {
-  require node.is_beginning_of(bytes), next.is_beginning_of(bytes), next.length == node.length + 1
-  require tree.has_node(node), every other: Beginning { not tree.has_landmark(other, next) }
-  claim tree.holds_no_more_of(bytes, node.length)
-
-  wanted = bytes[..next.length]
-  prove every file: List<u8> {
-    every held: Length {
-      if bytes.is_prefix_of(file) and held <= bytes.size and tree.offers(file, held) {
-        held <= node.length
-      }
-    }
-  } by {
-    prove node.is_beginning_of(file) and node.is_beginning_of(tree.content(node))
-    prove tree.content(node) == bytes[..node.length]
-    prove every end: Beginning {
-      if file[..held].is_prefix_of(tree.content(end)) {
-        any last: Beginning { tree.stores_end_of(last, wanted) }
-      }
-    } by {
-      some_piece_has_the_end(tree, end, wanted)
-    }
-
-    prove every last: Beginning { not tree.stores_end_of(last, wanted) } by {
-      if tree.parent_of(last) is some(parent) and parent.length < node.length {
-        no_beginning_is_stored_twice(tree, bytes[..node.length], node, last)
-      }
-
-      prove digits.is_landmark(next.length, node.length)
-    }
-  }
-}

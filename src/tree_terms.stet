@@ -158,15 +158,6 @@ pub spec fn Tree.has_none_longer(self, answers: [Beginning], found: Match) -> Bo
   }
 }
 
-// Of the beginnings of `bytes`, the tree holds none that's longer than `length`.
-pub spec fn Tree.holds_no_more_of(self, bytes: [u8], length: Length) -> Bool {
-  every file: List<u8> {
-    every held: Length {
-      if bytes.is_prefix_of(file) and held <= bytes.size and @offers(file, held) { held <= length }
-    }
-  }
-}
-
 // ## Work
 
 pub spec fn pieces_looked_up() -> Int { Tree.piece.calls.size }
