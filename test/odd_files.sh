@@ -5,6 +5,7 @@ source "$(dirname "$0")/helpers.sh"
 mkdir -m 700 data
 start_server
 
+# Sending $1 has to fail with its name and the reason $2, and add nothing.
 expect_refused() {
   before=$(client usage)
   status=0
@@ -30,6 +31,42 @@ head -c 100000 /dev/urandom > market.wav
 ln -s market.wav link.wav
 send_and_get link.wav
 cmp market.wav copy.wav
+
+# Only a regular file is sent, under whatever name.
+mkfifo pipe
+mkdir folder
+for path in /dev/null /dev/zero "$PWD/pipe" "$PWD/folder"; do
+  ln -sfn "$path" link.wav
+  expect_refused "$path"
+  expect_refused link.wav
+done
+echo RIFF | expect_refused /dev/stdin
+
+# Whatever length a file reports, "finished" means that the server has all of its bytes.
+for path in /proc/{filesystems,cmdline} /proc/sys/fs/*max* /sys/devices/system/cpu/*; do
+  [ -f "$path" ] && cat "$path" > contents 2> /dev/null || continue
+  before=$(client usage)
+  if client send "$path" > /dev/null 2>&1; then
+    send_and_get "$path"
+    cmp contents copy.wav
+  else
+    expect "$(client usage)" "$before"
+  fi
+done
+
+# A file that grows, from nothing and at any moment, is sent with at least the bytes that it had.
+for _ in $(seq 30); do
+  : > growing.wav
+  for ((count = 0; count < 100000; count++)); do printf . >> growing.wav; done &
+  recorder=$!
+  for _ in 1 2; do
+    had=$(wc -c < growing.wav)
+    send_and_get growing.wav
+    expect "$(($(wc -c < copy.wav) >= had))" 1
+  done
+  kill "$recorder" 2> /dev/null || true
+  wait "$recorder" || true
+done
 
 kill "$server"
 wait "$server"
