@@ -19,6 +19,7 @@
 5. A recording that the server calls done comes back exactly as I sent it, even after a power cut.
 6. If I answer truly and in time, nobody else's removing or uploading gets me refused by a server that has room and a working disk.
 7. What a waiting caller costs doesn't grow with what others upload or remove meanwhile.
+8. When the client says "finished", the server has every byte that the file had when it was opened.
 
 ## Other rules that a user would notice
 - An upload gets a new id each time that it's resumed. When it begins, and again when it finishes, it replaces every unfinished try at the same file whose bytes it has. A connection that's still sending one of those gets `ERR gone`. A try with a spoiled byte stays listed.

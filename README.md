@@ -20,7 +20,7 @@ Once it says that it's listening:
     tmp/client usage                    # 2 uploads in 5001234 bytes
     tmp/client list
 
-If an upload breaks off, send the file again. `client get ID FILE` fetches an upload, finished or not, and `client remove ID` removes an unfinished one.
+If an upload breaks off, send the file again. `client get ID FILE` fetches an upload, finished or not, and `client remove ID` removes an unfinished one. `client send` refuses a device, a pipe, and a file that has more bytes than its length says, as those in /proc do. Of a file that's still growing, it sends what was there when it was opened.
 
 TOKENS is a list of `name:token` pairs with commas between them. Everyone who has a token can read every upload. The connection isn't encrypted, so on a network that you don't trust, reach the server through an SSH or TLS tunnel.
 
@@ -102,7 +102,7 @@ Where the proofs stop:
 
 src/histories.tests compares the whole server with a plain list of files. Its generated callers give false checksums, spoil bytes, break off, and upload or remove things in the middle of each other's questions. src/slow_callers.tests does that to a caller who's slow enough for the store to merge its files.
 
-test/run.sh runs the built programs on 100 MB files, test/full_memory.sh fills the server's memory, and test/waiting_callers.sh measures it while callers wait. slow/slow_caller.sh, which the gate doesn't run, has a very slow caller's match removed. The largest file that has been tried, by hand, is 8 GB, which went up at about 100 MB/s with the server under 100 MB of memory.
+test/run.sh runs the built programs on 100 MB files, test/odd_files.sh sends devices and the like, test/full_memory.sh fills the server's memory, and test/waiting_callers.sh measures it while callers wait. slow/slow_caller.sh, which the gate doesn't run, has a very slow caller's match removed. The largest file that has been tried, by hand, is 8 GB, which went up at about 100 MB/s with the server under 100 MB of memory.
 
 ## Memory
 

@@ -1,17 +1,19 @@
 // A file that's being uploaded, and the checksums of its beginnings.
+import file_details
 import io
 import sha256 { Sha256 }
 import /share/beginning { Beginning, Length }
 
 const block_size = 256 << 10
 
-pub type FileError = too_large | shrank
+pub type FileError = too_large | shrank | false_length(name: Text)
 
 pub FileError is Shown {
   fn text(self) -> LogLine {
     match self {
       :too_large => "the file has to be under 64 GiB"
       :shrank => "the file became shorter while it was being sent"
+      :false_length(name) => "{name}: it has more bytes than its length says, so copy it first"
     }
   }
 }
@@ -25,8 +27,8 @@ pub type Recording {
 
 // Reads through the whole file once.
 pub fn Recording.open(path: Path) -> Recording {
-  file = io.open(path)
-  length = Length.of(file.size()) else fail FileError.too_large
+  file = file_details.open_regular_file(path)
+  length = true_length(file)
   var hash = Sha256.new()
   var recording = Recording { file, length, hashes: [hash] }
   for block in 0..length / block_size {
@@ -35,6 +37,15 @@ pub fn Recording.open(path: Path) -> Recording {
   }
 
   recording
+}
+
+// Some files, such as those in /proc, have bytes past the length that they report. So does one
+// that's still growing, but then its length has grown too.
+fn true_length(file: io.File) -> Length {
+  length = Length.of(file.size()) else fail FileError.too_large
+  has_more = file.read_exact(length, 1) is not none
+  if has_more and file.size() <= length { fail FileError.false_length(file.name) }
+  length
 }
 
 pub fn Recording.beginning(self, length: Length) -> Beginning {
