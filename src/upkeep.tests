@@ -1,18 +1,25 @@
 // What the store does with its files, as time passes and as uploads are removed.
-import server/scenarios { count_writes_containing, send_sigterm, start, wait }
-import ./callers { upload, with_server }
+import server/scenarios {
+  count_files_containing, count_writes_containing, day, main_host, move_clock, send_sigterm, start,
+  wait,
+}
+import ./callers { ask, begin, expect_holds, send, upload, upload_part, with_server }
 import ./samples { noise }
 
 with scenarios
 
 const old_words = "ñawpa willakuy"
 
-// Uploads a recording, and has the store settle it in its files.
-fn upload_old_recording() {
-  _ = upload(concat(["RIFF", old_words, noise(1, 100_000)]))
+// This has the store settle all that it holds in its files.
+fn restart() {
   send_sigterm()
   start([])
   wait(2m)
+}
+
+fn upload_old_recording() {
+  _ = upload(concat(["RIFF", old_words, noise(1, 100_000)]))
+  restart()
 }
 
 test "a week of small uploads doesn't rewrite the earlier recordings" {
@@ -27,5 +34,66 @@ test "a week of small uploads doesn't rewrite the earlier recordings" {
     }
 
     expect count_writes_containing(old_words) == writes
+  })
+}
+
+type Use = adds | branches_off | removes
+type Time = passes | jumps
+type Hours = u16 where it <= 40 * 24
+type Diary = List<(Use, Time, Hours)> where it.size <= 6
+
+test "whatever the archive is used for, time rewrites a recording at most once in 30 days" (
+  diary: Diary,
+) {
+  with_server(() => {
+    upload_old_recording()
+    var elapsed = 0s, rewrites = 0
+    for number, (use, time, hours) in diary {
+      match use {
+        :adds => _ = upload("note {number}.")
+        :branches_off => _ = upload("RIFF{number}.")
+        :removes => expect ask("REMOVE {upload_part("try {number}.", 5).id}") == "OK 5"
+      }
+
+      // Splitting a piece rewrites it, so this counts only what's written once that has settled.
+      wait(90s)
+      writes = count_writes_containing(old_words)
+      if time is :passes { wait(1h * hours, jumps: 4) } else { move_clock(1h * hours) }
+      wait(90s)
+      elapsed += 1h * hours
+      rewrites += count_writes_containing(old_words) - writes
+    }
+
+    expect day * 30 * rewrites <= elapsed
+  })
+}
+
+// Leaves little room on the disk, and sends a file that doesn't fit.
+fn fill_disk() {
+  main_host().edit_disk(disk => { disk.free_bytes = 300_000 })
+  file = noise(3, 2_000_000)
+  offset = begin("filler", file).offset
+  expect send("filler", file[offset..]) == "ERR full\n"
+}
+
+// The store's own merges pass over so small a removal, and nothing more can be written to push it
+// out of the store's log.
+test "even a small removal's room is given back, whether the disk fills before or after it" {
+  set_time_limit(120s)
+  with_server(() => {
+    recording = noise(1, 3_000_000)
+    finished = upload(recording).id
+    restart()
+    abandoned = upload_part(concat(["qunqasqa", noise(2, 300_000)]), 300_000).id
+    expect count_files_containing("qunqasqa") > 0
+
+    is_full_first = each(true, false)
+    if is_full_first { fill_disk() }
+    expect ask("REMOVE {abandoned}") == "OK 300000"
+    if not is_full_first { fill_disk() }
+    wait(9h, jumps: 10)
+
+    expect count_files_containing("qunqasqa") == 0
+    expect_holds(finished, recording)
   })
 }

@@ -1,0 +1,31 @@
+#!/bin/bash
+# Removes a large upload, and waits for its room to be given back.
+source "$(dirname "$0")/helpers.sh"
+
+mkdir -m 700 data
+start_server
+
+megabytes() { du -sm data 2> /dev/null | cut -f 1; }
+
+head -c 300000000 /dev/urandom > market.wav
+receipt=$(client send market.wav)
+
+# The store's logs vary by up to 80 MB.
+limit=$(($(megabytes) + 80))
+
+head -c 300000000 /dev/urandom > abandoned.wav
+upload_part abandoned.wav 299999999
+expect "$(($(megabytes) > limit))" 1
+expect "$(client remove "$id")" "removed: * bytes freed"
+
+for _ in $(seq 90); do
+  (($(megabytes) <= limit)) && break
+  sleep 1
+done
+expect "$(($(megabytes) <= limit))" 1
+
+client get "${receipt%% *}" copy.wav
+cmp market.wav copy.wav
+
+kill "$server"
+wait "$server"
