@@ -20,6 +20,7 @@
 6. If I answer truly and in time, nobody else's removing or uploading gets me refused by a server that has room and a working disk.
 7. What a waiting caller costs doesn't grow with what others upload or remove meanwhile.
 8. When the client says "finished", the server has every byte that the file had when it was opened.
+9. The clock causes a rewrite of the archive at most once in 30 days. Today it causes none.
 
 ## Other rules that a user would notice
 - An upload gets a new id each time that it's resumed. When it begins, and again when it finishes, it replaces every unfinished try at the same file whose bytes it has. A connection that's still sending one of those gets `ERR gone`. A try with a spoiled byte stays listed.
@@ -31,7 +32,6 @@
 - When a caller's match has been cut short, the server finishes that round of questions, and then starts again from the first. Each step of a long removal can cut it again.
 - An unfinished upload can be removed while it's being sent, which ends that connection, or fetched, which may cut the download off.
 - A long removal goes backward in steps. If it's interrupted, a shorter unfinished upload remains, and if another caller resumes or removes that upload meanwhile, it ends with `ERR missing`.
-- Freed bytes leave the disk a little later, when the store merges its files.
 - A connection that's silent for a minute is closed, and so is one that takes two minutes over an answer.
 - A label can't have control characters, and its runs of spaces become one.
 - `client get` never replaces a file, and leaves nothing behind if it fails or gets Ctrl-C. Only a kill or a power cut can leave its hidden `.FILE.….saving~`, which the next `get` to that name removes.

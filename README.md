@@ -53,6 +53,7 @@ A refusal is `ERR reason`, and closes the connection. share/refusal.stet lists t
 - **src/search.stet** looks for the answers in the tree. It keeps only those answers, so a caller who waits costs next to nothing. If the match is cut short during the questions, a new search finds what's left.
 - **src/archive.stet** has the uploads, each of which points to a node of the tree, and the claims about them.
 - **src/talk.stet** and **protocol.stet** handle a connection. **questions.stet** and **transfer.stet** take an upload, and **download.stet** sends one back.
+- **src/room.stet** decides when the store rewrites its files.
 - **src/client/** is the client.
 
 The files that end in `_terms` define the words that claims use, and those that end in `_proofs` have lemmas.
@@ -97,12 +98,22 @@ Where the proofs stop:
 - A slow, honest caller isn't refused while others remove and upload, and one who waits doesn't use more memory for that.
 - Bytes are saved once their connection pauses.
 - Removing works when the disk or the memory is full, and so does reading when the memory is.
+- Time alone rewrites nothing, and removed bytes' room is given back.
 - The client.
 - What was confirmed survives crashes, power cuts and failing disks, and callers who act at once don't disturb each other.
 
 src/histories.tests compares the whole server with a plain list of files. Its generated callers give false checksums, spoil bytes, break off, and upload or remove things in the middle of each other's questions. src/slow_callers.tests does that to a caller who's slow enough for the store to merge its files.
 
-test/run.sh runs the built programs on 100 MB files, test/odd_files.sh sends devices and the like, test/full_memory.sh fills the server's memory, and test/waiting_callers.sh measures it while callers wait. slow/slow_caller.sh, which the gate doesn't run, has a very slow caller's match removed. The largest file that has been tried, by hand, is 8 GB, which went up at about 100 MB/s with the server under 100 MB of memory.
+test/run.sh runs the built programs on 100 MB files, test/freed_room.sh watches the data folder shrink, test/odd_files.sh sends devices and the like, test/full_memory.sh fills the server's memory, and test/waiting_callers.sh measures it while callers wait. slow/slow_caller.sh, which the gate doesn't run, has a very slow caller's match removed. The largest file that has been tried, by hand, is 8 GB, which went up at about 100 MB/s with the server under 100 MB of memory.
+
+## Disk
+
+The clock never causes a rewrite, so **removed bytes can stay on the disk indefinitely.** They can't be fetched, but someone who can read the data folder may find them. Their room is given back:
+- within a minute or so, if the removal was large beside the archive.
+- when the store merges its files, as more is uploaded. It also does that soon after the server starts.
+- soon after both a removal and an `ERR full`, in either order, however small the removal was.
+
+Each of those rewrites the files that hold removed or split pieces, which can be much of the archive.
 
 ## Memory
 

@@ -10,6 +10,7 @@ import server/listener
 import server/saved_state
 import server/saved_state_disk
 import ./archive { database }
+import ./room
 import ./talk
 
 // Takes uploads from callers who have one of the TOKENS, which are name:token pairs.
@@ -26,6 +27,7 @@ fn listen(address: net.Address, tokens: config.Tokens) {
     port => Console.line("listening on {address.line_with_port(port)}"),
     connection => talk.handle_connection(edit connection, tokens),
     talk.send_goodbye,
+    background: room.reclaim_when_needed,
   )
   if not has_listened { tasks.quit(1) }
 }
@@ -35,7 +37,7 @@ fn main() {
   options = cli.read<Options>("server")
   tokens = config.tokens_from_env("TOKENS")
   folder: Path = options.data?.path() else "data"
-  with saved_state.Store = saved_state_disk.open_in(database, folder) {
+  with saved_state.Store = saved_state_disk.open_in(database, folder, room.store_options) {
     database.upkeep().run(() => listen(options.listen, tokens))
   }
 }

@@ -10,6 +10,7 @@ import /share/refusal { Refusal }
 import ./archive { Archive, Removal, database }
 import ./download
 import ./protocol { Command }
+import ./room { Room }
 import ./transfer
 import ./tree
 
@@ -44,6 +45,7 @@ pub fn handle_connection(edit connection: Connection, tokens: config.Tokens) {
       }
     }
 
+    if refusal is :full { Room.note_running_out() }
     connection.send("ERR {refusal.name}\n")
   }
 }
@@ -102,7 +104,10 @@ fn remove(id: Str) -> Size {
     })
 
     freed_bytes += removal.freed_bytes
-    if removal.is_complete { return freed_bytes }
+    if removal.is_complete {
+      if freed_bytes > 0 { Room.note_removal() }
+      return freed_bytes
+    }
   }
 }
 

@@ -76,8 +76,6 @@ fn fill_disk() {
   expect send("filler", file[offset..]) == "ERR full\n"
 }
 
-// The store's own merges pass over so small a removal, and nothing more can be written to push it
-// out of the store's log.
 test "even a small removal's room is given back, whether the disk fills before or after it" {
   set_time_limit(120s)
   with_server(() => {
@@ -91,9 +89,19 @@ test "even a small removal's room is given back, whether the disk fills before o
     if is_full_first { fill_disk() }
     expect ask("REMOVE {abandoned}") == "OK 300000"
     if not is_full_first { fill_disk() }
-    wait(9h, jumps: 10)
+    wait(1m)
 
     expect count_files_containing("qunqasqa") == 0
     expect_holds(finished, recording)
+  })
+}
+
+test "a small removal causes no rewrite while there's room" {
+  with_server(() => {
+    upload_old_recording()
+    writes = count_writes_containing(old_words)
+    expect ask("REMOVE {upload_part("qunqasqa", 5).id}") == "OK 5"
+    wait(10m)
+    expect count_writes_containing(old_words) == writes
   })
 }
