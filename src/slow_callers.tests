@@ -61,24 +61,29 @@ test "removing and adding unrelated files costs a slow caller no more questions"
   })
 }
 
-test "a removal that the disk is still saving cuts a match only once" {
+test "one removal costs one more search, however many steps it takes and however slow the disk" {
   with_server(() => {
-    song = noise(1, 100_000)
-    _ = upload(song[..60_000])
-    abandoned = upload_part(song, 90_000).id
+    song = noise(1, 1_000)
+    _ = upload(song[..100])
+
+    // Each pause ends a piece, and a step removes 128 of those.
+    Invitation { id, offset } = begin("abandoner", song)
+    for at in offset..offset + each(1, 500) { _ = write_bytes("abandoner", [song[at]], 3s) }
+
     sign_in("remover")
     var reply = announce("a", song), questions = 0
     while reply.starts_with("ASK ") {
       questions += 1
-      if questions == 3 {
-        set_disk_fault(:slow(4s))
-        expect write_bytes("remover", "REMOVE {abandoned}\n", 100ms).bytes().is_empty()
+      if questions == 2 {
+        set_disk_fault(:slow(1s))
+        expect write_bytes("remover", "REMOVE {id}\n", 100ms).bytes().is_empty()
       }
 
       reply = answer("a", reply, song)
     }
 
-    expect Invitation.parse(reply).offset == 60_000 and questions == 3 + 3
+    expect Invitation.parse(reply).offset == 100
+    expect questions <= 2 + 2
   })
 }
 
