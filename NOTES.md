@@ -29,7 +29,7 @@
 - Bytes are saved every 256 KiB, after two seconds of silence, and when a connection ends. A crash loses only those since the last save, and so does a new try at the same file.
 - If an upload's bytes turn out not to have the announced checksum, its last 256 KiB or less aren't saved, and it stays unfinished.
 - In rule 4, "already holds" means from the first question until `SEND`, whatever else is removed meanwhile. Bytes that another caller adds during the questions may be asked for again, and are stored once.
-- When a caller's match has been cut short, the server finishes that round of questions, and then starts again from the first. Each step of a long removal can cut it again.
+- When a caller's match has been cut short, the server finishes that round of questions, waits for the removals that are running, and starts again from the first question. So one `REMOVE` is one cut, however long it takes.
 - An unfinished upload can be removed while it's being sent, which ends that connection, or fetched, which may cut the download off.
 - A long removal goes backward in steps. If it's interrupted, a shorter unfinished upload remains, and if another caller resumes or removes that upload meanwhile, it ends with `ERR missing`.
 - A connection that's silent for a minute is closed, and so is one that takes two minutes over an answer.

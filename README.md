@@ -53,6 +53,7 @@ A refusal is `ERR reason`, and closes the connection. share/refusal.stet lists t
 - **src/search.stet** looks for the answers in the tree. It keeps only those answers, so a caller who waits costs next to nothing. If the match is cut short during the questions, a new search finds what's left.
 - **src/archive.stet** has the uploads, each of which points to a node of the tree, and the claims about them.
 - **src/talk.stet** and **protocol.stet** handle a connection. **questions.stet** and **transfer.stet** take an upload, and **download.stet** sends one back.
+- **src/removals.stet** lets a new search wait until a long removal has taken all of its steps.
 - **src/room.stet** decides when the store rewrites its files.
 - **src/client/** is the client.
 
@@ -96,6 +97,7 @@ Where the proofs stop:
 - Every try that an upload has overtaken is replaced, and a finished file is listed once.
 - The replies to `LIST` and `USAGE`, the total in the reply to `REMOVE`, and each refusal's reason.
 - A slow, honest caller isn't refused while others remove and upload, and one who waits doesn't use more memory for that.
+- A removal of many steps costs a caller only one new search.
 - Bytes are saved once their connection pauses.
 - Removing works when the disk or the memory is full, and so does reading when the memory is.
 - Time alone rewrites nothing, and removed bytes' room is given back.

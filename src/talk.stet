@@ -10,6 +10,7 @@ import /share/refusal { Refusal }
 import ./archive { Archive, Removal, database }
 import ./download
 import ./protocol { Command }
+import ./removals { Removals }
 import ./room { Room }
 import ./transfer
 import ./tree
@@ -95,6 +96,7 @@ fn remove(id: Str) -> Size {
     any saved_state.Database<Archive>.change<Removal> returned removal { removal.is_complete }
   }
 
+  _running = Removals.begin()
   var freed_bytes: Size = 0
   loop {
     max_pieces = pieces_per_removal()

@@ -6,6 +6,7 @@ import server/saved_state { Database }
 import /share/beginning { Beginning, Length }
 import ./archive { Archive, Progress, database }
 import ./questions
+import ./removals
 import ./search { Search }
 import ./tree
 
@@ -37,6 +38,9 @@ pub fn upload(edit connection: Connection, file: Beginning, label: Str) {
 
     search = questions.find_match(edit connection, file.length)
     if begin(file, label, search) is some(begun) { return take_rest(edit connection, begun) }
+
+    // Each further step of a long removal would cut the next match short too.
+    removals.wait_for_running()
   }
 }
 
