@@ -2,14 +2,6 @@
 
 ## Open questions
 - **Does rule 6 reach past `SEND`?** Today it's about the questions. After `SEND`, a caller still gets `ERR gone` if someone removes that very upload, or resumes the same file and so takes its place.
-- **May a finished recording be removed?** The spec only speaks of removing abandoned uploads, and a token that's typed on a borrowed computer can leak. So today it can't be.
-- **When is an upload abandoned?** The spec gives no age, and part of a recording may be its only copy. So today a caller decides, and nothing is removed by itself.
-- **Who may call?** The server's questions would let a stranger guess a recording byte by byte. So today every caller needs a token, and all who have one share one archive.
-- **Do the recorders rewrite a file's header when they extend it?** Many do, to update a WAV's length. Only beginnings are matched, so today such a file is sent again from the first byte that changed.
-- **Is everyone who has a token trusted?** Today they are, and there are no quotas. One who isn't can:
-  - fill the disk with finished uploads, which can't be removed.
-  - fill the memory for good, by beginning and removing an upload at each byte of a recording. The tree doesn't join split pieces again, and 60,000 splits take 48 MB.
-  - announce my file's checksum, which `LIST` shows, and so replace my unfinished try and end its connection. My bytes stay, under the new id.
 
 ## Rules that must always hold
 1. Continuing one recording never changes another, even one with the same header and silence.
@@ -23,6 +15,9 @@
 9. The clock causes a rewrite of the archive at most once in 30 days. Today it causes none.
 
 ## Other rules that a user would notice
+- A finished recording can't be removed, and nothing expires by itself.
+- Only beginnings are matched. So if a recorder rewrites a file's header when it extends it, the file is sent again from the first byte that changed.
+- Anyone who announces my file's checksum, which `LIST` shows, can replace my unfinished try and end its connection. My bytes stay, under the new id.
 - An upload gets a new id each time that it's resumed. When it begins, and again when it finishes, it replaces every unfinished try at the same file whose bytes it has. A connection that's still sending one of those gets `ERR gone`. A try with a spoiled byte stays listed.
 - An extended file is a new upload. The shorter one stays listed, even if it's unfinished, since it could be another recording.
 - Sending a finished file again gives the first copy's id, and keeps its label. So the id in `DONE` can differ from the one in `SEND`.

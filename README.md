@@ -22,7 +22,7 @@ Once it says that it's listening:
 
 If an upload breaks off, send the file again. `client get ID FILE` fetches an upload, finished or not, and `client remove ID` removes an unfinished one. `client send` refuses a device, a pipe, and a file that has more bytes than its length says, as those in /proc do. Of a file that's still growing, it sends what was there when it was opened.
 
-TOKENS is a list of `name:token` pairs with commas between them. Everyone who has a token can read every upload. The connection isn't encrypted, so on a network that you don't trust, reach the server through an SSH or TLS tunnel.
+TOKENS is a list of `name:token` pairs with commas between them. Everyone who has a token shares one archive and is trusted. They can read every upload and remove any unfinished one, and there are no quotas. The connection isn't encrypted, so on a network that you don't trust, reach the server through an SSH or TLS tunnel.
 
 ## The protocol
 
@@ -119,6 +119,6 @@ Each of those rewrites the files that hold removed or split pieces, which can be
 
 ## Memory
 
-The tree keeps about 1 KB in memory for each piece of up to 256 KiB, so allow some 4 MB for each GB of recordings. A piece also ends wherever an upload paused, stopped or branched off. At three quarters of the memory limit, which is `STET_MEMORY` or else the machine's, uploads get `ERR full`. Under 96 MB, a full server may also be unable to answer other commands.
+The tree keeps about 1 KB in memory for each piece of up to 256 KiB, so allow some 4 MB for each GB of recordings. A piece also ends wherever an upload paused, stopped or branched off, and split pieces are never joined again. At three quarters of the memory limit, which is `STET_MEMORY` or else the machine's, uploads get `ERR full`. Under 96 MB, a full server may also be unable to answer other commands.
 
 Fifty callers who waited in their questions, while others uploaded 1 GB, added about 1 MB to the peak.
