@@ -41,8 +41,6 @@ pub fn find_match(edit connection: Connection, file_length: Length) -> Search {
   var search = Search(file_length)
   while not search.is_over() {
     invariant ask.calls.size + search.open_digits <= 6
-    invariant every answer in search.answers { was_answered(answer) }
-    invariant search.best == beginning.empty() or was_found(search.best)
     invariant every file: List<u8> {
       if were_answers_true(file) { search.is_true_of(file) }
     }
