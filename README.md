@@ -70,8 +70,8 @@ Recordings stay apart:
 Resuming:
 - Whatever a caller answers, its upload resumes at 0, or else after stored bytes whose SHA-256 it gave.
 - If its answers are true, the upload resumes after every beginning of the file that the server held from the first question until `SEND`, whatever was added or removed meanwhile.
-- That takes at most six questions. Up to six more follow only when a match that the server had found is no longer all there.
-- The archive never refuses an upload whose answers were true, and then accepts the file's next bytes, unless the upload has been removed or replaced. The file's last bytes finish it.
+- That takes at most six questions. For true answers, up to six more follow only when a match that the server had found is no longer all there.
+- The archive never refuses an upload whose answers were true. It then accepts the file's next bytes, unless the upload has been removed or replaced. The file's last bytes finish it.
 
 Removing:
 - Every other upload keeps all of its bytes.
