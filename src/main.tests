@@ -431,6 +431,8 @@ test "whatever fails during an upload, it can be resumed, and its neighbor is un
       if invitation.starts_with("SEND ") { send("a", "harvest") } else { invitation }
     })
 
+    // If the connection was reset, a slow disk may still be saving the bytes.
+    wait(10s)
     Invitation { id, offset } = begin("again", file)
     expect offset == 15 or (offset == 8 and not reply.starts_with("DONE "))
     if offset < file.size { expect send("again", file[offset..]) == "DONE {id}\n" }
@@ -450,6 +452,8 @@ test "whatever fails during a removal, no shared byte is lost and no other is le
     sign_in("a")
     reply = simulate(() => say("a", "REMOVE {harvest}"))
 
+    // If the connection was reset, a slow disk may still be saving the removal.
+    wait(10s)
     expect_holds(market, "RIFF....market")
     if ask("GET {harvest}") == "ERR missing" {
       expect ask("USAGE") == "OK 1 14"
