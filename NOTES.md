@@ -1,32 +1,36 @@
 # Notes
 
 ## Open questions
-- **Does rule 6 reach past `SEND`?** Today it's about the questions. After `SEND`, a caller still gets `ERR gone` if someone removes that very upload, or resumes the same file and so takes its place.
+- **What does a dishonest caller get, if the file that it announces is finished with another header length?** The owner only says what an honest one gets. Today it's asked for its whole body's checksum, and gets `ERR mismatch` if that or its header isn't the finished copy's.
 
 ## Rules that must always hold
 1. Continuing one recording never changes another, even one with the same header and silence.
-2. An upload never resumes beyond the bytes that were verified as matching.
+2. An upload never resumes beyond its header and the bytes of its body that were verified.
 3. Removing an abandoned upload frees the bytes that no other upload uses, and only those.
-4. I never send a beginning that the server already holds. It finds that out in at most six questions, and at most six more for each time that a removal cuts my match short.
+4. I never send a beginning of a body that the server already holds. It finds that out in at most six questions, and at most six more for each time that a removal cuts my match short.
 5. A recording that the server calls done comes back exactly as I sent it, even after a power cut.
-6. If I answer truly and in time, nobody else's removing or uploading gets me refused by a server that has room and a working disk.
+6. If I answer truly and in time, nobody else's removing or uploading gets me refused before `SEND` by a server that has room and a working disk.
 7. What a waiting caller costs doesn't grow with what others upload or remove meanwhile.
 8. When the client says "finished", the server has every byte that the file had when it was opened.
 9. The clock causes a rewrite of the archive at most once in 30 days. Today it causes none.
+10. Every recording comes back with its own header and its own body, exactly, whatever shares its sound and whatever is removed.
+11. Changing only a header never makes me send, or the server store, the body again.
+12. However large a match is, other callers are served while it's being checked, and it's never all in memory.
 
 ## Other rules that a user would notice
 - A finished recording can't be removed, and nothing expires by itself.
-- Only beginnings are matched. So if a recorder rewrites a file's header when it extends it, the file is sent again from the first byte that changed.
+- After `SEND`, a caller gets `ERR gone` if someone removes that very upload, or resumes the same file and so takes its place.
 - Anyone who announces my file's checksum, which `LIST` shows, can replace my unfinished try and end its connection. My bytes stay, under the new id.
-- An upload gets a new id each time that it's resumed. When it begins, and again when it finishes, it replaces every unfinished try at the same file whose bytes it has. A connection that's still sending one of those gets `ERR gone`. A try with a spoiled byte stays listed.
+- An upload gets a new id each time that it's resumed. When it begins, and again when it finishes, it replaces every unfinished try at the same file, if it has the same header and all of that try's body. A connection that's still sending one of those gets `ERR gone`. A try with a spoiled byte stays listed, and so does one that was divided differently.
 - An extended file is a new upload. The shorter one stays listed, even if it's unfinished, since it could be another recording.
-- Sending a finished file again gives the first copy's id, and keeps its label. So the id in `DONE` can differ from the one in `SEND`.
+- Sending a finished file again, with whatever header length, gives the first copy's id, and keeps its label. So the id in `DONE` can differ from the one in `SEND`.
+- Copies that are sent at the same time, divided differently, may both be kept. The first copy is then the one that finished first.
 - Bytes are saved every 256 KiB, after two seconds of silence, and when a connection ends. A crash loses only those since the last save, and so does a new try at the same file.
 - If an upload's bytes turn out not to have the announced checksum, its last 256 KiB or less aren't saved, and it stays unfinished.
 - In rule 4, "already holds" means from the first question until `SEND`, whatever else is removed meanwhile. Bytes that another caller adds during the questions may be asked for again, and are stored once.
 - When a caller's match has been cut short, the server finishes that round of questions, waits for the removals that are running, and starts again from the first question. So one `REMOVE` is one cut, however long it takes.
 - An unfinished upload can be removed while it's being sent, which ends that connection, or fetched, which may cut the download off.
-- A long removal goes backward in steps. If it's interrupted, a shorter unfinished upload remains, and if another caller resumes or removes that upload meanwhile, it ends with `ERR missing`.
+- A long removal goes backward in steps. If it's interrupted, a shorter unfinished upload remains, with all of its header, and if another caller resumes or removes that upload meanwhile, it ends with `ERR missing`.
 - A connection that's silent for a minute is closed, and so is one that takes two minutes over an answer.
 - A label can't have control characters, and its runs of spaces become one.
 - `client get` never replaces a file, and leaves nothing behind if it fails or gets Ctrl-C. Only a kill or a power cut can leave its hidden `.FILE.….saving~`, which the next `get` to that name removes.
