@@ -1,7 +1,9 @@
-// All that the server saves: the uploads, finished or not, each of which is a node in one tree of
-// bytes. A method that fails may leave edits behind, which the store then discards.
+// All that the server saves: the uploads, finished or not, each of which has its own header, and a
+// body that's a node in one tree of bytes. A method that fails may leave edits behind, which the
+// store then discards.
 part archive_terms
 
+import sha256 { Sha256 }
 import server/saved_state
 import server/store
 import /share/beginning { Beginning, Length }
@@ -12,26 +14,38 @@ import ./tree { Tree }
 const max_uploads = 1_000_000
 
 pub data Upload {
-  file: Beginning,    // What the caller says that the whole file is, which isn't trusted.
-  held: Beginning,    // What the server has of it, by the server's own checksum.
+  file: Beginning,  // What the caller says that the whole file is, which isn't trusted.
+  header: Beginning = beginning.empty(),
+  body: Beginning,    // What the server has of the rest, by the server's own checksum.
   label: Text,        // A note for people. It plays no part in recognizing a file.
   active_at: Moment,  // When it began or last grew.
 }
 
-pub fn Upload.is_finished(self) -> Bool { @held == @file }
+pub Upload is store.Row { body as "held" }
 
-data UploadIndexes { file: store.Index<Beginning>, held: store.Index<Beginning> }
+pub fn Upload.held_length(self) -> Size { @header.length + @body.length }
+
+// A file's last byte is only saved if the whole has its checksum.
+pub fn Upload.is_finished(self) -> Bool { @held_length() == @file.length }
+
+data UploadIndexes {
+  file: store.Index<Beginning>,
+  body: store.Index<Beginning>,
+  header_size: store.Index<Text>,  // It adds up the headers' sizes, under the one key "all".
+}
 
 UploadIndexes is store.Indexes<Text, Upload> {
   fn add_keys(edit self, _id: Text, upload: Upload) {
     @file.add(upload.file)
-    @held.add(upload.held)
+    @body.add(upload.body)
+    if upload.header.length > 0 { @header_size.add_amount("all", upload.header.length) }
   }
 }
 
 pub type Archive {
   uploads: store.Table<Text, Upload, store.InMemory, UploadIndexes> =
     store.Table(max_rows: max_uploads),
+  headers: store.Table<Text, List<u8>, store.OnDisk> = store.Table(),  // An empty one has no row.
   pub readonly tree: Tree = Tree(),
 }
 
@@ -58,7 +72,17 @@ pub Archive is saved_state.Stored {
 
 pub fn Archive.upload_count(self) -> Size { @uploads.size() }
 
+pub fn Archive.stored_bytes(self) -> Size {
+  @uploads.sum_by(it => it.header_size, "all") + @tree.stored_bytes()
+}
+
 pub fn Archive.upload(self, id: Str) -> Upload { @uploads.get(id) else fail Refusal.missing }
+
+pub fn Archive.header(self, id: Str) -> List<u8> {
+  claim result == @header_of(id)
+
+  @headers.get(id) else []
+}
 
 // Returns the first uploads whose ids come after `after`. Ids are in the order that uploads began.
 pub fn Archive.list(self, after: Str, limit: Size) -> List<(Text, Upload)> {
@@ -68,11 +92,26 @@ pub fn Archive.list(self, after: Str, limit: Size) -> List<(Text, Upload)> {
 // ## Uploading
 
 // How far a connection has got with its upload.
-pub data Progress { id: Text, file: Beginning, held: Beginning }
+pub data Progress {
+  id: Text,
+  file: Beginning,
+  header: Beginning,
+  body: Beginning,
+  // This has had the header and then the body. It's unused if there's no header, since the tree
+  // already has the body's checksum.
+  hash: Sha256,
+}
 
-pub fn Progress.is_finished(self) -> Bool { @held == @file }
+// The header and the body together.
+pub fn Progress.held(self) -> Beginning {
+  if @header.length == 0 { return @body }
+  Beginning { length: @header.length + @body.length, checksum: @hash.digest() }
+}
+
+pub fn Progress.is_finished(self) -> Bool { @held() == @file }
 
 // Begins an upload after a search's match, or returns none if the tree no longer holds all of that.
+// If there's a header, `hash` has had it and then the match.
 //
 // It always gets a new id, so only one connection ever adds to an upload. If it carries on from
 // earlier tries at the same file, it takes their place, and their connections are refused.
@@ -81,7 +120,9 @@ pub fn Archive.begin(
   id: Str,
   file: Beginning,
   label: Str,
+  header: [u8],
   search: Search,
+  hash: Sha256,
   now: Moment,
 ) -> Progress? {
   spec was_sound = (old self).is_sound()
@@ -91,56 +132,75 @@ pub fn Archive.begin(
   claim if was_sound and succeeds { @is_sound() }
   claim if was_sound and succeeds and (old self).is_tidy() { @is_tidy() }
 
-  // **Rules 2 and 4.** The bytes that it resumes after have the length and the checksum of those
-  // that were verified.
+  // **Rules 2, 4 and 10.** It resumes after its own header, and after bytes that have the length
+  // and the checksum of those that were verified.
   claim if was_sound and succeeds and result is some(begun) {
-    begun.held == search.best and begun.held.describes(@bytes_of(begun.id))
+    @header_of(begun.id) == header
+      and begun.body == search.best
+      and begun.body.describes(@body_of(begun.id))
+  }
+
+  // **Rule 5.** The checksum that decides whether it's finished is that of the stored bytes.
+  claim if was_sound
+      and succeeds
+      and result is some(begun)
+      and is_hash_of(hash, header, @body_of(begun.id)) {
+    @is_tracked_by(begun) and (@has_true_checksums() or not (old self).has_true_checksums())
   }
 
   // **Rule 4.** True answers are never refused, and need a new search only if their match is gone.
-  claim every whole: List<u8> {
-    if was_sound and file.describes(whole) and search.is_true_of(whole) {
-      succeeds and (result is not none or not (old @tree).offers(whole, search.best.length))
+  claim every body: List<u8> {
+    if was_sound
+        and file.describes(header + body)
+        and search.is_true_of(body)
+        and is_hash_of(hash, header, body[..search.best.length]) {
+      succeeds and (result is not none or not (old @tree).offers(body, search.best.length))
     }
   }
 
   // **Rule 1.** It changes no other upload, except to replace tries at the same file.
   claim if was_sound and succeeds and result is some(begun) {
     every other: Text {
-      other == id
-        or @is_unchanged(old self, other)
-        or @has_replaced(old self, other, file, @bytes_of(begun.id))
+      other == id or @is_unchanged(old self, other) or @has_replaced(old self, other, begun)
     }
   }
 
-  held = @tree.branch_at(try search.locate(@tree))
-  @remove_overtaken_tries(file, held)
-  @record(id, Upload { file, held, label, active_at: now })
+  body = @tree.branch_at(try search.locate(@tree))
+  begun = Progress { id, file, header: Beginning.of(header), body, hash }
+  @remove_overtaken_tries(begun)
+  if @find_copy(begun, header) is some(first) { return Progress { ..begun, id: first } }
+
+  @record(begun, label, now)
+  if not header.is_empty() { @headers.insert(id, header) }
+  begun
 }
 
-// Removes each unfinished upload of `file` that has no byte but those of `held`. Matching bytes
-// alone aren't enough, since another recording may have stopped during the same opening silence.
-fn Archive.remove_overtaken_tries(edit self, file: Beginning, held: Beginning) {
+// Removes each unfinished upload of the same file that has the same header, and no other byte but
+// those of this body. Matching bytes alone aren't enough, since another recording may have stopped
+// during the same opening silence.
+fn Archive.remove_overtaken_tries(edit self, by: Progress) {
   // All other changes wait for this, so more tries mustn't mean more trips through the tree.
-  claim if @tree.is_sound() { tree.pieces_looked_up() <= held.length }
+  claim if @tree.is_sound() { tree.pieces_looked_up() <= by.body.length }
 
   claim identical(@tree, old @tree)
-  claim if (old self).is_tidy_but_for(held) { @is_tidy_but_for(held) }
+  claim if (old self).is_tidy_but_for(by.body) { @is_tidy_but_for(by.body) }
   claim if @tree.is_sound() {
     every id: Text {
-      @uploads.row(id) == (old @uploads).row(id)
-        or @has_replaced(old self, id, file, @tree.content(held))
+      @has_same_rows(old self, id) or @has_replaced(old self, id, by)
     }
   }
 
-  tries = @uploads.all_with_key(it => it.file, file)
+  tries = @uploads.all_with_key(it => it.file, by.file)
   var ends = List<Beginning>()
-  for row in (copy tries) { ends.push(row.value().held) }
+  for row in (copy tries) { ends.push(row.value().body) }
 
-  overtaken = @tree.on_the_way_to(held, ends)
+  overtaken = @tree.on_the_way_to(by.body, ends)
   for id in tries.keys() {
     upload = @uploads.get(id) else panic("the index lists each upload once")
-    if not upload.is_finished() and overtaken.has(upload.held) { @uploads.remove(id) }
+    if not upload.is_finished() and upload.header == by.header and overtaken.has(upload.body) {
+      @uploads.remove(id)
+      @remove_header(id, upload)
+    }
   }
 }
 
@@ -152,19 +212,22 @@ pub fn Archive.append(edit self, progress: Progress, bytes: [u8], now: Moment) -
   claim if appended and (old self).is_tidy() { @is_tidy() }
 
   // **Rule 5.** The checksum that decides whether it's finished is that of the stored bytes.
-  claim if appended { result.held.describes(@bytes_of(result.id)) }
+  claim if appended and (old self).is_tracked_by(progress) {
+    @is_tracked_by(result) and (@has_true_checksums() or not (old self).has_true_checksums())
+  }
 
-  // **Rule 1.** This upload gains exactly these bytes. No other changes, except that finishing
-  // a file replaces tries at it.
+  // **Rules 1 and 10.** This upload keeps its header, and gains exactly these bytes. No other
+  // changes, except that finishing a file replaces tries at it.
   claim if appended {
-    @bytes_of(result.id) == (old self).bytes_of(progress.id) + bytes
+    @header_of(result.id) == (old self).header_of(progress.id)
+      and @body_of(result.id) == (old self).body_of(progress.id) + bytes
   }
 
   claim if appended {
     every other: Text {
       other == progress.id
         or @is_unchanged(old self, other)
-        or @has_replaced(old self, other, result.held, @bytes_of(result.id))
+        or (result.is_finished() and @has_replaced(old self, other, result))
     }
   }
 
@@ -172,43 +235,55 @@ pub fn Archive.append(edit self, progress: Progress, bytes: [u8], now: Moment) -
   claim every whole: List<u8> {
     if (old self).is_sound()
         and (old self).records(progress)
+        and (old self).is_tracked_by(progress)
         and progress.file.describes(whole)
         and ((old self).bytes_of(progress.id) + bytes).is_prefix_of(whole) {
-      succeeds and result.is_finished() == (progress.held.length + bytes.size == whole.size)
+      succeeds and result.is_finished() == (progress.held().length + bytes.size == whole.size)
     }
   }
 
   upload = @uploads.get(progress.id) else fail Refusal.gone
-  if upload.file != progress.file or upload.held != progress.held { fail Refusal.gone }
+  if not progress.is_at(upload) { fail Refusal.gone }
   if upload.is_finished() { panic("nothing is read for a finished upload") }
 
-  held = @tree.extend(upload.held, bytes)
-  @uploads.remove(progress.id)
+  var grown = Progress { ..progress, body: @tree.extend(upload.body, bytes) }
+  if grown.header.length > 0 { grown.hash.add(bytes) }
+  @uploads.remove(grown.id)
 
-  // The node that this upload ended at now has a child, or else is `held`.
-  prove if (old self).is_sound() and (old self).is_tidy() { @is_tidy_but_for(held) }
+  // The node that this upload ended at now has a child, or else is the new end.
+  prove if (old self).is_sound() and (old self).is_tidy() { @is_tidy_but_for(grown.body) }
 
-  if held == upload.file { @remove_overtaken_tries(upload.file, held) }
-  @record(progress.id, Upload { ..upload, held, active_at: now })
-}
-
-// Adds an upload, unless it's a second copy of a finished one. Then it returns the first.
-fn Archive.record(edit self, id: Str, upload: Upload) -> Progress {
-  (file, held) = (upload.file, upload.held)
-  if held.length >= file.length {
-    if not upload.is_finished() { fail Refusal.mismatch }
-    if @find_finished(held) is some(first) { return Progress { id: first, file, held } }
+  if grown.is_finished() {
+    @remove_overtaken_tries(grown)
+    if @find_copy(grown, @header(grown.id)) is some(first) {
+      @remove_header(grown.id, upload)
+      return Progress { ..grown, id: first }
+    }
   }
 
-  @uploads.insert(id, upload)
-  Progress { id, file, held }
+  @record(grown, upload.label, now)
+  grown
 }
 
-fn Archive.find_finished(self, file: Beginning) -> Text? {
-  claim if result is some(id) { @records(Progress { id, file, held: file }) }
+fn Progress.is_at(self, upload: Upload) -> Bool {
+  upload.file == @file and upload.header == @header and upload.body == @body
+}
 
-  for row in @uploads.all_with_key(it => it.held, file) {
-    if row.value().is_finished() { return row.key() }
+fn Archive.record(edit self, progress: Progress, label: Str, now: Moment) {
+  Progress { id, file, header, body, .. } = progress
+  if progress.held().length >= file.length and not progress.is_finished() { fail Refusal.mismatch }
+  @uploads.insert(id, Upload { file, header, body, label, active_at: now })
+}
+
+// If an upload is finished, returns any that finished before it with the same header and body.
+fn Archive.find_copy(self, progress: Progress, header: [u8]) -> Text? {
+  claim if result is some(id) {
+    progress.is_finished() and @records(Progress { ..progress, id }) and @header_of(id) == header
+  }
+
+  if not progress.is_finished() { return none }
+  for row in @uploads.all_with_key(it => it.file, progress.file) {
+    if progress.is_at(row.value()) and @header(row.key()) == header { return row.key() }
   }
 
   none
@@ -218,15 +293,16 @@ fn Archive.find_finished(self, file: Beginning) -> Text? {
 
 pub data Removal { freed_bytes: Size, is_complete: Bool }
 
-// Removes an unfinished upload, and frees its pieces from the last one back to the first that's
-// shared. If that's more than `max_pieces`, the upload is only shortened, and needs another call.
-// So a crash between two calls leaves no bytes that belong to nothing.
+// Removes an unfinished upload. It frees its pieces from the last one back to the first that's
+// shared, and then its header. If that's more than `max_pieces`, the upload is only shortened, and
+// needs another call. So a crash between two calls leaves no bytes that belong to nothing.
 pub fn Archive.remove(edit self, id: Str, max_pieces: Size) -> Removal {
-  claim succeeds == ((old @uploads).row(id) is some(upload) and upload.held != upload.file)
+  claim succeeds == ((old @uploads).row(id) is some(upload) and not upload.is_finished())
   claim if succeeds { result.is_complete == (@uploads.row(id) is none) }
   claim if (old self).is_sound() { @is_sound() }
+  claim if (old self).is_sound() and (old self).has_true_checksums() { @has_true_checksums() }
 
-  // **Rule 3.** Every other upload keeps all of its bytes.
+  // **Rules 3 and 10.** Every other upload keeps all of its bytes.
   claim if (old self).is_sound() {
     every other: Text { other == id or @is_unchanged(old self, other) }
   }
@@ -234,7 +310,7 @@ pub fn Archive.remove(edit self, id: Str, max_pieces: Size) -> Removal {
   // **Rule 3.** No bytes are left that belong to nothing, and it says how many it freed.
   claim if (old self).is_sound() and (old self).is_tidy() { @is_tidy() }
   claim if (old self).is_sound() and succeeds {
-    result.freed_bytes == (old @tree).bytes_on_disk() - @tree.bytes_on_disk()
+    result.freed_bytes == (old self).bytes_on_disk() - @bytes_on_disk()
       and (result.is_complete or result.freed_bytes >= max_pieces)
   }
 
@@ -242,25 +318,37 @@ pub fn Archive.remove(edit self, id: Str, max_pieces: Size) -> Removal {
   if upload.is_finished() { fail Refusal.finished }
   @uploads.remove(id)
 
-  var held = upload.held
+  var body = upload.body
   for _ in 0..max_pieces {
-    invariant if (old self).is_tidy() { @is_tidy_but_for(held) }
+    invariant if (old self).is_tidy() { @is_tidy_but_for(body) }
 
     invariant if (old self).is_sound() {
-      @is_sound() and @tree.has_node(held) and (old @tree).keeps_all_of(@tree)
+      @tree.is_sound()
+        and @tree.branches_at_differences()
+        and @has_every_body()
+        and @tree.has_node(body)
+        and (old @tree).keeps_all_of(@tree)
     }
 
-    if not @is_unused(held) { break }
-    held = @tree.remove_leaf(held)
+    if not @is_unused(body) { break }
+    body = @tree.remove_leaf(body)
   }
 
-  is_complete = not @is_unused(held)
-  if not is_complete { @uploads.insert(id, Upload { ..upload, held }) }
-  Removal { freed_bytes: upload.held.length - held.length, is_complete }
+  if @is_unused(body) {
+    @uploads.insert(id, Upload { ..upload, body })
+    return Removal { freed_bytes: upload.body.length - body.length, is_complete: false }
+  }
+
+  @remove_header(id, upload)
+  Removal { freed_bytes: upload.held_length() - body.length, is_complete: true }
+}
+
+fn Archive.remove_header(edit self, id: Str, upload: Upload) {
+  if upload.header.length > 0 { @headers.remove(id) }
 }
 
 fn Archive.is_unused(self, node: Beginning) -> Bool {
   claim result == (@tree.has_leaf(node) and not @ends_at(node))
 
-  @tree.is_leaf(node) and @uploads.count_by(it => it.held, node) == 0
+  @tree.is_leaf(node) and @uploads.count_by(it => it.body, node) == 0
 }

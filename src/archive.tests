@@ -2,49 +2,87 @@
 import tasks
 import ./samples { RunSize, Runs, distinct_bytes, longest_shared, recording, search_for }
 
-data PlainUpload { id: Text, file: List<u8>, held: List<u8> }
+data PlainUpload { id: Text, header: List<u8>, body: List<u8>, held: List<u8> }
 
-// A number picks one of the files or one of the uploads.
-type Step = begin(file: u8, then: RunSize) | append(upload: u8, size: RunSize) | remove(upload: u8)
+fn PlainUpload.is_finished(self) -> Bool { @held == @body }
+
+// No header ends as a recording begins, so two files are the same only if both of their parts are.
+table Header | text: Str {
+  empty      | ""
+  short      | "BB"
+  long       | "AAAA"
+  rewritten  | "AAAB"
+}
+
+// A number picks one of the bodies or one of the uploads.
+type Step =
+  | begin(header: Header, body: u8, then: RunSize)
+  | append(upload: u8, size: RunSize)
+  | remove(upload: u8)
+
 type Steps = List<Step> where it.size <= 16
 
 const now = Moment.epoch()
 
-fn Archive.begin_file(edit self, id: Str, file: [u8]) -> Progress {
-  @begin(id, Beginning.of(file), "", search_for(file, @tree), now) else panic("nothing is removed")
+fn hash_of(header: [u8], body: [u8]) -> Sha256 {
+  var hash = Sha256.new()
+  if not header.is_empty() { hash.add(header + body) }
+  hash
 }
 
-fn begin_in_both(edit archive: Archive, edit plain: List<PlainUpload>, id: Str, file: [u8]) {
-  held = file[..longest_shared(file, plain.map(upload => upload.held))]
-  progress = archive.begin_file(id, file)
-  expect progress.held == Beginning.of(held)
+fn Archive.begin_file(edit self, id: Str, body: [u8], header: [u8] = []) -> Progress {
+  search = search_for(body, @tree)
+  hash = hash_of(header, body[..search.best.length])
+  @begin(id, Beginning.of(header + body), "", header, search, hash, now)
+    else panic("nothing is removed")
+}
 
-  if plain.first_where(upload => upload.file == file and upload.held == file) is some(finished) {
-    expect progress.id == finished.id
+fn stored_bytes(plain: [PlainUpload]) -> Int {
+  plain.sum(upload => upload.header.size) + distinct_bytes(plain.map(upload => upload.held))
+}
+
+fn begin_in_both(
+  edit archive: Archive,
+  edit plain: List<PlainUpload>,
+  id: Str,
+  header: [u8],
+  body: [u8],
+) {
+  held = body[..longest_shared(body, plain.map(upload => upload.held))]
+  progress = archive.begin_file(id, body, header)
+  expect progress.held() == Beginning.of(header + held)
+
+  earlier = plain.find_where(upload => upload.header == header and upload.body == body)
+  if earlier is some(index) and plain[index].is_finished() {
+    expect progress.id == plain[index].id
   } else {
-    plain.retain(upload => upload.file != file)
-    plain.push(PlainUpload { id, file, held })
+    plain.retain(upload => upload.header != header or upload.body != body)
+    plain.push(PlainUpload { id, header, body, held })
   }
 }
 
 fn append_in_both(edit archive: Archive, edit upload: PlainUpload, size: RunSize) {
-  bytes = copy upload.file[upload.held.size..].first_items(size.bytes)
+  bytes = copy upload.body[upload.held.size..].first_items(size.bytes)
   if bytes.is_empty() { return }
-  _ = archive.append(
-    Progress { id: upload.id, file: Beginning.of(upload.file), held: Beginning.of(upload.held) },
-    bytes,
-    now,
-  )
+  progress = Progress {
+    id: upload.id,
+    file: Beginning.of(upload.header + upload.body),
+    header: Beginning.of(upload.header),
+    body: Beginning.of(upload.held),
+    hash: hash_of(upload.header, upload.held),
+  }
+
   upload.held.extend(bytes)
+  expect archive.append(progress, bytes, now).is_finished() == upload.is_finished()
 }
 
 fn remove_in_both(edit archive: Archive, edit plain: List<PlainUpload>, index: Size) {
-  if plain[index].held == plain[index].file {
+  if plain[index].is_finished() {
     expect archive.remove(plain[index].id, 1) fails :finished
     return
   }
 
-  stored_before = archive.tree.stored_bytes()
+  stored_before = archive.stored_bytes()
   id = plain.remove(index).id
   var freed_bytes = 0
   loop {
@@ -53,16 +91,17 @@ fn remove_in_both(edit archive: Archive, edit plain: List<PlainUpload>, index: S
     if removal.is_complete { break }
   }
 
-  expect freed_bytes == stored_before - distinct_bytes(plain.map(upload => upload.held))
+  expect freed_bytes == stored_before - stored_bytes(plain)
 }
 
 test "the archive agrees with a plain list" (recordings: [Runs; 4], steps: Steps) {
-  files = recordings.map(runs => recording(runs))
+  bodies = recordings.map(runs => recording(runs))
   var archive = Archive {}, plain = List<PlainUpload>()
   for turn, step in steps {
     match step {
-      :begin(pick, size) => {
-        begin_in_both(edit archive, edit plain, turn.zero_pad(2), files[pick % files.size])
+      :begin(header, pick, size) => {
+        body = bodies[pick % bodies.size]
+        begin_in_both(edit archive, edit plain, turn.zero_pad(2), header.text, body)
         append_in_both(edit archive, edit plain[plain.size - 1], size)
       }
       :append(_, _) | :remove(_) if plain.is_empty() => {}
@@ -72,28 +111,31 @@ test "the archive agrees with a plain list" (recordings: [Runs; 4], steps: Steps
 
     expect archive.uploads.all().keys() == plain.map(upload => upload.id)
     for upload in plain {
-      expect archive.tree.read(archive.upload(upload.id).held) == upload.held
+      expect archive.header(upload.id) == upload.header
+      expect archive.tree.read(archive.upload(upload.id).body) == upload.held
     }
 
-    expect archive.tree.stored_bytes() == distinct_bytes(plain.map(upload => upload.held))
+    expect archive.headers.size() == plain.count(upload => not upload.header.is_empty())
+    expect archive.stored_bytes() == stored_bytes(plain)
   }
 }
 
 test "an upload that's partly removed takes no more bytes from its old connection" {
   var archive = Archive {}
-  var progress = archive.begin_file("a", "RIFF....market")
+  header = each(Header.all).text
+  var progress = archive.begin_file("a", "RIFF....market", header)
   for bytes in ["RIFF", "...."] { progress = archive.append(progress, bytes, now) }
 
   expect archive.remove("a", 1) == Removal { freed_bytes: 4, is_complete: false }
   expect archive.append(progress, "market", now) fails :gone
-  expect archive.upload("a").held == Beginning.of("RIFF")
+  expect archive.upload("a").body == Beginning.of("RIFF") and archive.header("a") == header
 }
 
 test "many spoiled tries don't make a long upload slow to resume" {
   file = ".".repeat(501)
   var archive = Archive {}
   for number in 0..500 {
-    spoiled = archive.begin("{number}", Beginning.of(file), "", Search(0), now)
+    spoiled = archive.begin("{number}", Beginning.of(file), "", [], Search(0), Sha256.new(), now)
       else panic("the empty beginning is always held")
     _ = archive.append(spoiled, number.zero_pad(3), now)
   }
@@ -107,5 +149,5 @@ test "many spoiled tries don't make a long upload slow to resume" {
     draft.begin_file("again", file)
   })
 
-  expect resumed.held == progress.held
+  expect resumed.held() == progress.held()
 }

@@ -22,7 +22,7 @@ pub fn send(edit connection: Connection, id: Str) {
 fn find_path(latest: Frozen<Archive>, id: Str) -> List<Beginning> {
   claim if succeeds and latest.is_sound() { beginning.lead_through(result, latest.bytes_of(id)) }
 
-  store.read_state(latest, archive => archive.tree.path(archive.upload(id).held))
+  store.read_state(latest, archive => archive.tree.path(archive.upload(id).body))
 }
 
 // Each piece is read from the latest state, so that a slow caller doesn't keep an old one alive.

@@ -58,7 +58,7 @@ pub fn listing(uploads: [(Text, Upload)]) -> Text {
   for (id, upload) in uploads {
     status = if upload.is_finished() { "finished" } else { "unfinished" }
     line =
-      "{id} {status} {upload.held.length} {upload.file.words()} {upload.active_at} {upload.label}"
+      "{id} {status} {upload.held_length()} {upload.file.words()} {upload.active_at} {upload.label}"
     text.add("{line.trim_end()}\n")
   }
 

@@ -81,7 +81,7 @@ fn run_command(edit connection: Connection, command: Command) {
     :remove(id) => connection.send("OK {remove(id)}\n")
     :usage => {
       archive = database.state()
-      connection.send("OK {archive.upload_count()} {archive.tree.stored_bytes()}\n")
+      connection.send("OK {archive.upload_count()} {archive.stored_bytes()}\n")
     }
     :list(after) => connection.send(protocol.listing(database.state().list(after, page_size)))
   }

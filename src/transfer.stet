@@ -1,4 +1,5 @@
 // Moves a recording's bytes from a connection to the archive, a piece at a time.
+import sha256 { Sha256 }
 import tasks
 import server/listener { Connection }
 import server/rules
@@ -58,7 +59,7 @@ fn begin(file: Beginning, label: Str, search: Search) -> Progress? {
   claim if succeeds and result is some(begun) { begun.file == file and was_begun(begun) }
 
   database.change(rules.no_caller(), (archive, tx) => {
-    archive.begin(tx.new_id(), file, label, search, tx.now)
+    archive.begin(tx.new_id(), file, label, [], search, Sha256.new(), tx.now)
   })
 }
 
@@ -78,22 +79,22 @@ fn take_rest(edit connection: Connection, begun: Progress) {
   // **Rule 5.** SEND has the saved upload's id and length, and DONE an id that has all of the file.
   claim before Connection.send(_, line) {
     if Connection.send never called {
-      line == "SEND {begun.id} {begun.held.length}\n"
+      line == "SEND {begun.id} {begun.held().length}\n"
     } else {
-      (begun.held == begun.file and line == "DONE {begun.id}\n") or any save returned done {
-        done.file == begun.file and done.held == begun.file and line == "DONE {done.id}\n"
+      (begun.held() == begun.file and line == "DONE {begun.id}\n") or any save returned done {
+        done.file == begun.file and done.held() == begun.file and line == "DONE {done.id}\n"
       }
     }
   }
 
   claim if succeeds { Connection.send.calls.size == 2 }
 
-  connection.send("SEND {begun.id} {begun.held.length}\n")
+  connection.send("SEND {begun.id} {begun.held().length}\n")
   var progress = begun
   while not progress.is_finished() {
     invariant progress.file == begun.file and (progress == begun or save returned progress)
 
-    size = min(progress.file.length - progress.held.length, tree.max_piece_size)
+    size = min(progress.file.length - progress.held().length, tree.max_piece_size)
     progress = receive(edit connection, progress, size)
   }
 
