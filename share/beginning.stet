@@ -5,6 +5,8 @@ import sha256
 // The size of the largest recording, which is a byte under 64 GiB.
 pub const max_length = (1 << 36) - 1
 
+pub const max_header_length = 256 << 10
+
 pub type Length = Int where 0 <= it <= max_length
 pub type Checksum = [u8; 32]
 

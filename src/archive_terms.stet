@@ -87,6 +87,8 @@ spec fn Archive.bytes_on_disk(self) -> Int { @headers.sum(size_of) + @tree.bytes
 
 fn size_of(header: List<u8>) -> Int { header.size }
 
+pub spec fn Archive.has_row(self, id: Str, upload: Upload) -> Bool { @uploads.row(id) == upload }
+
 // The archive has that upload, just as far along as the connection thinks.
 pub spec fn Archive.records(self, progress: Progress) -> Bool {
   @uploads.row(progress.id) is some(upload)

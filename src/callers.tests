@@ -36,6 +36,13 @@ pub fn announce(caller: Str, file: [u8], label: Str = "") -> Text {
   say(caller, "UPLOAD {Beginning.of(file).words()} {label}")
 }
 
+// Sends the header behind the announcement, whether or not it's the file's own.
+pub fn announce_headed(caller: Str, file: [u8], header: [u8]) -> Text {
+  sign_in(caller)
+  line = "HEADED {header.size} {Beginning.of(file).words()}\n"
+  send(caller, concat([line, header])).trim_suffix("\n")
+}
+
 fn number(word: Str) -> Size { word.to_int() else panic("it isn't a number") }
 
 // Answers a question about `file`, and returns what the server says next.
@@ -77,6 +84,18 @@ pub fn upload(file: [u8], label: Str = "") -> Invitation {
 pub fn upload_part(file: [u8], length: Size, label: Str = "") -> Invitation {
   invitation = begin("uploader", file, label)
   expect send_and_hang_up("uploader", file[invitation.offset..length]) == ""
+  invitation
+}
+
+pub fn begin_headed(caller: Str, header: [u8], body: [u8]) -> Invitation {
+  Invitation.parse(answer_all(caller, announce_headed(caller, header + body, header), body))
+}
+
+// Sends a header, and its body up to `length` bytes. That either finishes the file or hangs up.
+pub fn upload_headed(header: [u8], body: [u8], length: Size) -> Invitation {
+  invitation = begin_headed("uploader", header, body)
+  reply = send_and_hang_up("uploader", body[invitation.offset - header.size..length])
+  expect reply == if length == body.size { "DONE {invitation.id}\n" } else { "" }
   invitation
 }
 

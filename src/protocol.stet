@@ -6,7 +6,7 @@ pub const max_line_size = 8 << 10
 const max_label_size = 1_024
 
 pub type Command =
-  | upload(file: Beginning, label: Text)
+  | upload(header_length: Length, file: Beginning, label: Text)
   | get(id: Text)
   | remove(id: Text)
   | list(after: Text)
@@ -18,7 +18,11 @@ pub fn parse_command(line: [u8]) -> Command? {
   words = (try line.utf8()).words().list()
   match words {
     ["UPLOAD", length, checksum, ..] => {
-      :upload(try beginning.parse(length, checksum), try parse_label(words[3..]))
+      :upload(0, try beginning.parse(length, checksum), try parse_label(words[3..]))
+    }
+    ["HEADED", header, length, checksum, ..] => {
+      file = try beginning.parse(length, checksum)
+      :upload(try parse_header_length(header, file), file, try parse_label(words[4..]))
     }
     ["GET", id] => :get(id)
     ["REMOVE", id] => :remove(id)
@@ -27,6 +31,11 @@ pub fn parse_command(line: [u8]) -> Command? {
     ["USAGE"] => :usage
     else => none
   }
+}
+
+fn parse_header_length(word: Str, file: Beginning) -> Length? {
+  length = try beginning.parse_length(word)
+  if length <= min(beginning.max_header_length, file.length) { length } else { none }
 }
 
 // A label is shown on other people's terminals, so it can't have control characters.

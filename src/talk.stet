@@ -76,7 +76,10 @@ fn check_token(edit connection: Connection, tokens: config.Tokens) {
 
 fn run_command(edit connection: Connection, command: Command) {
   match command {
-    :upload(file, label) => transfer.upload(edit connection, file, label)
+    :upload(header_length, file, label) => {
+      header = transfer.read_header(edit connection, header_length)
+      transfer.upload(edit connection, file, label, header)
+    }
     :get(id) => download.send(edit connection, id)
     :remove(id) => connection.send("OK {remove(id)}\n")
     :usage => {

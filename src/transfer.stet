@@ -1,5 +1,4 @@
 // Moves a recording's bytes from a connection to the archive, a piece at a time.
-import sha256 { Sha256 }
 import tasks
 import server/listener { Connection }
 import server/rules
@@ -9,13 +8,27 @@ import ./archive { Archive, Progress, database }
 import ./questions
 import ./removals
 import ./search { Search }
+import ./stored
 import ./tree
 
 // A link can die without closing its connection. The bytes that came have to be saved before the
 // caller is back, since its next try takes this one's place.
 const max_unsaved_pause = 2s
 
-pub fn upload(edit connection: Connection, file: Beginning, label: Str) {
+// A large `read_exact` would wait its turn for memory behind callers who have stalled in theirs.
+pub fn read_header(edit connection: Connection, length: Length) -> List<u8> {
+  claim if succeeds {
+    result.size == length and connection.consumed == old connection.consumed + result
+  }
+
+  var header = List<u8>()
+  while header.size < length { header.extend(connection.read_some(length - header.size)) }
+  header
+}
+
+pub fn upload(edit connection: Connection, file: Beginning, label: Str, header: [u8]) {
+  require header.size <= file.length
+
   // **Rule 4.** However large the file or the archive is, there are at most six questions, and six
   // more for each time that the match was gone by the end of them.
   claim before questions.ask(_, _) {
@@ -23,11 +36,12 @@ pub fn upload(edit connection: Connection, file: Beginning, label: Str) {
   }
 
   // **Rules 2 and 4.** The upload begins where the latest search says, which is tried once.
-  claim before begin(announced, _, search) {
+  claim before begin(announced, _, given, search) {
     announced == file
+      and given == header
       and questions.find_match.calls.size == begin.calls.size + 1
       and last questions.find_match(_, length) returned found
-      and length == file.length
+      and length == file.length - header.size
       and identical(found, search)
   }
 
@@ -37,8 +51,10 @@ pub fn upload(edit connection: Connection, file: Beginning, label: Str) {
     invariant questions.ask.calls.size <= 6 * begin.calls.size and was_always_cut_short()
     invariant questions.find_match.calls.size == begin.calls.size
 
-    search = questions.find_match(edit connection, file.length)
-    if begin(file, label, search) is some(begun) { return take_rest(edit connection, begun) }
+    search = questions.find_match(edit connection, file.length - header.size)
+    if begin(file, label, header, search) is some(begun) {
+      return take_rest(edit connection, begun)
+    }
 
     // Each further step of a long removal would cut the next match short too.
     removals.wait_for_running()
@@ -50,16 +66,24 @@ spec fn was_always_cut_short() -> Bool {
 }
 
 // Returns none if a removal has cut the match short.
-fn begin(file: Beginning, label: Str, search: Search) -> Progress? {
-  claim before Archive.begin(file: announced, search: given) {
-    announced == file and given == search
+fn begin(file: Beginning, label: Str, header: [u8], search: Search) -> Progress? {
+  claim before stored.hash_match(start, found) { start == header and found == search }
+  claim before Archive.begin(file: announced, header: start, search: found, hash: given) {
+    announced == file
+      and start == header
+      and found == search
+      and stored.hash_match returned some(given)
   }
 
-  claim if succeeds and result is none { Archive.begin returned none }
+  claim if succeeds and result is none {
+    stored.hash_match returned none or Archive.begin returned none
+  }
+
   claim if succeeds and result is some(begun) { begun.file == file and was_begun(begun) }
 
+  hash = try stored.hash_match(header, search)
   database.change(rules.no_caller(), (archive, tx) => {
-    archive.begin(tx.new_id(), file, label, [], search, Sha256.new(), tx.now)
+    archive.begin(tx.new_id(), file, label, header, search, hash, tx.now)
   })
 }
 

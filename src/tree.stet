@@ -216,6 +216,14 @@ fn Tree.longest_in_piece(self, node: Beginning, answers: [Beginning]) -> Match {
   Match { beginning: longest, node }
 }
 
+// Returns the path to the start of the piece that a match ends in, and the match's bytes from
+// there.
+pub fn Tree.way_to(self, found: Match) -> (List<Beginning>, List<u8>) {
+  if found.node.length == 0 { return ([], []) }
+  parent = @piece(found.node).parent
+  (@path(parent), @piece_bytes(found.node)[..found.beginning.length - parent.length])
+}
+
 // Makes a match's beginning a node, which can then be extended.
 pub fn Tree.branch_at(edit self, found: Match) -> Beginning {
   claim if (old self).is_sound() and (old self).holds_match(found) {

@@ -1,0 +1,118 @@
+// Uploads that are divided into a header and a body, through the real server.
+import server/scenarios { power_loss, start }
+import /share/beginning { Beginning }
+import ./callers {
+  Invitation, announce_headed, answer, answer_all, ask, begin, begin_headed, expect_holds, say,
+  send, send_and_hang_up, sign_in, statuses, upload_headed, with_server,
+}
+import ./samples { noise }
+
+with scenarios
+
+test "bodies are shared whatever their headers, and a removal frees its own header" {
+  with_server(() => {
+    first = upload_headed("AAAA", "0123456789", 6)
+    expect first.offset == 4
+    expect ask("LIST")
+      .starts_with("OK 1\n{first.id} unfinished 10 {Beginning.of("AAAA0123456789").words()} ")
+    expect_holds(first.id, "AAAA012345")
+
+    second = upload_headed("BB", "0123xy", 6)
+    expect second.offset == 6
+    expect ask("USAGE") == "OK 2 14"
+    expect ask("REMOVE {first.id}") == "OK 6"
+    expect ask("USAGE") == "OK 1 8"
+    expect_holds(second.id, "BB0123xy")
+    expect begin("a", "0123z").offset == 4
+  })
+}
+
+test "a spoiled header finishes nothing, and replaces no true try" {
+  with_server(() => {
+    first = upload_headed("AAAA", "0123456789", 6).id
+    question = announce_headed("spoiled", "AAAA0123456789", "AAAX")
+    spoiled = Invitation.parse(answer_all("spoiled", question, "0123456789"))
+    expect spoiled.offset == 10
+    expect_holds(first, "AAAA012345")
+    expect send("spoiled", "6789") == "ERR mismatch\n"
+
+    expect upload_headed("AAAA", "0123456789", 10).offset == 10
+    expect ask("GET {first}") == "ERR missing"
+    expect statuses() == ["unfinished 10", "finished 14"]
+    expect_holds(spoiled.id, "AAAX012345")
+    expect ask("USAGE") == "OK 2 18"
+
+    expect answer_all("c", announce_headed("c", "CC0123456789", "CX"), "0123456789")
+      == "ERR mismatch"
+    expect ask("USAGE") == "OK 2 18"
+  })
+}
+
+test "a try that was divided differently isn't replaced" {
+  with_server(() => {
+    _ = upload_headed("AA", "AA0123456789", 0)
+    _ = upload_headed("", "AAAA0123456789", 0)
+    _ = upload_headed("AAAA", "0123456789", 10)
+    expect statuses() == ["unfinished 2", "unfinished 0", "finished 14"]
+  })
+}
+
+test "a header that's too long is refused, and one that's cut off adds nothing" {
+  with_server(() => {
+    checksum = "ab".repeat(32)
+    for lengths in ["15 14", "262145 300000", "-1 14", "14"] {
+      expect ask("HEADED {lengths} {checksum}") == "ERR bad"
+    }
+
+    sign_in("a")
+    expect say("a", "HEADED 4 14 {checksum}") == ""
+    expect ask("USAGE") == "OK 0 0"
+    expect send_and_hang_up("a", "AA") == ""
+    expect ask("USAGE") == "OK 0 0"
+  })
+}
+
+test "a header can be empty, the whole file or the longest allowed, and survives a power cut" {
+  with_server(() => {
+    header = noise(1, each(0, 1, 262_144))
+    body = noise(2, each(0, 300_000))
+    Invitation { id, offset } = begin_headed("a", header, body)
+    expect offset == header.size
+    if not body.is_empty() { expect send("a", body) == "DONE {id}\n" }
+    power_loss()
+    start([])
+
+    expect_holds(id, header + body)
+    expect begin_headed("b", header, body) == Invitation { id, offset: header.size + body.size }
+    expect ask("USAGE") == "OK 1 {header.size + body.size}"
+  })
+}
+
+test "a divided upload keeps its label" {
+  with_server(() => {
+    sign_in("a")
+    _ = send("a", "HEADED 2 2 {Beginning.of("AA").words().cut(' ').1 else ""} market day.wav\nAA")
+    expect ask("LIST").ends_with("Z market day.wav")
+  })
+}
+
+test "a removal during the questions leaves the longest body that's still held" {
+  with_server(() => {
+    sound = noise(1, 2_100_000)
+    _ = upload_headed("1".repeat(44), sound[..1_600_000], 1_600_000)
+    abandoned = upload_headed("A".repeat(44), sound[..2_000_000], 1_800_000).id
+
+    header = "B".repeat(44)
+    var reply = announce_headed("b", concat([header, sound]), header), questions = 0
+    while reply.starts_with("ASK ") {
+      questions += 1
+      if questions == 2 { expect ask("REMOVE {abandoned}") == "OK 200044" }
+      reply = answer("b", reply, sound)
+    }
+
+    Invitation { id, offset } = Invitation.parse(reply)
+    expect offset == 1_600_044 and questions <= 12
+    expect send("b", sound[1_600_000..]) == "DONE {id}\n"
+    expect_holds(id, concat([header, sound]))
+  })
+}

@@ -1,0 +1,96 @@
+// Reads and hashes stored bytes a piece at a time, while other callers change the archive.
+//
+// Each piece is read from the latest state, so that a slow reader doesn't keep an old one alive.
+import sha256 { Sha256 }
+import tasks
+import server/listener
+import server/store
+import /share/beginning { Beginning, Length }
+import ./archive { Archive, Upload, database, is_hash_of, is_latest }
+import ./search { Search }
+
+// An upload, and what it takes to read it. The path leads through its body.
+pub data Outline { upload: Upload, header: List<u8>, path: List<Beginning> }
+
+pub spec fn Outline.is_of(self, archive: Archive, id: Str) -> Bool {
+  archive.has_row(id, @upload)
+    and @header == archive.header_of(id)
+    and beginning.lead_through(@path, archive.body_of(id))
+}
+
+pub fn outline(latest: Frozen<Archive>, id: Str) -> Outline {
+  claim if succeeds and latest.is_sound() { result.is_of(latest, id) }
+
+  store.read_state(latest, archive => {
+    upload = archive.upload(id)
+    Outline { upload, header: archive.header(id), path: archive.tree.path(upload.body) }
+  })
+}
+
+// Returns a node's bytes without the first `from` of them, or none if it has been removed.
+pub fn read(latest: Frozen<Archive>, node: Beginning, from: Length) -> List<u8>? {
+  claim if succeeds and latest.tree.is_sound() and result is some(bytes) {
+    from <= node.length
+      and node.describes(latest.tree.content(node))
+      and bytes == latest.tree.content(node)[from..]
+  }
+
+  if not latest.tree.has(node) { return none }
+  store.read_state(latest, archive => archive.tree.read(node, from))
+}
+
+pub spec fn was_always_readable(body: [u8]) -> Bool {
+  every read(latest, _, _) returned _ {
+    latest.tree.is_sound() and latest.tree.has_no_collision_with(body)
+  }
+}
+
+// Returns the hash of `start` and then a path's bytes from `from` on, or none if some of those are
+// removed meanwhile.
+pub fn hash_path(start: [u8], path: [Beginning], from: Length = 0) -> Sha256? {
+  claim every body: List<u8> {
+    if succeeds
+        and result is some(hash)
+        and beginning.lead_through(path, body)
+        and from <= body.size
+        and was_always_readable(body) {
+      hash.has_input(start + body[from..])
+    }
+  }
+
+  var hash = Sha256.new(), hashed = from
+  hash.add(start)
+  for node in path {
+    if node.length <= hashed { continue }
+
+    // **Rule 12.** Other callers have their turn between any two pieces.
+    if not tasks.yield_now() { fail listener.EndReason.aborted }
+    hash.add(try read(database.state(), node, hashed))
+    hashed = node.length
+  }
+
+  hash
+}
+
+// Returns the hash of a header and then a search's match, or none if that has been cut short.
+pub fn hash_match(header: [u8], search: Search) -> Sha256? {
+  // The tree already has the checksum of the match alone.
+  if header.is_empty() { return Sha256.new() }
+
+  // A node that's removed may have been stored again in other pieces, so this looks once more.
+  loop {
+    (path, rest) = try find_match(database.state(), search)
+    var hash = hash_path(header, path) else continue
+    hash.add(rest)
+    return hash
+  }
+}
+
+// Returns the path through a match's whole pieces, and the rest of its bytes. The piece that has
+// those may go on past the match, and so may be removed while all of the match stays.
+fn find_match(latest: Frozen<Archive>, search: Search) -> (List<Beginning>, List<u8>)? {
+  store.read_state(latest, archive => {
+    found = search.locate(archive.tree) else return none
+    archive.tree.way_to(found)
+  })
+}
