@@ -25,6 +25,7 @@
 - An extended file is a new upload. The shorter one stays listed, even if it's unfinished, since it could be another recording.
 - Sending a finished file again, with whatever header length, gives the first copy's id, and keeps its label. So the id in `DONE` can differ from the one in `SEND`.
 - Copies that are sent at the same time, divided differently, may both be kept. The first copy is then the one that finished first.
+- Sending a file that's finished with another header length changes nothing, so any unfinished try at it stays listed.
 - Bytes are saved every 256 KiB, after two seconds of silence, and when a connection ends. A crash loses only those since the last save, and so does a new try at the same file.
 - If an upload's bytes turn out not to have the announced checksum, its last 256 KiB or less aren't saved, and it stays unfinished.
 - In rule 4, "already holds" means from the first question until `SEND`, whatever else is removed meanwhile. Bytes that another caller adds during the questions may be asked for again, and are stored once.

@@ -84,6 +84,24 @@ pub fn Archive.header(self, id: Str) -> List<u8> {
   @headers.get(id) else []
 }
 
+// Returns the upload that finished this file first. There can be others, if they were divided
+// differently and sent at the same time.
+pub fn Archive.first_copy(self, file: Beginning) -> (Text, Upload)? {
+  claim if result is some((id, upload)) {
+    @has_row(id, upload) and upload.file == file and upload.is_finished()
+  }
+
+  var first: (Text, Upload)? = none
+  for row in @uploads.all_with_key(it => it.file, file) {
+    upload = row.value()
+    if not upload.is_finished() { continue }
+    if first is some((_, other)) and other.active_at <= upload.active_at { continue }
+    first = (row.key(), upload)
+  }
+
+  first
+}
+
 // Returns the first uploads whose ids come after `after`. Ids are in the order that uploads began.
 pub fn Archive.list(self, after: Str, limit: Size) -> List<(Text, Upload)> {
   @uploads.all().after(after).limit(limit).to_list()

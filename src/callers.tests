@@ -94,8 +94,9 @@ pub fn begin_headed(caller: Str, header: [u8], body: [u8]) -> Invitation {
 // Sends a header, and its body up to `length` bytes. That either finishes the file or hangs up.
 pub fn upload_headed(header: [u8], body: [u8], length: Size) -> Invitation {
   invitation = begin_headed("uploader", header, body)
-  reply = send_and_hang_up("uploader", body[invitation.offset - header.size..length])
-  expect reply == if length == body.size { "DONE {invitation.id}\n" } else { "" }
+  rest = body[invitation.offset - header.size..length]
+  is_last = length == body.size and not rest.is_empty()
+  expect send_and_hang_up("uploader", rest) == if is_last { "DONE {invitation.id}\n" } else { "" }
   invitation
 }
 

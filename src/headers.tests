@@ -116,3 +116,58 @@ test "a removal during the questions leaves the longest body that's still held" 
     expect_holds(id, concat([header, sound]))
   })
 }
+
+// ## Files that are already finished
+
+test "a finished file is recognized wherever it's divided" {
+  with_server(() => {
+    file = noise(1, 600_000)
+    stored_at = each(0, 44, 262_144)
+    id = upload_headed(file[..stored_at], file[stored_at..], file.size - stored_at).id
+
+    for at in [0, 1, 44, 45, 262_143, 262_144] {
+      question = announce_headed("{at}", file, file[..at])
+      expect answer_all("{at}", question, file[at..]) == "SEND {id} 600000\nDONE {id}"
+    }
+
+    expect ask("USAGE") == "OK 1 600000"
+  })
+}
+
+test "a finished file is recognized if it's all header, in either copy" {
+  with_server(() => {
+    (stored_at, at) = each((0, 4), (4, 0), (2, 4), (4, 2))
+    id = upload_headed("RIFF"[..stored_at], "RIFF"[stored_at..], 4 - stored_at).id
+    expect begin_headed("a", "RIFF"[..at], "RIFF"[at..]) == Invitation { id, offset: 4 }
+    expect ask("USAGE") == "OK 1 4"
+  })
+}
+
+test "a finished file's checksum isn't enough, without its header and its body" {
+  with_server(() => {
+    _ = upload_headed("AAAA", "0123456789", 10)
+    (header, body) = each(
+      ("AX", "AA0123456789"),
+      ("AAAA0X", "23456789"),
+      ("AA", "AA012345678X"),
+      ("", "XAAA0123456789"),
+    )
+    expect answer_all("a", announce_headed("a", "AAAA0123456789", header), body) == "ERR mismatch"
+    expect ask("USAGE") == "OK 1 14"
+  })
+}
+
+test "of two copies that were sent at once, later callers get the one that finished first" {
+  with_server(() => {
+    slow = begin_headed("slow", "AA", "AA0123456789").id
+    quick = upload_headed("AAAA", "0123456789", 10).id
+    expect send("slow", "AA0123456789") == "DONE {slow}\n"
+
+    file = "AAAA0123456789"
+    for at in [0, 2, 4] {
+      expect begin_headed("{at}", file[..at], file[at..]) == Invitation { id: quick, offset: 14 }
+    }
+
+    for id in [slow, quick] { expect_holds(id, file) }
+  })
+}

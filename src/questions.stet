@@ -77,7 +77,7 @@ pub spec fn was_always_offered(file: [u8], held: Length) -> Bool {
     and every longest_match(latest, _) returned _ { latest.tree.offers(file, held) }
 }
 
-fn ask(edit connection: Connection, lengths: [Length]) -> List<Beginning> {
+pub fn ask(edit connection: Connection, lengths: [Length]) -> List<Beginning> {
   claim if succeeds { result.map(answer => answer.length) == lengths }
 
   connection.send(protocol.question(lengths))

@@ -5,6 +5,7 @@ import server/rules
 import server/saved_state { Database }
 import /share/beginning { Beginning, Length }
 import ./archive { Archive, Progress, database }
+import ./copies
 import ./questions
 import ./removals
 import ./search { Search }
@@ -46,6 +47,10 @@ pub fn upload(edit connection: Connection, file: Beginning, label: Str, header: 
   }
 
   claim before take_rest(_, progress) { progress.file == file and begin returned some(progress) }
+
+  if database.state().first_copy(file) is some((id, first)) and first.header.length != header.size {
+    return copies.confirm(edit connection, id, file, header)
+  }
 
   loop {
     invariant questions.ask.calls.size <= 6 * begin.calls.size and was_always_cut_short()

@@ -1,0 +1,37 @@
+// Recognizes a file that's already finished, but was divided at another byte. A search wouldn't
+// find its body, which begins at a different place in the tree or in that copy's header.
+import server/listener { Connection }
+import /share/beginning { Beginning, Length }
+import /share/refusal { Refusal }
+import ./archive { database }
+import ./questions
+import ./stored { Outline }
+
+// Tells the caller that the finished upload `id` is its file, once its header and its body have
+// been verified. Anyone can announce a checksum that they've seen in LIST.
+pub fn confirm(edit connection: Connection, id: Str, file: Beginning, header: [u8]) {
+  require header.size <= file.length
+
+  body = ask_for_body(edit connection, file.length - header.size)
+  if not divides_into(stored.outline(database.state(), id), header, body) { fail Refusal.mismatch }
+  connection.send("SEND {id} {file.length}\nDONE {id}\n")
+}
+
+fn ask_for_body(edit connection: Connection, length: Length) -> Beginning {
+  if length == 0 { beginning.empty() } else { questions.ask(edit connection, [length])[0] }
+}
+
+// Whether a finished upload's bytes are this header and then this body.
+fn divides_into(finished: Outline, header: [u8], body: Beginning) -> Bool {
+  // The caller's header may reach into the stored body.
+  needed = header.size - finished.header.size
+  node = ([beginning.empty()] + finished.path).first_where(node => node.length >= needed)
+    else panic("the header is no longer than the file")
+  first_bytes = stored.read(database.state(), node, 0) else panic("a finished upload stays")
+  start = finished.header + first_bytes
+  if not start.starts_with(header) { return false }
+
+  hash = stored.hash_path(start[header.size..], finished.path, from: node.length)
+    else panic("a finished upload stays")
+  hash.digest() == body.checksum
+}
