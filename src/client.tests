@@ -7,6 +7,7 @@ import server/scenarios {
 import /share/beginning { Beginning }
 import ./client/main as client
 import ./main
+import ./samples { noise }
 
 with scenarios
 
@@ -40,6 +41,62 @@ test "a recording that was renamed and extended carries on from another computer
       and second.ends_with(" market.wav")
     expect run_client("home", "get {id} copy.wav").exit_code == 0
     expect host("home").read_file("copy.wav") == recording
+  })
+}
+
+// A WAV's header is 44 bytes, and then those of any notes.
+fn wav(sound: [u8], notes_size: Size? = none) -> List<u8> {
+  var chunks = concat(["WAVEfmt ", u32(16).le_bytes(), List.filled(16, u8(1))])
+  if notes_size is some(size) {
+    chunks += concat(["bext", u32(size).le_bytes(), List.filled(size + size % 2, u8('n'))])
+  }
+
+  chunks += concat(["data", u32(sound.size).le_bytes(), sound])
+  concat(["RIFF", u32(chunks.size).le_bytes(), chunks])
+}
+
+// Sends a file, checks the report and that the file comes back, and returns its id.
+fn expect_sent(name: Str, file: [u8], already_held: Size) -> Text {
+  host("cafe").write_file(name, file)
+  report = run_client("cafe", "send {name}").stdout
+  id = report[..32]
+  expect report
+    == "{id} finished: {already_held} bytes already held, {file.size - already_held} sent\n"
+  expect run_client("home", "get {id} {name}").exit_code == 0
+  expect host("home").edit_disk(disk => disk.files.get(name) == file)
+  id
+}
+
+test "a WAV whose header is rewritten sends only that header and its new sound" {
+  with_server(() => {
+    sound = noise(1, 630_100)
+    _ = expect_sent("a.wav", wav(sound[..600_000]), 0)
+    extended = wav(sound[..630_000])
+    id = expect_sent("b.wav", extended, 600_000)
+    expect expect_sent("renamed", extended, 630_000) == id
+    expect run_client("home", "usage").stdout == "2 uploads in 630088 bytes\n"
+
+    _ = expect_sent("notes.wav", wav(sound[..630_000], 603) + sound[630_000..], 630_000)
+    unknown: [u8; 4] = [255; 4]
+    _ = expect_sent(
+      "long.wav",
+      concat(["RF64", unknown, extended[8..40], unknown, extended[44..]]),
+      630_000,
+    )
+    expect run_client("home", "usage").stdout == "4 uploads in 630888 bytes\n"
+  })
+}
+
+test "a WAV is divided only if its header ends within the file and within 262,144 bytes" {
+  with_server(() => {
+    sound = noise(1, 1_000)
+    _ = expect_sent("a.wav", wav(sound), 0)
+    _ = expect_sent("header.wav", wav([]), 0)
+    _ = expect_sent("cut.wav", wav(sound)[..40], 0)
+    _ = expect_sent("longest.wav", wav(sound, 262_144 - 52), 1_000)
+
+    // All that this shares is the "RIFF" of the other file that's undivided.
+    _ = expect_sent("too_long.wav", wav(sound, 262_146 - 52), 4)
   })
 }
 

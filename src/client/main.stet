@@ -47,8 +47,8 @@ fn send(path: Path, label: Str) {
   recording = Recording.open(path)
   var session = connect()
   receipt = session.upload(recording, label)
-  sent = recording.length - receipt.resumed_at
-  Console.print("{receipt.id} finished: {receipt.resumed_at} bytes already held, {sent} sent")
+  sent = recording.whole.length - receipt.already_held
+  Console.print("{receipt.id} finished: {receipt.already_held} bytes already held, {sent} sent")
 }
 
 fn get(id: Str, path: Path) {

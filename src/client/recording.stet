@@ -1,8 +1,10 @@
-// A file that's being uploaded, and the checksums of its beginnings.
+// A file that's being uploaded, divided into a header and a body, and the checksums of the body's
+// beginnings.
 import file_details
 import io
 import sha256 { Sha256 }
 import /share/beginning { Beginning, Length }
+import ./wav
 
 const block_size = 256 << 10
 
@@ -21,22 +23,31 @@ pub FileError is Shown {
 pub type Recording {
   file: io.File,
   // Bytes that are added after it's opened are left for another upload.
-  pub readonly length: Length,
-  hashes: List<Sha256>,  // The hash at the start of each block, so that an answer reads one block.
+  pub readonly whole: Beginning,
+  // It's read just once, since a recorder may rewrite it meanwhile. Only a WAV has one.
+  pub readonly header: List<u8>,
+  // The body's hash at the start of each block, so that an answer reads one block.
+  hashes: List<Sha256>,
 }
 
 // Reads through the whole file once.
 pub fn Recording.open(path: Path) -> Recording {
   file = file_details.open_regular_file(path)
   length = true_length(file)
-  var hash = Sha256.new()
-  var recording = Recording { file, length, hashes: [hash] }
-  for block in 0..length / block_size {
-    hash.add(recording.read_block(block * block_size))
-    recording.hashes.push(hash)
+  start = read(file, 0, min(length, beginning.max_header_length))
+  header = start[..wav.header_length(start) else 0]
+
+  var hash = Sha256.new(), hashes = List.filled(1, hash), headed_hash = Sha256.new()
+  headed_hash.add(header)
+  for offset in header.size..length by block_size {
+    block = read(file, offset, min(block_size, length - offset))
+    hash.add(block)
+    hashes.push(hash)
+    if not header.is_empty() { headed_hash.add(block) }
   }
 
-  recording
+  checksum = if header.is_empty() { hash.digest() } else { headed_hash.digest() }
+  Recording { file, whole: Beginning { length, checksum }, header, hashes }
 }
 
 // Some files, such as those in /proc, have bytes past the length that they report. So does one
@@ -48,19 +59,21 @@ fn true_length(file: io.File) -> Length {
   length
 }
 
-pub fn Recording.beginning(self, length: Length) -> Beginning {
-  require length <= @length
+pub fn Recording.body_length(self) -> Length { @whole.length - @header.size }
+
+pub fn Recording.body_beginning(self, length: Length) -> Beginning {
+  require length <= @body_length()
 
   block = length / block_size
-  rest = @read(block * block_size, length % block_size)
+  rest = read(@file, @header.size + block * block_size, length % block_size)
   Beginning { length, checksum: @hashes[block].digest_with(rest) }
 }
 
-// Returns a block's worth of bytes from `offset` on, or all that are left.
+// Returns a block's worth of the file's bytes from `offset` on, or all that are left.
 pub fn Recording.read_block(self, offset: Length) -> List<u8> {
-  @read(offset, min(block_size, @length - offset))
+  read(@file, offset, min(block_size, @whole.length - offset))
 }
 
-fn Recording.read(self, offset: Length, size: Size) -> List<u8> {
-  @file.read_exact(offset, size) else fail FileError.shrank
+fn read(file: io.File, offset: Length, size: Size) -> List<u8> {
+  file.read_exact(offset, size) else fail FileError.shrank
 }

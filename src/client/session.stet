@@ -60,32 +60,39 @@ fn parse_size(word: Str) -> Size {
 
 // ## Uploading
 
-pub data Receipt { id: Text, resumed_at: Length }
+// The header is always sent, so only bytes of the body count as already held.
+pub data Receipt { id: Text, already_held: Length }
 
 pub fn Session.upload(edit self, recording: Recording, label: Str) -> Receipt {
-  var reply = @request("UPLOAD {recording.beginning(recording.length).words()} {label}")
+  header = recording.header
+  command = if header.is_empty() { "UPLOAD" } else { "HEADED {header.size}" }
+  @connection.send(concat(["{command} {recording.whole.words()} {label}\n", header]))
+
+  var reply = @read_reply()
   while reply is ["ASK", ..] {
-    answers = reply[1..].map(word => recording.beginning(parse_offset(word, recording)))
+    answers = reply[1..].map(
+      word => recording.body_beginning(parse_between(word, 0, recording.body_length()))
+    )
     reply = @request("SUMS {answers.map(answer => codec.hex(answer.checksum)).join(" ")}")
   }
 
   ["SEND", _, offset] = reply else fail UnexpectedReply {}
-  resumed_at = parse_offset(offset, recording)
+  resumed_at = parse_between(offset, header.size, recording.whole.length)
   @send_rest(recording, resumed_at)
   ["DONE", id] = @read_reply() else fail UnexpectedReply {}
-  Receipt { id, resumed_at }
+  Receipt { id, already_held: resumed_at - header.size }
 }
 
-fn parse_offset(word: Str, recording: Recording) -> Length {
-  offset = parse_size(word)
-  if offset > recording.length { fail UnexpectedReply {} }
-  offset
+fn parse_between(word: Str, low: Length, high: Length) -> Length {
+  number = parse_size(word)
+  if not (low <= number <= high) { fail UnexpectedReply {} }
+  number
 }
 
 // Stops early if the server says anything, since that can only be a refusal.
 fn Session.send_rest(edit self, recording: Recording, from: Length) {
   var sent = from
-  while sent < recording.length and not @has_reply() {
+  while sent < recording.whole.length and not @has_reply() {
     block = recording.read_block(sent)
     @connection.send(block)
     sent += block.size
