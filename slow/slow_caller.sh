@@ -53,6 +53,18 @@ branch=16000100 send_song remove_match 16000100 12
 branch= send_song remove_match 16000000 12
 send_song remove_unrelated 18000000 6
 
+# The same happens to the longest body, among WAVs that each have their own header.
+head -c 21000000 /dev/urandom > sound
+for size in 16 20 21; do { wav_header "${size}000000"; head -c "${size}000000" sound; } > "$size.wav"; done
+header=44
+client send 16.wav > /dev/null
+upload_part 20.wav 18000044
+remove_body() { [ "$1" != 2 ] || expect "$(client remove "$id")" "removed: 2000044 bytes freed"; }
+upload_part 21.wav 21000044 remove_body
+expect "$offset $((questions <= 12))" "16000044 1"
+client get "$id" copy.wav
+cmp 21.wav copy.wav
+
 kill "$server"
 wait "$server"
 rm -r "$PWD"

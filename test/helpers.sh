@@ -4,6 +4,8 @@ trap 'kill "$server" 2> /dev/null || true' EXIT
 
 export TOKEN=a-token-for-the-tests SERVER=127.0.0.1:$PORT
 
+header=0
+
 client() { "$BIN/client" "$@"; }
 
 # Exits with an error unless the text $1 matches the pattern $2.
@@ -21,8 +23,23 @@ start_server() {
   exit 1
 }
 
-# Prints on one line the checksums of the file $1's beginnings, whose lengths follow it.
-checksums() { echo $(for n in "${@:2}"; do head -c "$n" "$1" | sha256sum | cut -c -64; done); }
+# Prints the number $1 as four little-endian bytes.
+le32() { printf "$(printf '\\x%02x' $(($1 & 255)) $(($1 >> 8 & 255)) $(($1 >> 16 & 255)) $(($1 >> 24)))"; }
+
+# Prints the usual 44-byte header of a WAV that has $1 bytes of sound.
+wav_header() {
+  printf RIFF; le32 $((36 + $1)); printf 'WAVEfmt '
+  for field in 16 0x10001 48000 96000 0x100002; do le32 "$field"; done
+  printf data; le32 "$1"
+}
+
+# Prints on one line the checksums of the beginnings of the file $1's body, whose lengths follow it.
+# The body is what comes after the first $header bytes, or else the whole file.
+checksums() {
+  echo $(for n in "${@:2}"; do
+    tail -c "+$((header + 1))" "$1" | head -c "$n" | sha256sum | cut -c -64
+  done)
+}
 
 # Uploads the first $2 bytes of the file $1, and hangs up. Before each answer, it calls any
 # function $3 with the question's number. If that's the whole file, it waits for DONE.
@@ -30,7 +47,9 @@ upload_part() {
   exec 3<> "/dev/tcp/127.0.0.1/$PORT"
   echo "AUTH $TOKEN" >&3
   read -r reply <&3
-  echo "UPLOAD $(wc -c < "$1") $(sha256sum < "$1" | cut -c -64)" >&3
+  if ((header > 0)); then printf 'HEADED %d' "$header"; else printf UPLOAD; fi >&3
+  echo " $(wc -c < "$1") $(sha256sum < "$1" | cut -c -64)" >&3
+  head -c "$header" "$1" >&3
   questions=0
   while read -r reply words <&3 && [ "$reply" = ASK ]; do
     "${3:-true}" $((++questions))
