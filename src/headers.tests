@@ -1,5 +1,6 @@
 // Uploads that are divided into a header and a body, through the real server.
-import server/scenarios { power_loss, start }
+import tasks
+import server/scenarios { power_loss, start, wait }
 import /share/beginning { Beginning }
 import ./callers {
   Invitation, announce_headed, answer, answer_all, ask, begin, begin_headed, expect_holds, say,
@@ -169,5 +170,60 @@ test "of two copies that were sent at once, later callers get the one that finis
     }
 
     for id in [slow, quick] { expect_holds(id, file) }
+  })
+}
+
+// ## Races and faults
+
+test "callers whose match is removed as it's checked each resume after what's left, or all of it" {
+  with_server(() => {
+    sound = noise(1, 60)
+    _ = upload_headed("kept", sound[..10], 10)
+
+    // Each pause ends a piece, and the match is checked a piece at a time.
+    abandoned = begin_headed("abandoner", "AAAA", sound).id
+    for at in 10..50 by 5 { _ = send("abandoner", sound[at..at + 5]) }
+
+    headers: List<Text> = ["BB", "CCC"]
+    questions = headers.map(header => announce_headed(header, concat([header, sound]), header))
+    sign_in("remover")
+    (replies, _) = simulate(
+      only: [],
+      () => tasks.all(
+        () => tasks.map_index(2, index => answer_all(headers[index], questions[index], sound)),
+        () => say("remover", "REMOVE {abandoned}"),
+      ),
+    )
+
+    for index, header in headers {
+      Invitation { id, offset } = Invitation.parse(replies[index])
+      expect offset - header.size is 10 | 50
+      expect send(header, sound[offset - header.size..]) == "DONE {id}\n"
+      expect_holds(id, concat([header, sound]))
+    }
+
+    expect ask("USAGE") == "OK 3 69"
+  })
+}
+
+test "whatever fails, a rewritten recording can be resumed, and the first keeps its header" {
+  with_server(() => {
+    first = upload_headed("AAAA", "0123", 4).id
+    question = announce_headed("a", "BB0123xy", "BB")
+    reply = simulate(() => {
+      invitation = answer("a", question, "0123xy")
+      if invitation.starts_with("SEND ") { send("a", "xy") } else { invitation }
+    })
+
+    // If the connection was reset, a slow disk may still be saving the bytes.
+    wait(10s)
+    Invitation { id, offset } = upload_headed("BB", "0123xy", 6)
+    expect offset == 8 or (offset == 6 and not reply.starts_with("DONE "))
+
+    power_loss()
+    start([])
+    expect_holds(first, "AAAA0123")
+    expect_holds(id, "BB0123xy")
+    expect ask("USAGE") == "OK 2 12"
   })
 }

@@ -1,10 +1,11 @@
 // Compares the real server with a plain list of uploads. Its callers give false checksums, spoil
-// bytes, and hang up or fall silent, and others act in the middle of their questions.
+// headers and bodies, and hang up or fall silent, and others act in the middle of their questions.
 import codec
 import sha256
 import server/scenarios { power_loss, start }
 import ./callers {
-  Invitation, announce, ask, expect_holds, say, send, send_and_hang_up, with_server,
+  Invitation, announce, announce_headed, ask, expect_holds, say, send, send_and_hang_up,
+  with_server,
 }
 import ./samples { distinct_bytes, longest_shared }
 
@@ -24,13 +25,31 @@ table Place  | offset: Size {
 
 type File = market | extended | shortened | harvest
 
+// What a file has before its sound, and what its caller sends as the header.
+table Division | start: Str | header: Str {
+  usual        | "AAAA"     | "AAAA"
+  rewritten    | "BB"       | "BB"
+  spoiled      | "AAAA"     | "AAAX"
+  too_soon     | "AAAA"     | "AA"
+  undivided    | "AAAA"     | ""
+  bare         | ""         | ""
+}
+
 // A caller answers truly, or about a file with one other byte, or with every third checksum wrong.
 type Answers = truthful | of_another(Place) | garbled
 
 // When a link dies, nothing tells the server that the caller has gone.
 type Ending = hangs_up | falls_silent
 
-data Try { file: File, answers: Answers, spoils: Place?, stops: Place, ending: Ending }
+data Try {
+  file: File,
+  division: Division,
+  answers: Answers,
+  spoils: Place?,
+  stops: Place,
+  ending: Ending,
+}
+
 type Event = upload(Try) | remove(pick: u8)
 type Events = List<Event> where it.size <= 2
 
@@ -40,8 +59,17 @@ type Message = u8 where it <= 3
 data Step { attempt: Try, meanwhile: Events, before_message: Message }
 type Steps = List<Step> where it.size <= 8
 
-data PlainUpload { id: Text, file: Text, held: Text }
-data Plain { uploads: List<PlainUpload> = [], caller_count: Int = 0 }
+// Of the body, the server has `held`.
+data PlainUpload { id: Text, file: Text, header: Text, held: Text }
+
+// A finished upload comes after those that finished before it.
+data Plain { has_headers: Bool, uploads: List<PlainUpload> = [], caller_count: Int = 0 }
+
+fn PlainUpload.bytes(self) -> Text { "{@header}{@held}" }
+
+fn PlainUpload.is_finished(self) -> Bool { @bytes() == @file }
+
+fn PlainUpload.body(self) -> Str { @file[@header.size..] }
 
 fn spoiled(text: Str, place: Place?) -> Text {
   at = place?.offset else text.size
@@ -62,15 +90,24 @@ fn File.contents(self) -> Text {
 
 fn Plain.held(self) -> List<List<u8>> { @uploads.map(upload => copy upload.held.bytes) }
 
+fn Plain.stored_bytes(self) -> Int {
+  @uploads.sum(upload => upload.header.size) + distinct_bytes(@held())
+}
+
 // Returns the id that the upload is listed under.
 fn Plain.add(edit self, added: PlainUpload) -> Text {
   @uploads.retain(upload => {
     upload.file != added.file
-      or upload.held == upload.file
+      or upload.header != added.header
+      or upload.is_finished()
       or not added.held.starts_with(upload.held)
   })
 
-  twin = @uploads.first_where(upload => upload.file == added.file and upload.held == added.held)
+  twin = @uploads.first_where(
+    upload => upload.file == added.file
+      and upload.header == added.header
+      and upload.held == added.held
+  )
   if twin is some(finished) { return finished.id }
   @uploads.push(added)
   added.id
@@ -81,13 +118,13 @@ fn Plain.expect_same_as_server(self) {
   expect listed
     == @uploads
       .map(upload => {
-        status = if upload.held == upload.file { "finished" } else { "unfinished" }
-        "{upload.id} {status} {upload.held.size}"
+        status = if upload.is_finished() { "finished" } else { "unfinished" }
+        "{upload.id} {status} {upload.bytes().size}"
       })
       .sorted()
 
-  expect ask("USAGE") == "OK {@uploads.size} {distinct_bytes(@held())}"
-  for upload in @uploads { expect_holds(upload.id, upload.held) }
+  expect ask("USAGE") == "OK {@uploads.size} {@stored_bytes()}"
+  for upload in @uploads { expect_holds(upload.id, upload.bytes()) }
 }
 
 // ## What callers do, to both the server and the list
@@ -96,12 +133,12 @@ fn Plain.remove(edit self, pick: u8) {
   if @uploads.is_empty() { return }
   index = @uploads.size - 1 - pick % @uploads.size
   reply = ask("REMOVE {@uploads[index].id}")
-  if @uploads[index].held == @uploads[index].file {
+  if @uploads[index].is_finished() {
     expect reply == "ERR finished"
   } else {
-    stored_before = distinct_bytes(@held())
+    stored_before = @stored_bytes()
     @uploads.remove(index)
-    expect reply == "OK {stored_before - distinct_bytes(@held())}"
+    expect reply == "OK {stored_before - @stored_bytes()}"
   }
 }
 
@@ -126,11 +163,27 @@ fn Plain.interrupt(edit self, events: [Event], file: Str) -> (Size, Int) {
 
 // Answers the questions, and returns the upload if it has begun and needs more bytes.
 fn Plain.begin(edit self, caller: Str, step: Step) -> PlainUpload? {
-  file = step.attempt.file.contents()
-  claimed = if step.attempt.answers is :of_another(place) { spoiled(file, place) } else { file }
-  is_garbled = step.attempt.answers is :garbled
+  division = if @has_headers { step.attempt.division } else { Division.bare }
+  header = division.header
+  file = "{division.start}{step.attempt.file.contents()}"
+  body = file[header.size..]
+  claimed: Text = if step.attempt.answers is :of_another(place) {
+    spoiled(body, place)
+  } else {
+    body
+  }
 
-  var reply = announce(caller, file), questions = 0, cuts = 0
+  is_garbled = step.attempt.answers is :garbled
+  has_the_file = "{header}{claimed}" == file
+  first_copy = copy @uploads.first_where(upload => upload.file == file and upload.is_finished())
+
+  var reply = if header.is_empty() {
+    announce(caller, file)
+  } else {
+    announce_headed(caller, file, header)
+  }
+
+  var questions = 0, cuts = 0
   var always_held = longest_shared(claimed, @held()), longest_true_answer = 0
   while reply.starts_with("ASK ") {
     if questions == step.before_message {
@@ -150,39 +203,47 @@ fn Plain.begin(edit self, caller: Str, step: Step) -> PlainUpload? {
   }
 
   expect is_garbled or questions <= 3 * (1 + cuts)
+  if first_copy is some(first) and first.header.size != header.size {
+    is_known = has_the_file and longest_true_answer == body.size
+    expect reply
+      == if is_known { "SEND {first.id} {file.size}\nDONE {first.id}" } else { "ERR mismatch" }
+    return none
+  }
+
   if reply == "ERR mismatch" {
-    expect claimed != file and longest_shared(claimed, @held()) == file.size
+    expect not has_the_file and longest_shared(claimed, @held()) == body.size
     return none
   }
 
   Invitation { id, offset } = Invitation.parse(reply)
-  expect offset <= min(longest_true_answer, longest_shared(claimed, @held()))
-  expect is_garbled or offset >= always_held
+  matched = offset - header.size
+  expect 0 <= matched <= min(longest_true_answer, longest_shared(claimed, @held()))
+  expect is_garbled or matched >= always_held
 
-  begun = PlainUpload { id, file, held: claimed[..offset] }
+  begun = PlainUpload { id, file, header, held: claimed[..matched] }
   expect @add(begun) == id
-  expect reply.ends_with("\nDONE {id}") == (begun.held == file)
-  if begun.held == file { none } else { begun }
+  expect reply.ends_with("\nDONE {id}") == begun.is_finished()
+  if begun.is_finished() { none } else { begun }
 }
 
 fn Plain.send_bytes(edit self, caller: Str, begun: PlainUpload, attempt: Try) {
   offset = begun.held.size
-  end = attempt.stops.offset.clamp(offset, begun.file.size)
-  bytes = copy spoiled(begun.file, attempt.spoils)[offset..end]
+  end = attempt.stops.offset.clamp(offset, begun.body().size)
+  bytes = copy spoiled(begun.body(), attempt.spoils)[offset..end]
   held = "{begun.held}{bytes}"
   is_silent = attempt.ending is :falls_silent
   reply = if is_silent { send(caller, bytes) } else { send_and_hang_up(caller, bytes) }
 
   index = @uploads.find_where(upload => upload.id == begun.id) else {
-    is_told = end == begun.file.size or (is_silent and not bytes.is_empty())
+    is_told = end == begun.body().size or (is_silent and not bytes.is_empty())
     expect reply == if is_told { "ERR gone\n" } else { "" }
     return
   }
 
-  if end < begun.file.size {
+  if end < begun.body().size {
     expect reply == ""
     @uploads[index].held = held
-  } else if held == begun.file {
+  } else if "{begun.header}{held}" == begun.file {
     @uploads.remove(index)
     id = @add(PlainUpload { ..begun, held })
     expect reply == "DONE {id}\n"
@@ -195,13 +256,13 @@ fn Plain.upload(edit self, step: Step) {
   @caller_count += 1
   caller = "caller {@caller_count}"
   begun = @begin(caller, step) else return
-  if step.before_message == 3 { _ = @interrupt(step.meanwhile, begun.file) }
+  if step.before_message == 3 { _ = @interrupt(step.meanwhile, begun.body()) }
   @send_bytes(caller, begun, step.attempt)
 }
 
 test "the server agrees with a plain list, whatever its callers do" (steps: Steps) {
   with_server(() => {
-    var plain = Plain {}
+    var plain = Plain { has_headers: each(false, true) }
     for step in steps {
       plain.upload(step)
       plain.expect_same_as_server()
