@@ -149,6 +149,21 @@ test "a download that's damaged or cut short leaves no file" {
   })
 }
 
+test "the client waits for a server that takes long to hash what it holds" {
+  with_server(() => {
+    listen_at("slow", 9000)
+    command = "SERVER=127.0.0.1:9000 TOKEN={token} get {"0".repeat(32)} copy.wav"
+    download = start_command(command, program: "client")
+    _ = write_bytes("slow", "", 1s)
+    expect write_bytes("slow", "OK\n", 1s).bytes().starts_with("GET ")
+    wait(30m)
+    _ = write_bytes("slow", "OK {Beginning.of("RIFF").words()}\nRIFF", 1s)
+
+    expect download.wait_for_exit(1s) == 0
+    expect read_file("copy.wav") == "RIFF"
+  })
+}
+
 // Starts a download of "RIFF....market" to copy.wav, from a server that has only sent "RIFF" yet.
 fn start_slow_download() -> HostProcess {
   listen_at("slow", 9000)

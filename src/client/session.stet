@@ -13,6 +13,9 @@ import ./recording { Recording }
 const max_line_size = 8 << 10
 const patience = 10m  // Removing the largest upload takes a while, and the server is silent then.
 
+// It's also silent while it hashes what it holds. This allows for a slow disk, in bytes a second.
+const slowest_hashing = 10_000_000
+
 pub type UnexpectedReply {}
 
 pub UnexpectedReply is Shown {
@@ -44,6 +47,17 @@ fn Session.request(edit self, line: Str) -> List<Text> {
   @read_reply()
 }
 
+// Waits longer than `request` does, by the time that it may take to hash `size` stored bytes.
+fn Session.request_patiently(edit self, line: Str, size: Length) -> List<Text> {
+  @connection.send("{line}\n")
+  _ = @has_reply_within(1s * (size / slowest_hashing))
+  @read_reply()
+}
+
+fn Session.has_reply_within(edit self, time: Duration) -> Bool {
+  @connection.wait_for_input_or(tasks.Notify.new(), time, () => false) is :input
+}
+
 fn Session.read_reply(edit self) -> List<Text> {
   line = @read_line()
   words = line.words().map(word => copy word)
@@ -73,7 +87,8 @@ pub fn Session.upload(edit self, recording: Recording, label: Str) -> Receipt {
     answers = reply[1..].map(
       word => recording.body_beginning(parse_between(word, 0, recording.body_length()))
     )
-    reply = @request("SUMS {answers.map(answer => codec.hex(answer.checksum)).join(" ")}")
+    line = "SUMS {answers.map(answer => codec.hex(answer.checksum)).join(" ")}"
+    reply = @request_patiently(line, recording.body_length())
   }
 
   ["SEND", _, offset] = reply else fail UnexpectedReply {}
@@ -92,22 +107,19 @@ fn parse_between(word: Str, low: Length, high: Length) -> Length {
 // Stops early if the server says anything, since that can only be a refusal.
 fn Session.send_rest(edit self, recording: Recording, from: Length) {
   var sent = from
-  while sent < recording.whole.length and not @has_reply() {
+  while sent < recording.whole.length and not @has_reply_within(0s) {
     block = recording.read_block(sent)
     @connection.send(block)
     sent += block.size
   }
 }
 
-fn Session.has_reply(edit self) -> Bool {
-  @connection.wait_for_input_or(tasks.Notify.new(), 0s, () => false) is :input
-}
-
 // ## The other commands
 
 // The file appears only once all of its bytes have come and have the right checksum.
 pub fn Session.download(edit self, id: Str, path: Path) {
-  ["OK", length, checksum] = @request("GET {id}") else fail UnexpectedReply {}
+  ["OK", length, checksum] = @request_patiently("GET {id}", beginning.max_length)
+    else fail UnexpectedReply {}
   expected = beginning.parse(length, checksum) else fail UnexpectedReply {}
   new_file.save_with(path, file => {
     var hash = Sha256.new()
