@@ -1,7 +1,7 @@
 // Sends a recording's bytes from the archive to a connection, a piece at a time.
 import server/listener { Connection }
 import /share/beginning { Beginning, Length }
-import ./archive { database, is_latest }
+import ./archive { Archive, database, is_latest }
 import ./stored { Outline, was_always_readable }
 
 // Sends what the server holds of an upload, even an unfinished one.
@@ -27,6 +27,18 @@ pub fn send(edit connection: Connection, id: Str) {
 // Returns the length and the checksum of the header and the body together. An unfinished upload
 // has no record of that, since a removal can shorten it without reading what's left.
 fn measure(outline: Outline) -> Beginning {
+  claim every archive: Archive {
+    every id: Text {
+      if succeeds
+          and archive.is_sound()
+          and outline.is_of(archive, id)
+          and (outline.header.is_empty() or archive.has_true_checksums())
+          and was_always_readable(archive.body_of(id)) {
+        result.describes(archive.bytes_of(id))
+      }
+    }
+  }
+
   upload = outline.upload
   if upload.header.length == 0 { return upload.body }
   if upload.is_finished() { return upload.file }

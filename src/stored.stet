@@ -8,6 +8,7 @@ import server/store
 import /share/beginning { Beginning, Length }
 import ./archive { Archive, Upload, database, is_hash_of, is_latest }
 import ./search { Search }
+import ./tree
 
 // An upload, and what it takes to read it. The path leads through its body.
 pub data Outline { upload: Upload, header: List<u8>, path: List<Beginning> }
@@ -48,19 +49,30 @@ pub spec fn was_always_readable(body: [u8]) -> Bool {
 // Returns the hash of `start` and then a path's bytes from `from` on, or none if some of those are
 // removed meanwhile.
 pub fn hash_path(start: [u8], path: [Beginning], from: Length = 0) -> Sha256? {
+  spec end = path.last()?.length else 0
   claim every body: List<u8> {
     if succeeds
         and result is some(hash)
-        and beginning.lead_through(path, body)
-        and from <= body.size
+        and from <= end <= body.size
+        and beginning.lead_through(path, body[..end])
         and was_always_readable(body) {
-      hash.has_input(start + body[from..])
+      hash.has_input(start + body[from..end])
     }
   }
 
   var hash = Sha256.new(), hashed = from
   hash.add(start)
-  for node in path {
+  for index, node in path {
+    invariant from <= hashed and every passed in path[..index] { passed.length <= hashed }
+    invariant hashed == from or any passed in path { passed.length == hashed }
+    invariant every body: List<u8> {
+      if from <= end <= body.size
+          and beginning.lead_through(path, body[..end])
+          and was_always_readable(body) {
+        hashed <= end and hash.has_input(start + body[from..hashed])
+      }
+    }
+
     if node.length <= hashed { continue }
 
     // **Rule 12.** Other callers have their turn between any two pieces.
@@ -74,6 +86,21 @@ pub fn hash_path(start: [u8], path: [Beginning], from: Length = 0) -> Sha256? {
 
 // Returns the hash of a header and then a search's match, or none if that has been cut short.
 pub fn hash_match(header: [u8], search: Search) -> Sha256? {
+  // **Rule 5.** It's the hash of those very bytes.
+  claim every body: List<u8> {
+    if succeeds
+        and result is some(hash)
+        and search.best.is_beginning_of(body)
+        and was_always_readable(body)
+        and was_always_searchable(body) {
+      is_hash_of(hash, header, body[..search.best.length])
+    }
+  }
+
+  // **Rule 4.** It gives up only if the latest archive no longer holds the match.
+  claim before find_match(searched, wanted) { is_latest(searched) and wanted == search }
+  claim if succeeds and result is none { find_match returned none }
+
   // The tree already has the checksum of the match alone.
   if header.is_empty() { return Sha256.new() }
 
@@ -86,9 +113,31 @@ pub fn hash_match(header: [u8], search: Search) -> Sha256? {
   }
 }
 
+spec fn was_always_searchable(body: [u8]) -> Bool {
+  every find_match(latest, _) returned _ {
+    latest.tree.is_sound() and latest.tree.has_no_collision_with(body)
+  }
+}
+
 // Returns the path through a match's whole pieces, and the rest of its bytes. The piece that has
 // those may go on past the match, and so may be removed while all of the match stays.
 fn find_match(latest: Frozen<Archive>, search: Search) -> (List<Beginning>, List<u8>)? {
+  claim every body: List<u8> {
+    if succeeds
+        and result is some((path, rest))
+        and latest.tree.is_sound()
+        and latest.tree.has_no_collision_with(body)
+        and search.best.is_beginning_of(body) {
+      tree.is_way_through(path, rest, body[..search.best.length])
+    }
+  }
+
+  claim every body: List<u8> {
+    if succeeds and search.is_true_of(body) and latest.tree.offers(body, search.best.length) {
+      result is not none
+    }
+  }
+
   store.read_state(latest, archive => {
     found = search.locate(archive.tree) else return none
     archive.tree.way_to(found)

@@ -48,6 +48,15 @@ pub fn upload(edit connection: Connection, file: Beginning, label: Str, header: 
 
   claim before take_rest(_, progress) { progress.file == file and begin returned some(progress) }
 
+  // **Rule 5.** The only other way to DONE is that of a saved, finished upload of this file.
+  claim before copies.confirm(_, id, announced, given) {
+    announced == file
+      and given == header
+      and any Archive.first_copy(_, wanted) returned some(first) {
+        wanted == file and first.0 == id
+      }
+  }
+
   if database.state().first_copy(file) is some((id, first)) and first.header.length != header.size {
     return copies.confirm(edit connection, id, file, header)
   }

@@ -219,6 +219,15 @@ fn Tree.longest_in_piece(self, node: Beginning, answers: [Beginning]) -> Match {
 // Returns the path to the start of the piece that a match ends in, and the match's bytes from
 // there.
 pub fn Tree.way_to(self, found: Match) -> (List<Beginning>, List<u8>) {
+  claim every file: List<u8> {
+    if @is_sound()
+        and @holds_match(found)
+        and @has_no_collision_with(file)
+        and found.beginning.is_beginning_of(file) {
+      is_way_through(result.0, result.1, file[..found.beginning.length])
+    }
+  }
+
   if found.node.length == 0 { return ([], []) }
   parent = @piece(found.node).parent
   (@path(parent), @piece_bytes(found.node)[..found.beginning.length - parent.length])

@@ -117,6 +117,13 @@ pub spec fn Tree.holds_match(self, found: Match) -> Bool {
   @has_node(found.node) and found.beginning.is_beginning_of(@content(found.node))
 }
 
+// These bytes are those that a path leads through, and then `rest`.
+pub spec fn is_way_through(path: [Beginning], rest: [u8], bytes: [u8]) -> Bool {
+  rest.size <= bytes.size
+    and beginning.lead_through(path, bytes[..bytes.size - rest.size])
+    and rest == bytes[bytes.size - rest.size..]
+}
+
 spec fn Tree.has_landmark(self, node: Beginning, mark: Beginning) -> Bool {
   @pieces.row(node) is some(piece) and piece.landmarks.has(mark)
 }
