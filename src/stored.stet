@@ -64,7 +64,6 @@ pub fn hash_path(start: [u8], path: [Beginning], from: Length = 0) -> Sha256? {
   hash.add(start)
   for index, node in path {
     invariant from <= hashed and every passed in path[..index] { passed.length <= hashed }
-    invariant hashed == from or any passed in path { passed.length == hashed }
     invariant every body: List<u8> {
       if from <= end <= body.size
           and beginning.lead_through(path, body[..end])
