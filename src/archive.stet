@@ -15,9 +15,9 @@ const max_uploads = 1_000_000
 
 pub data Upload {
   file: Beginning,  // What the caller says that the whole file is, which isn't trusted.
-  header: Beginning = beginning.empty(),
-  body: Beginning,    // What the server has of the rest, by the server's own checksum.
-  label: Text,        // A note for people. It plays no part in recognizing a file.
+  header: Beginning = beginning.empty(),  // The length and the checksum of its row in `headers`.
+  body: Beginning,  // What the server has of the rest, by the server's own checksum.
+  label: Text,  // A note for people. It plays no part in recognizing a file.
   active_at: Moment,  // When it began or last grew.
 }
 
@@ -315,7 +315,9 @@ pub data Removal { freed_bytes: Size, is_complete: Bool }
 // shared, and then its header. If that's more than `max_pieces`, the upload is only shortened, and
 // needs another call. So a crash between two calls leaves no bytes that belong to nothing.
 pub fn Archive.remove(edit self, id: Str, max_pieces: Size) -> Removal {
-  claim succeeds == ((old @uploads).row(id) is some(upload) and not upload.is_finished())
+  claim succeeds
+    == ((old @uploads).row(id) is some(upload)
+      and upload.header.length + upload.body.length != upload.file.length)
   claim if succeeds { result.is_complete == (@uploads.row(id) is none) }
   claim if (old self).is_sound() { @is_sound() }
   claim if (old self).is_sound() and (old self).has_true_checksums() { @has_true_checksums() }

@@ -1,6 +1,6 @@
 // Uploads that are divided into a header and a body, through the real server.
 import tasks
-import server/scenarios { power_loss, start, wait }
+import server/scenarios { main_host, power_loss, start, wait }
 import /share/beginning { Beginning }
 import ./callers {
   Invitation, announce_headed, answer, answer_all, ask, begin, begin_headed, expect_holds, say,
@@ -160,16 +160,14 @@ test "a finished file's checksum isn't enough, without its header and its body" 
 
 test "of two copies that were sent at once, later callers get the one that finished first" {
   with_server(() => {
-    slow = begin_headed("slow", "AA", "AA0123456789").id
-    quick = upload_headed("AAAA", "0123456789", 10).id
-    expect send("slow", "AA0123456789") == "DONE {slow}\n"
-
     file = "AAAA0123456789"
-    for at in [0, 2, 4] {
-      expect begin_headed("{at}", file[..at], file[at..]) == Invitation { id: quick, offset: 14 }
-    }
+    var copies = [2, 4].map(at => (at, begin_headed("at {at}", file[..at], file[at..]).id))
+    if each(false, true) { copies.reverse() }
+    for (at, id) in copies { expect send("at {at}", file[at..]) == "DONE {id}\n" }
 
-    for id in [slow, quick] { expect_holds(id, file) }
+    first = Invitation { id: copies[0].1, offset: 14 }
+    for at in [0, 2, 4] { expect begin_headed("{at}", file[..at], file[at..]) == first }
+    for (_, id) in copies { expect_holds(id, file) }
   })
 }
 
@@ -225,5 +223,15 @@ test "whatever fails, a rewritten recording can be resumed, and the first keeps 
     expect_holds(first, "AAAA0123")
     expect_holds(id, "BB0123xy")
     expect ask("USAGE") == "OK 2 12"
+  })
+}
+
+test "an upload and its header can be removed when the disk is full" {
+  with_server(() => {
+    id = upload_headed(noise(1, 262_144), noise(2, 600_000), 500_000).id
+    main_host().edit_disk(disk => { disk.free_bytes = 0 })
+    expect announce_headed("a", "AAAA", "AAAA") == "ERR full"
+    expect ask("REMOVE {id}") == "OK 762144"
+    expect ask("USAGE") == "OK 0 0"
   })
 }
