@@ -1,6 +1,6 @@
 # Uploads recognized by content
 
-A TCP server that resumes an upload with no session and no name to go by. It asks the caller for checksums of chosen beginnings of its file, finds the longest one that it already holds, and takes only the rest. So a recording can be renamed, extended or moved to another computer, and still carry on from the exact byte. A command-line client comes with it.
+A TCP server that resumes an upload with no session and no name to go by. It asks the caller for checksums of chosen beginnings of its file, finds the longest one that it already holds, and takes only the rest. So a recording can be renamed, extended or moved to another computer, or have its WAV header rewritten, and still carry on from the exact byte. A command-line client comes with it.
 
 ## Running it
 
@@ -22,6 +22,11 @@ Once it says that it's listening:
 
 If an upload breaks off, send the file again. `client get ID FILE` fetches an upload, finished or not, and `client remove ID` removes an unfinished one. `client send` refuses a device, a pipe, and a file that has more bytes than its length says, as those in /proc do. Of a file that's still growing, it sends what was there when it was opened.
 
+The client divides a WAV, whatever its name, into a header and a body, so that a rewritten header costs only that header. A WAV begins with `RIFF`, `RF64` or `BW64`, any four bytes and `WAVE`, and its header ends after the name and size of its first `data` chunk. The header always counts as sent. There are limits:
+- A file is sent undivided if it isn't a WAV, or if no such header ends within the file and within 262,144 bytes.
+- A WAV that was sent undivided, finished or not, isn't matched by its sound. That includes all that earlier clients sent. A finished one is still recognized if it's sent again unchanged.
+- Other formats' headers and edits inside the sound aren't recognized. Such a file is sent again from the first byte that changed.
+
 TOKENS is a list of `name:token` pairs with commas between them. Everyone who has a token shares one archive and is trusted. They can read every upload and remove any unfinished one, and there are no quotas. The connection isn't encrypted, so on a network that you don't trust, reach the server through an SSH or TLS tunnel.
 
 ## The protocol
@@ -37,76 +42,91 @@ Messages are lines of words. Lengths are decimal, and a checksum is a SHA-256 in
 
 There are at most six questions, and at most six more for each time that a removal cuts the caller's match short. So answer until `SEND` comes, even if a question repeats.
 
+A caller can instead divide its file into a header and a body. `UPLOAD` means an empty header.
+
+    caller: HEADED header-length length checksum [label]
+    caller: the header's bytes
+
+The length and the checksum are the whole file's. A header is at most 262,144 bytes and no longer than the file, and nothing is added until all of it has come. The rest goes as above, but `ASK` and `SUMS` are about beginnings of the body, which can match any upload's body. The offset in `SEND` is the header's length plus the match. The server reads through the match before it says `SEND`, which takes about a second for each GB on a fast disk, and so does `GET` of an unfinished upload that has a header.
+
+Each upload keeps its own header, and `GET` and `LIST` treat it and the body as one file. If the file is already finished, with whatever header length, an honest caller gets `SEND` at the file's length and the first copy's id.
+
 | Other commands | Reply |
 |-|-|
 | `GET id` | `OK length checksum`, and then the bytes that are held |
-| `REMOVE id` | `OK bytes-freed` |
+| `REMOVE id` | `OK bytes-freed`, which are its header and the bytes of its body that no other upload uses |
 | `LIST [after-id]` | `OK count`, and then up to 500 lines of `id finished-or-unfinished bytes-held length checksum last-active [label]` |
-| `USAGE` | `OK uploads bytes-stored`, which counts shared bytes once |
+| `USAGE` | `OK uploads bytes-stored`, which counts each header in full, and shared bytes of bodies once |
 
 A refusal is `ERR reason`, and closes the connection. share/refusal.stet lists the reasons. A file has to be under 64 GiB and a label at most 1,024 bytes, and the server holds up to a million uploads.
 
 ## How it works
 
-- **src/tree.stet** keeps the bytes on disk, in a tree that branches at the byte where recordings first differ.
+- **src/tree.stet** keeps the bodies on disk, in a tree that branches at the byte where they first differ.
 - **src/digits.stet** chooses the questions. Each finds one base-64 digit of the match's length, across all branches at once.
 - **src/search.stet** looks for the answers in the tree. It keeps only those answers, so a caller who waits costs next to nothing. If the match is cut short during the questions, a new search finds what's left.
-- **src/archive.stet** has the uploads, each of which points to a node of the tree, and the claims about them.
+- **src/archive.stet** has the uploads, each of which has a header and points to a node of the tree, and the claims about them.
 - **src/talk.stet** and **protocol.stet** handle a connection. **questions.stet** and **transfer.stet** take an upload, and **download.stet** sends one back.
+- **src/stored.stet** reads and hashes stored bytes a piece at a time, which is how a match is checked behind a new header.
+- **src/copies.stet** recognizes a finished file that was divided at another byte.
 - **src/removals.stet** lets a new search wait until a long removal has taken all of its steps.
 - **src/room.stet** decides when the store rewrites its files.
-- **src/client/** is the client.
+- **src/client/** is the client, and its wav.stet finds a WAV's header.
 
 The files that end in `_terms` define the words that claims use, and those that end in `_proofs` have lemmas.
 
 ## What's proved
 
 Recordings stay apart:
-- Continuing an upload adds exactly the bytes that were read from its connection.
-- Beginning or continuing an upload changes no other, except that it may replace unfinished ones that announced the same length and checksum. It then has all of their bytes, though nothing shows that its further bytes are that file's.
+- An upload begins with the header that it's given, and keeps it. Continuing it adds to its body exactly the bytes that were read from its connection.
+- Beginning or continuing an upload changes no other, except that it may replace unfinished ones that announced the same length and checksum, and whose header has the same SHA-256. It then has all of their bodies, though nothing shows that its further bytes are that file's.
 - However many of those there are, finding them takes at most one lookup in the tree for each byte that the upload has.
 - A finished upload's record is never changed or removed. This is also checked on every change.
 
 Resuming:
-- Whatever a caller answers, its upload resumes at 0, or else after stored bytes whose SHA-256 it gave.
-- If its answers are true, the upload resumes after every beginning of the file that the server held from the first question until `SEND`, whatever was added or removed meanwhile.
+- Whatever a caller answers, its upload resumes right after its header, or else after stored bytes of a body whose SHA-256 it gave.
+- A caller is only sent to a finished copy that was divided differently if that has the caller's header, and then bytes whose SHA-256 the caller gave.
+- If there's no such copy and its answers are true, the upload resumes after every beginning of its body that the server held from the first question until `SEND`, whatever its header is, and whatever was added or removed meanwhile.
 - That takes at most six questions. For true answers, up to six more follow only when a match that the server had found is no longer all there.
-- The archive never refuses an upload whose answers were true. It then accepts the file's next bytes, unless the upload has been removed or replaced. The file's last bytes finish it.
+- The archive never refuses an upload whose header and answers were true. It then accepts the file's next bytes, unless the upload has been removed or replaced. The file's last bytes finish it.
 
 Removing:
-- Every other upload keeps all of its bytes.
-- Every stored byte belongs to some upload, even between the steps of a long removal, and no beginning is stored twice. So a removal frees all that no other upload uses.
+- Every other upload keeps its header and all of its body.
+- Every stored byte belongs to some upload, even between the steps of a long removal, and no beginning of a body is stored twice. So a removal frees all that no other upload uses.
 - Any unfinished upload can be removed, and each step reports exactly what it freed.
 
 On the connection:
 - No command is run, and the archive isn't read, until the library has accepted the caller's token.
 - `SEND` has the id of the upload that was just saved, and the number of bytes that it has.
-- `DONE` has the id of a saved, finished upload whose stored bytes have the announced length and checksum.
-- `GET` sends the length and the checksum of the upload's stored bytes, and then just those bytes, in order. It sends all of them unless the connection is ended.
+- `DONE` has the id of a saved, finished upload whose stored bytes, header and body together, have the announced length and checksum.
+- `GET` sends the length and the checksum of the upload's stored bytes, and then just its header and its body, in order. It sends all of them unless the connection is ended.
 
 Where the proofs stop:
 - They take the libraries' word for the store's tables, its saving and the socket. The store may still refuse a change or a read, as when the disk is full or failing.
 - Wherever a checksum stands for bytes, they suppose that no stored beginning has the SHA-256 of a different beginning of that file.
 - They're about a sound archive. A new one is sound and every change keeps it so, but nothing checks the data on disk for that.
 - They don't rule out a panic, which ends that connection and discards its change, or running out of memory, or a loop that never ends.
+- A finished upload that has a header is proved to have its checksum if the hash that its connection kept was right. Each step that makes or uses that hash is proved to keep it so.
 - Each step of an upload has its own claims, which fit those of the next. No one claim spans a whole connection.
 
 ## What's only tested
 
 - Commands and checksums are parsed correctly and reach the right handler, and an honest upload gets all the way to `DONE`.
-- Every try that an upload has overtaken is replaced, and a finished file is listed once.
+- Every try that an upload has overtaken is replaced. A finished file is found however it's divided, and is listed once, unless copies that were divided differently were sent at the same time.
+- Other callers are served while a long match is checked, and it's never all in memory.
+- Archives from before there were headers open with every upload intact.
 - The replies to `LIST` and `USAGE`, the total in the reply to `REMOVE`, and each refusal's reason.
 - A slow, honest caller isn't refused while others remove and upload, and one who waits doesn't use more memory for that.
 - A removal of many steps costs a caller only one new search.
 - Bytes are saved once their connection pauses.
 - Removing works when the disk or the memory is full, and so does reading when the memory is.
 - Time alone rewrites nothing, and removed bytes' room is given back.
-- The client.
+- The client, including where it divides a WAV.
 - What was confirmed survives crashes, power cuts and failing disks, and callers who act at once don't disturb each other.
 
-src/histories.tests compares the whole server with a plain list of files. Its generated callers give false checksums, spoil bytes, break off, and upload or remove things in the middle of each other's questions. src/slow_callers.tests does that to a caller who's slow enough for the store to merge its files.
+src/histories.tests compares the whole server with a plain list of files. Its generated callers divide files in different places, give false checksums, spoil headers and bodies, break off, and upload or remove things in the middle of each other's questions. src/slow_callers.tests does that to a caller who's slow enough for the store to merge its files.
 
-test/run.sh runs the built programs on 100 MB files, test/freed_room.sh watches the data folder shrink, test/odd_files.sh sends devices and the like, test/full_memory.sh fills the server's memory, and test/waiting_callers.sh measures it while callers wait. slow/slow_caller.sh, which the gate doesn't run, has a very slow caller's match removed. The largest file that has been tried, by hand, is 8 GB, which went up at about 100 MB/s with the server under 100 MB of memory.
+test/run.sh runs the built programs on 100 MB files, test/freed_room.sh watches the data folder shrink, test/odd_files.sh sends devices and the like, test/full_memory.sh fills the server's memory, and test/waiting_callers.sh measures it while callers wait. test/headers.sh sends rewritten WAVs, test/long_match.sh extends a long one, and test/old_archive.sh opens an earlier server's data. The gate doesn't run slow/slow_caller.sh, which has a very slow caller's match removed, or slow/long_match.sh, which times other callers while 2 GB are checked. The largest file that has been tried, by hand, is 8 GB, which went up at about 100 MB/s with the server under 100 MB of memory.
 
 ## Disk
 
@@ -116,6 +136,8 @@ The clock never causes a rewrite, so **removed bytes can stay on the disk indefi
 - soon after both a removal and an `ERR full`, in either order, however small the removal was.
 
 Each of those rewrites the files that hold removed or split pieces, which can be much of the archive.
+
+Once an archive has an upload with a header, a server from before `HEADED` refuses to open it.
 
 ## Memory
 
