@@ -1,7 +1,7 @@
 # Notes
 
 ## Open questions
-- **What does a dishonest caller get, if the file that it announces is finished with another header length?** The owner only says what an honest one gets. Today it's asked for its whole body's checksum, and gets `ERR mismatch` if that or its header isn't the finished copy's.
+- **Should a finished upload clear a shorter try that's another recording?** The ticket clears every shorter try whose stored body is a beginning of the finished one's. That would take in another recording that broke off in the same opening silence, and anyone's shorter upload that has saved nothing yet, which would get `ERR gone`. Rule 1 forbids that, so today a try is only cleared if its header, and then the finished body up to the length that it announced, have the checksum that it announced. A try with a spoiled header, or from before an edit in the part that it never sent, can't be told from another recording, and stays too.
 
 ## Rules that must always hold
 1. Continuing one recording never changes another, even one with the same header and silence.
@@ -16,22 +16,25 @@
 10. Every recording comes back with its own header and its own body, exactly, whatever shares its sound and whatever is removed.
 11. Changing only a header never makes me send, or the server store, the body again.
 12. However large a match is, other callers are served while it's being checked, and it's never all in memory.
+13. Clearing a try frees its header, and no byte of any body.
+14. A finished upload is never cleared, however short it is.
 
 ## Other rules that a user would notice
 - A finished recording can't be removed, and nothing expires by itself.
-- After `SEND`, a caller gets `ERR gone` if someone removes that very upload, or resumes the same file and so takes its place.
+- After `SEND`, a caller gets `ERR gone` if someone removes that very upload, resumes the same file and so takes its place, or finishes a longer version of it.
 - Anyone who announces my file's checksum, which `LIST` shows, can replace my unfinished try and end its connection. My bytes stay, under the new id.
 - An upload gets a new id each time that it's resumed. When it begins, and again when it finishes, it replaces every unfinished try at the same file, if it has the same header and all of that try's body. A connection that's still sending one of those gets `ERR gone`. A try with a spoiled byte stays listed, and so does one that was divided differently.
-- An extended file is a new upload. The shorter one stays listed, even if it's unfinished, since it could be another recording.
+- An extended file is a new upload. When it finishes, or is sent again divided as before, it clears the unfinished tries from when it was shorter, before `DONE`.
+- If the server stops or its disk fails while it's clearing, the upload is finished but gets no `DONE`. Sending it again clears the rest.
 - Sending a finished file again, with whatever header length, gives the first copy's id, and keeps its label. So the id in `DONE` can differ from the one in `SEND`.
 - Copies that are sent at the same time, divided differently, may both be kept. The first copy is then the one that finished first.
-- Sending a file that's finished with another header length changes nothing, so any unfinished try at it stays listed.
+- Sending a file that's finished with another header length changes nothing, so any unfinished try at it stays listed, and so do its shorter tries. The caller is asked for its whole body's checksum, and gets `ERR mismatch` if that or its header isn't the finished copy's.
 - Bytes are saved every 256 KiB, after two seconds of silence, and when a connection ends. A crash loses only those since the last save, and so does a new try at the same file.
 - If an upload's bytes turn out not to have the announced checksum, its last 256 KiB or less aren't saved, and it stays unfinished.
 - In rule 4, "already holds" means from the first question until `SEND`, whatever else is removed meanwhile. Bytes that another caller adds during the questions may be asked for again, and are stored once.
 - When a caller's match has been cut short, the server finishes that round of questions, waits for the removals that are running, and starts again from the first question. So one `REMOVE` is one cut, however long it takes.
 - An unfinished upload can be removed while it's being sent, which ends that connection, or fetched, which may cut the download off.
-- A long removal goes backward in steps. If it's interrupted, a shorter unfinished upload remains, with all of its header, and if another caller resumes or removes that upload meanwhile, it ends with `ERR missing`.
+- A long removal goes backward in steps. If it's interrupted, a shorter unfinished upload remains, with all of its header, and if another caller resumes, clears or removes that upload meanwhile, it ends with `ERR missing`.
 - A connection that's silent for a minute is closed, and so is one that takes two minutes over an answer.
 - The client gives up on a server that's silent for ten minutes. Where the server may be hashing, it first allows a second for each 10 MB of the body, or of the largest file in a `get`.
 - A label can't have control characters, and its runs of spaces become one.
