@@ -25,6 +25,8 @@ pub Upload is store.Row { body as "held" }
 
 pub fn Upload.held_length(self) -> Size { @header.length + @body.length }
 
+pub fn Upload.announced_body_length(self) -> Length { @file.length - @header.length }
+
 // A file's last byte is only saved if the whole has its checksum.
 pub fn Upload.is_finished(self) -> Bool { @held_length() == @file.length }
 
@@ -305,6 +307,38 @@ fn Archive.find_copy(self, progress: Progress, header: [u8]) -> Text? {
   }
 
   none
+}
+
+// ## Clearing
+
+// Returns the unfinished uploads that announced a shorter body than this one, and have stored a
+// beginning of it. Some of them may be other recordings.
+pub fn Archive.shorter_tries(self, body: Beginning) -> List<Text> {
+  var ids = List<Text>()
+  for node in [beginning.empty()] + @tree.path(body) {
+    for row in @uploads.all_with_key(it => it.body, node) {
+      if row.value().is_shorter_try_than(body) { ids.push(row.key()) }
+    }
+  }
+
+  ids
+}
+
+fn Upload.is_shorter_try_than(self, body: Beginning) -> Bool {
+  not @is_finished() and @announced_body_length() < body.length
+}
+
+// Clears the upload `id`, if it's one of the finished upload `by`'s shorter tries. It may have
+// grown, finished or gone since it was found.
+pub fn Archive.clear_try(edit self, id: Str, by: Str) {
+  upload = @uploads.get(id) else return
+  finished = @uploads.get(by) else panic("a finished upload stays")
+  if not finished.is_finished() { panic("only a finished upload clears tries") }
+  if not upload.is_shorter_try_than(finished.body) { return }
+  if not @tree.on_the_way_to(finished.body, [upload.body]).has(upload.body) { return }
+
+  @uploads.remove(id)
+  @remove_header(id, upload)
 }
 
 // ## Removing

@@ -151,3 +151,28 @@ test "many spoiled tries don't make a long upload slow to resume" {
 
   expect resumed.held() == progress.held()
 }
+
+// ## Clearing
+
+fn Archive.add_part(edit self, id: Str, header: [u8], body: [u8], length: Size) -> Progress {
+  begun = @begin_file(id, body, header)
+  @append(begun, body[begun.body.length..length], now)
+}
+
+test "of the uploads that a finished body begins with, only unfinished, shorter ones are cleared" {
+  var archive = Archive {}
+  _ = archive.begin_file("empty", "0123", "EE")
+  _ = archive.add_part("finished", "AA", "012", 3)
+  _ = archive.add_part("shorter", "BBBBBBBB", "0123456789a", 4)
+  _ = archive.add_part("spoiled", "CC", "0123X56789", 5)
+  _ = archive.add_part("same length", "", "0123456789ab", 6)
+  _ = archive.add_part("longer", "", "0123456789abc", 7)
+  body = archive.add_part("whole", "DD", "0123456789ab", 12).body
+  expect archive.shorter_tries(body) == ["empty", "shorter"]
+
+  stored_before = archive.stored_bytes()
+  for id in archive.uploads.all().keys() + ["missing"] { archive.clear_try(id, by: "whole") }
+  expect archive.uploads.all().keys() == ["finished", "longer", "same length", "spoiled", "whole"]
+  expect archive.headers.all().keys() == ["finished", "spoiled", "whole"]
+  expect stored_before - archive.stored_bytes() == 2 + 8
+}
