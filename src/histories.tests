@@ -108,9 +108,22 @@ fn Plain.add(edit self, added: PlainUpload) -> Text {
       and upload.header == added.header
       and upload.held == added.held
   )
-  if twin is some(finished) { return finished.id }
-  @uploads.push(added)
-  added.id
+  id = copy (twin?.id else added.id)
+  if twin is none { @uploads.push(added) }
+  if added.is_finished() { @clear_earlier_tries(added.held) }
+  id
+}
+
+// By rule 1, a try stays if the body that it announced isn't a beginning of this one. A spoiled
+// header makes it look like such a try.
+fn Plain.clear_earlier_tries(edit self, body: Str) {
+  @uploads.retain(upload => {
+    upload.is_finished()
+      or upload.body().size >= body.size
+      or not body.starts_with(upload.held)
+      or not body.starts_with(upload.body())
+      or not upload.file.starts_with(upload.header)
+  })
 }
 
 fn Plain.expect_same_as_server(self) {

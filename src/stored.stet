@@ -83,6 +83,27 @@ pub fn hash_path(start: [u8], path: [Beginning], from: Length = 0) -> Sha256? {
   hash
 }
 
+// Returns the hash of a header and then the first `length` bytes of a finished upload's path.
+pub fn hash_beginning(header: [u8], path: [Beginning], length: Length) -> Sha256 {
+  last = path.partition_point(node => node.length < length)
+  start = if last == 0 { beginning.empty() } else { path[last - 1] }
+
+  // The tree already has the hash of a node alone, so only a header means reading it all.
+  var hash = if header.is_empty() {
+    hash_at(database.state(), start)
+  } else {
+    hash_path(header, path_to(database.state(), start)) else panic("a finished upload stays")
+  }
+
+  rest = read(database.state(), path[last], start.length) else panic("a finished upload stays")
+  hash.add(rest[..length - start.length])
+  hash
+}
+
+fn hash_at(latest: Frozen<Archive>, node: Beginning) -> Sha256 { latest.tree.hash_at(node) }
+
+fn path_to(latest: Frozen<Archive>, node: Beginning) -> List<Beginning> { latest.tree.path(node) }
+
 // Returns the hash of a header and then a search's match, or none if that has been cut short.
 pub fn hash_match(header: [u8], search: Search) -> Sha256? {
   // **Rule 5.** It's the hash of those very bytes.

@@ -5,6 +5,7 @@ import server/rules
 import server/saved_state { Database }
 import /share/beginning { Beginning, Length }
 import ./archive { Archive, Progress, database }
+import ./clearing
 import ./copies
 import ./questions
 import ./removals
@@ -136,6 +137,7 @@ fn take_rest(edit connection: Connection, begun: Progress) {
     progress = receive(edit connection, progress, size)
   }
 
+  clearing.clear_earlier_tries(progress.id)
   connection.send("DONE {progress.id}\n")
 }
 

@@ -64,7 +64,7 @@ fn Tree.piece_bytes(self, node: Beginning) -> List<u8> {
   @bytes.get(node) else panic("the node is in the tree")
 }
 
-fn Tree.hash_at(self, node: Beginning) -> Sha256 {
+pub fn Tree.hash_at(self, node: Beginning) -> Sha256 {
   claim @has_node(node)
   claim if @is_sound() { result.has_input(@content(node)) }
 

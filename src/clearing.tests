@@ -1,0 +1,113 @@
+// The tries that an extended recording leaves, through the real server.
+import server/scenarios { power_loss, start }
+import ./callers {
+  Invitation, announce_headed, answer_all, ask, begin, begin_headed, expect_holds, send,
+  send_and_hang_up, statuses, upload, upload_headed, upload_part, with_server,
+}
+import ./samples { noise }
+
+with scenarios
+
+test "an extended file clears its shorter try, which stays gone" {
+  with_server(() => {
+    shorter = upload_part("0123456789", 6).id
+    Invitation { id, offset } = upload("0123456789ab")
+    expect offset == 6
+    power_loss()
+    start([])
+
+    expect ask("USAGE") == "OK 1 12"
+    expect ask("GET {shorter}") == "ERR missing" and ask("REMOVE {shorter}") == "ERR missing"
+    expect_holds(id, "0123456789ab")
+  })
+}
+
+test "a try is cleared wherever in a piece its body would have ended, and whatever its header" {
+  with_server(() => {
+    sound = noise(1, 600_000)
+    header: Str = each("", "AAAA")
+    for length in [1, 262_143, 262_144, 262_145, 524_288, 599_999] {
+      _ = upload_headed(header, sound[..length], 0)
+    }
+
+    id = upload_headed("BB", sound, 600_000).id
+    expect ask("USAGE") == "OK 1 600002"
+    expect_holds(id, concat(["BB", sound]))
+  })
+}
+
+test "a finished upload, a spoiled try and a longer one aren't cleared" {
+  with_server(() => {
+    _ = upload_headed("AA", "012", 3)
+    expect begin_headed("spoiled", "BB", "0123456789").offset == 5
+    expect send_and_hang_up("spoiled", "34X") == ""
+    expect upload_headed("CC", "0123456789abcdef", 8).offset == 7
+    expect upload_headed("DD", "0123456789ab", 12).offset == 10
+
+    expect statuses() == ["finished 5", "unfinished 8", "unfinished 10", "finished 14"]
+    expect ask("USAGE") == "OK 4 21"
+  })
+}
+
+test "a try with a body of the same length and another header isn't cleared" {
+  with_server(() => {
+    _ = upload_headed("AA", "0123456789", 6)
+    _ = upload_headed("BBBB", "0123456789", 10)
+    expect statuses() == ["unfinished 8", "finished 14"]
+  })
+}
+
+test "a connection that's still sending a cleared try is refused" {
+  with_server(() => {
+    _ = begin_headed("first", "AAAA", "0123456789")
+    expect send("first", "012345") == ""
+    expect upload_headed("BB", "0123456789ab", 12).offset == 8
+    expect send("first", "6789") == "ERR gone\n"
+    expect ask("USAGE") == "OK 1 14"
+  })
+}
+
+test "a shorter recording that has only sent the same silence, or nothing, carries on" {
+  with_server(() => {
+    (header, sent) = (each("", "AAAA"), each(0, 3))
+    id = begin_headed("song", header, "....song").id
+    expect send("song", "....song"[..sent]) == ""
+    _ = upload_headed(header, "....harvest", 11)
+
+    expect send("song", "....song"[sent..]) == "DONE {id}\n"
+    expect_holds(id, "{header}....song")
+  })
+}
+
+test "an upload that breaks off or has the wrong checksum clears nothing" {
+  with_server(() => {
+    shorter = upload_headed("AAAA", "0123456789", 6).id
+    _ = upload_headed("BB", "0123456789ab", 11)
+    expect begin_headed("body", "BB", "0123456789ab").offset == 13
+    expect send("body", "X") == "ERR mismatch\n"
+    expect answer_all("header", announce_headed("header", "CC0123456789a", "CX"), "0123456789a")
+      == "ERR mismatch"
+    expect_holds(shorter, "AAAA012345")
+  })
+}
+
+// Leaves a try at "0123456789" whose answers made it resume early, although all of that is held.
+fn leave_try(header: Str) {
+  question = announce_headed("late", "{header}0123456789", header)
+  expect Invitation.parse(answer_all("late", question, "012345????")).offset == header.size + 6
+  expect send_and_hang_up("late", "") == ""
+}
+
+test "sending a finished file again clears its tries, unless it's divided differently" {
+  with_server(() => {
+    id = upload_headed("BB", "0123456789ab", 12).id
+    leave_try("AAAA")
+    power_loss()
+    start([])
+    expect begin("undivided", "BB0123456789ab") == Invitation { id, offset: 14 }
+    expect ask("USAGE") == "OK 2 18"
+
+    expect begin_headed("as before", "BB", "0123456789ab") == Invitation { id, offset: 14 }
+    expect ask("USAGE") == "OK 1 14"
+  })
+}
