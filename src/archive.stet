@@ -104,6 +104,16 @@ pub fn Archive.first_copy(self, file: Beginning) -> (Text, Upload)? {
   first
 }
 
+// Returns the finished upload of this file whose header has this length, if there is one.
+pub fn Archive.copy_divided_at(self, file: Beginning, header_length: Length) -> Text? {
+  for row in @uploads.all_with_key(it => it.file, file) {
+    upload = row.value()
+    if upload.is_finished() and upload.header.length == header_length { return row.key() }
+  }
+
+  none
+}
+
 // Returns the first uploads whose ids come after `after`. Ids are in the order that uploads began.
 pub fn Archive.list(self, after: Str, limit: Size) -> List<(Text, Upload)> {
   @uploads.all().after(after).limit(limit).to_list()

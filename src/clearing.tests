@@ -111,3 +111,20 @@ test "sending a finished file again clears its tries, unless it's divided differ
     expect ask("USAGE") == "OK 1 14"
   })
 }
+
+test "so does sending the later of two copies that were divided differently" {
+  with_server(() => {
+    first = begin("first", "BB0123456789ab").id
+    second = begin_headed("second", "BB", "0123456789ab").id
+    expect send("first", "BB0123456789ab") == "DONE {first}\n"
+    expect send("second", "0123456789ab") == "DONE {second}\n"
+    leave_try("AAAA")
+
+    question = announce_headed("liar", "BB0123456789ab", "BB")
+    expect answer_all("liar", question, "0123456789aX") == "ERR mismatch"
+    expect ask("USAGE") == "OK 3 32"
+
+    expect begin_headed("again", "BB", "0123456789ab") == Invitation { id: first, offset: 14 }
+    expect ask("USAGE") == "OK 2 28"
+  })
+}

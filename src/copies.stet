@@ -4,6 +4,7 @@ import server/listener { Connection }
 import /share/beginning { Beginning, Length }
 import /share/refusal { Refusal }
 import ./archive { database }
+import ./clearing
 import ./questions
 import ./stored { Outline, was_always_readable }
 
@@ -27,6 +28,10 @@ pub fn confirm(edit connection: Connection, id: Str, file: Beginning, header: [u
 
   body = ask_for_body(edit connection, file.length - header.size)
   if not divides_into(stored.outline(database.state(), id), header, body) { fail Refusal.mismatch }
+
+  // A copy that was sent at the same time may be divided just as this is.
+  same_division = database.state().copy_divided_at(file, header.size)
+  if same_division is some(other) { clearing.clear_earlier_tries(other) }
   say_done(edit connection, id, file.length)
 }
 

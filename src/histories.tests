@@ -220,6 +220,13 @@ fn Plain.begin(edit self, caller: Str, step: Step) -> PlainUpload? {
     is_known = has_the_file and longest_true_answer == body.size
     expect reply
       == if is_known { "SEND {first.id} {file.size}\nDONE {first.id}" } else { "ERR mismatch" }
+    if is_known
+        and @uploads.any(
+          upload => upload.header == header and upload.held == body and upload.file == file
+        ) {
+      @clear_earlier_tries(body)
+    }
+
     return none
   }
 
