@@ -1,8 +1,9 @@
 // The tries that an extended recording leaves, through the real server.
-import server/scenarios { power_loss, start }
+import tasks
+import server/scenarios { main_host, power_loss, start, wait }
 import ./callers {
-  Invitation, announce_headed, answer_all, ask, begin, begin_headed, expect_holds, send,
-  send_and_hang_up, statuses, upload, upload_headed, upload_part, with_server,
+  Invitation, announce_headed, answer_all, ask, begin, begin_headed, expect_holds, say, send,
+  sign_in, send_and_hang_up, statuses, upload, upload_headed, upload_part, with_server,
 }
 import ./samples { noise }
 
@@ -112,12 +113,18 @@ test "sending a finished file again clears its tries, unless it's divided differ
   })
 }
 
-test "so does sending the later of two copies that were divided differently" {
+// Returns the id of the first, which is undivided.
+fn finish_two_copies() -> Text {
+  first = begin("first", "BB0123456789ab").id
+  second = begin_headed("second", "BB", "0123456789ab").id
+  expect send("first", "BB0123456789ab") == "DONE {first}\n"
+  expect send("second", "0123456789ab") == "DONE {second}\n"
+  first
+}
+
+test "a file's tries are cleared by sending the later of two copies that were divided differently" {
   with_server(() => {
-    first = begin("first", "BB0123456789ab").id
-    second = begin_headed("second", "BB", "0123456789ab").id
-    expect send("first", "BB0123456789ab") == "DONE {first}\n"
-    expect send("second", "0123456789ab") == "DONE {second}\n"
+    first = finish_two_copies()
     leave_try("AAAA")
 
     question = announce_headed("liar", "BB0123456789ab", "BB")
@@ -125,6 +132,89 @@ test "so does sending the later of two copies that were divided differently" {
     expect ask("USAGE") == "OK 3 32"
 
     expect begin_headed("again", "BB", "0123456789ab") == Invitation { id: first, offset: 14 }
+    expect ask("USAGE") == "OK 2 28"
+  })
+}
+
+// ## Races and faults
+
+test "a try that's being sent as it's cleared either finishes and stays, or is gone" {
+  with_server(() => {
+    shorter = begin_headed("shorter", "AAAA", "0123456789").id
+    expect send("shorter", "012345") == ""
+    longer = begin_headed("longer", "BB", "0123456789ab").id
+    (shorter_reply, longer_reply) = simulate(
+      only: [],
+      () => tasks.all(() => send("shorter", "6789"), () => send("longer", "6789ab")),
+    )
+
+    expect longer_reply == "DONE {longer}\n"
+    expect_holds(longer, "BB0123456789ab")
+    if shorter_reply == "DONE {shorter}\n" {
+      expect_holds(shorter, "AAAA0123456789")
+      expect ask("USAGE") == "OK 2 18"
+    } else {
+      expect shorter_reply == "ERR gone\n" and ask("USAGE") == "OK 1 14"
+    }
+  })
+}
+
+test "two callers can clear a try while a third removes it" {
+  with_server(() => {
+    shorter = upload_headed("AAAA", "0123456789", 6).id
+    headers: List<Text> = ["BB", "CCC"]
+    ids = headers.map(header => begin_headed(header, header, "0123456789ab").id)
+    sign_in("remover")
+    (replies, _) = simulate(
+      only: [],
+      () => tasks.all(
+        () => tasks.map(headers, header => send(header, "6789ab")),
+        () => say("remover", "REMOVE {shorter}"),
+      ),
+    )
+
+    for index, header in headers {
+      expect replies[index] == "DONE {ids[index]}\n"
+      expect_holds(ids[index], "{header}0123456789ab")
+    }
+
+    expect ask("USAGE") == "OK 2 17"
+  })
+}
+
+test "whatever fails, a try is gone after DONE, and never before the longer file is finished" {
+  with_server(() => {
+    shorter = upload_headed("AAAA", "0123456789", 6).id
+    longer = begin_headed("a", "BB", "0123456789ab").id
+    reply = simulate(() => send("a", "6789ab"))
+
+    // If the connection was reset, a slow disk may still be saving the bytes.
+    wait(10s)
+    power_loss()
+    start([])
+    if ask("GET {shorter}") == "ERR missing" {
+      expect_holds(longer, "BB0123456789ab")
+    } else {
+      expect not reply.starts_with("DONE ")
+      expect_holds(shorter, "AAAA012345")
+    }
+
+    id = upload_headed("BB", "0123456789ab", 12).id
+    expect_holds(id, "BB0123456789ab")
+    expect ask("USAGE") == "OK 1 14"
+  })
+}
+
+// A full disk refuses an upload as it begins. Only a later copy gets to its tries without that.
+test "a try can be cleared when the disk is full" {
+  with_server(() => {
+    id = finish_two_copies()
+    leave_try("AAAA")
+    main_host().edit_disk(disk => { disk.free_bytes = 0 })
+    expect announce_headed("new", "CC", "CC") == "ERR full"
+
+    question = announce_headed("again", "BB0123456789ab", "BB")
+    expect answer_all("again", question, "0123456789ab") == "SEND {id} 14\nDONE {id}"
     expect ask("USAGE") == "OK 2 28"
   })
 }
