@@ -164,6 +164,21 @@ test "the client waits for a server that takes long to hash what it holds" {
   })
 }
 
+test "the client waits longer for DONE, the more there is to check the earlier tries against" {
+  with_server(() => {
+    listen_at("slow", 9000)
+    write_file("a.wav", List.filled(20_000_000, u8(0)))
+    upload = start_command("SERVER=127.0.0.1:9000 TOKEN={token} send a.wav", program: "client")
+    _ = write_bytes("slow", "", 1s)
+    expect write_bytes("slow", "OK\n", 1s).bytes().starts_with("UPLOAD ")
+    _ = write_bytes("slow", "SEND {"0".repeat(32)} 20000000\n", 1s)
+    wait(10m)
+    _ = write_bytes("slow", "DONE {"0".repeat(32)}\n", 1s)
+
+    expect upload.wait_for_exit(1s) == 0
+  })
+}
+
 // Starts a download of "RIFF....market" to copy.wav, from a server that has only sent "RIFF" yet.
 fn start_slow_download() -> HostProcess {
   listen_at("slow", 9000)

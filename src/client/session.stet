@@ -50,6 +50,10 @@ fn Session.request(edit self, line: Str) -> List<Text> {
 // Waits longer than `request` does, by the time that it may take to hash `size` stored bytes.
 fn Session.request_patiently(edit self, line: Str, size: Length) -> List<Text> {
   @connection.send("{line}\n")
+  @read_reply_patiently(size)
+}
+
+fn Session.read_reply_patiently(edit self, size: Length) -> List<Text> {
   _ = @has_reply_within(1s * (size / slowest_hashing))
   @read_reply()
 }
@@ -94,7 +98,9 @@ pub fn Session.upload(edit self, recording: Recording, label: Str) -> Receipt {
   ["SEND", _, offset] = reply else fail UnexpectedReply {}
   resumed_at = parse_between(offset, header.size, recording.whole.length)
   @send_rest(recording, resumed_at)
-  ["DONE", id] = @read_reply() else fail UnexpectedReply {}
+
+  // The server checks the recording's earlier tries against it first.
+  ["DONE", id] = @read_reply_patiently(recording.body_length()) else fail UnexpectedReply {}
   Receipt { id, already_held: resumed_at - header.size }
 }
 
