@@ -143,9 +143,16 @@ test "a try that's being sent as it's cleared either finishes and stays, or is g
     shorter = begin_headed("shorter", "AAAA", "0123456789").id
     expect send("shorter", "012345") == ""
     longer = begin_headed("longer", "BB", "0123456789ab").id
+    lag = each(0ms, 1ms, 100ms)
     (shorter_reply, longer_reply) = simulate(
       only: [],
-      () => tasks.all(() => send("shorter", "6789"), () => send("longer", "6789ab")),
+      () => tasks.all(
+        () => {
+          _ = tasks.sleep(lag)
+          send("shorter", "6789")
+        },
+        () => send("longer", "6789ab"),
+      ),
     )
 
     expect longer_reply == "DONE {longer}\n"
