@@ -341,6 +341,20 @@ fn Upload.is_shorter_try_than(self, body: Beginning) -> Bool {
 // Clears the upload `id`, if it's one of the finished upload `by`'s shorter tries. It may have
 // grown, finished or gone since it was found.
 pub fn Archive.clear_try(edit self, id: Str, by: Str) {
+  claim if (old self).is_sound() { @is_sound() }
+  claim if (old self).is_sound() and (old self).is_tidy() { @is_tidy() }
+  claim if (old self).is_sound() and (old self).has_true_checksums() { @has_true_checksums() }
+
+  // **Rule 13.** No byte of any body is freed, and every other upload keeps its header.
+  claim identical(@tree, old @tree)
+  claim every other: Text { other == id or @has_same_rows(old self, other) }
+
+  // **Rules 13 and 14.** This upload stays as it was, or else is a shorter try that has gone with
+  // its header.
+  claim if (old self).is_sound() {
+    @has_same_rows(old self, id) or @has_cleared(old self, id, by)
+  }
+
   upload = @uploads.get(id) else return
   finished = @uploads.get(by) else panic("a finished upload stays")
   if not finished.is_finished() { panic("only a finished upload clears tries") }

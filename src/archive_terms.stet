@@ -131,6 +131,19 @@ spec fn Archive.has_replaced(self, before: Archive, id: Str, by: Progress) -> Bo
     and before.body_of(id).is_prefix_of(@tree.content(by.body))
 }
 
+// The upload `id` and its header are gone. It was unfinished, announced a shorter body than the
+// finished upload `by` has, and had stored a beginning of that.
+spec fn Archive.has_cleared(self, before: Archive, id: Str, by: Str) -> Bool {
+  @uploads.row(id) is none
+    and @headers.row(id) is none
+    and before.uploads.row(id) is some(upload)
+    and before.bytes_of(id).size < upload.file.length
+    and @uploads.row(by) is some(finished)
+    and @bytes_of(by).size == finished.file.length
+    and upload.file.length - before.header_of(id).size < @body_of(by).size
+    and before.body_of(id).is_prefix_of(@body_of(by))
+}
+
 // This is the state that the store last handed out.
 pub spec fn is_latest(archive: Frozen<Archive>) -> Bool {
   last saved_state.Database<Archive>.state returned latest and identical(latest, archive)

@@ -85,6 +85,12 @@ pub fn hash_path(start: [u8], path: [Beginning], from: Length = 0) -> Sha256? {
 
 // Returns the hash of a header and then the first `length` bytes of a finished upload's path.
 pub fn hash_beginning(header: [u8], path: [Beginning], length: Length) -> Sha256 {
+  claim every body: List<u8> {
+    if succeeds and beginning.lead_through(path, body) and was_always_traceable(body) {
+      length <= body.size and result.has_input(header + body[..length])
+    }
+  }
+
   last = path.partition_point(node => node.length < length)
   start = if last == 0 { beginning.empty() } else { path[last - 1] }
 
@@ -98,6 +104,16 @@ pub fn hash_beginning(header: [u8], path: [Beginning], length: Length) -> Sha256
   rest = read(database.state(), path[last], start.length) else panic("a finished upload stays")
   hash.add(rest[..length - start.length])
   hash
+}
+
+pub spec fn was_always_traceable(body: [u8]) -> Bool {
+  was_always_readable(body)
+    and (every hash_at(latest, _) returned _ { is_intact(latest, body) })
+    and every path_to(latest, _) returned _ { is_intact(latest, body) }
+}
+
+spec fn is_intact(latest: Archive, body: [u8]) -> Bool {
+  latest.tree.is_sound() and latest.tree.has_no_collision_with(body)
 }
 
 fn hash_at(latest: Frozen<Archive>, node: Beginning) -> Sha256 { latest.tree.hash_at(node) }

@@ -128,6 +128,12 @@ fn take_rest(edit connection: Connection, begun: Progress) {
 
   claim if succeeds { Connection.send.calls.size == 2 }
 
+  // DONE waits for that upload's earlier tries to be cleared.
+  claim before Connection.send(_, line) {
+    Connection.send never called
+      or any clearing.clear_earlier_tries(id) returned _ { line == "DONE {id}\n" }
+  }
+
   connection.send("SEND {begun.id} {begun.held().length}\n")
   var progress = begun
   while not progress.is_finished() {
