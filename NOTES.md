@@ -36,6 +36,6 @@
 - An unfinished upload can be removed while it's being sent, which ends that connection, or fetched, which may cut the download off.
 - A long removal goes backward in steps. If it's interrupted, a shorter unfinished upload remains, with all of its header, and if another caller resumes, clears or removes that upload meanwhile, it ends with `ERR missing`.
 - A connection that's silent for a minute is closed, and so is one that takes two minutes over an answer.
-- The client gives up on a server that's silent for ten minutes. Where the server may be hashing, it first allows a second for each 10 MB of the body, or of the largest file in a `get`.
+- The client gives up on a server that's silent for ten minutes. Where the server may be hashing, which includes before `DONE`, it first allows a second for each 10 MB of the body, or of the largest file in a `get`.
 - A label can't have control characters, and its runs of spaces become one.
 - `client get` never replaces a file, and leaves nothing behind if it fails or gets Ctrl-C. Only a kill or a power cut can leave its hidden `.FILE.….saving~`, which the next `get` to that name removes.

@@ -27,6 +27,13 @@ The client divides a WAV, whatever its name, into a header and a body, so that a
 - A WAV that was sent undivided, finished or not, isn't matched by its sound. That includes all that earlier clients sent. A finished one is still recognized if it's sent again unchanged.
 - Other formats' headers and edits inside the sound aren't recognized. Such a file is sent again from the first byte that changed.
 
+When an upload finishes, it clears the tries from when the recording was shorter. So does sending a finished file again, divided as before. An unfinished upload is cleared if all of these hold:
+- It announced a shorter body.
+- Its stored body is a beginning of the finished one's. The headers needn't be the same.
+- The file that it announced is its own header and then a beginning of the finished body, by its checksum. So another recording that broke off in the same opening silence stays, and so does a try with a spoiled header.
+
+Clearing frees a try's header, and no byte of any body. A finished upload is never cleared. An upload that breaks off or gets `ERR mismatch` clears nothing, and nor does opening an archive.
+
 TOKENS is a list of `name:token` pairs with commas between them. Everyone who has a token shares one archive and is trusted. They can read every upload and remove any unfinished one, and there are no quotas. The connection isn't encrypted, so on a network that you don't trust, reach the server through an SSH or TLS tunnel.
 
 ## The protocol
@@ -51,6 +58,8 @@ The length and the checksum are the whole file's. A header is at most 262,144 by
 
 Each upload keeps its own header, and `GET` and `LIST` treat it and the body as one file. If the file is already finished, with whatever header length, an honest caller gets `SEND` at the file's length and the first copy's id.
 
+Earlier tries have gone before `DONE`. Their ids then get `ERR missing`, and a connection that's still sending one gets `ERR gone`. Checking a try that has a header takes about a second for each GB that it announced, and one without takes some 50 microseconds. A try that turns out to be another recording is checked again by each longer upload that begins as it does, until it's finished or removed.
+
 | Other commands | Reply |
 |-|-|
 | `GET id` | `OK length checksum`, and then the bytes that are held |
@@ -69,6 +78,7 @@ A refusal is `ERR reason`, and closes the connection. share/refusal.stet lists t
 - **src/talk.stet** and **protocol.stet** handle a connection. **questions.stet** and **transfer.stet** take an upload, and **download.stet** sends one back.
 - **src/stored.stet** reads and hashes stored bytes a piece at a time, which is how a match is checked behind a new header.
 - **src/copies.stet** recognizes a finished file that was divided at another byte.
+- **src/clearing.stet** tells a finished recording's earlier tries from other recordings, and clears them.
 - **src/removals.stet** lets a new search wait until a long removal has taken all of its steps.
 - **src/room.stet** decides when the store rewrites its files.
 - **src/client/** is the client, and its wav.stet finds a WAV's header.
@@ -79,7 +89,7 @@ The files that end in `_terms` define the words that claims use, and those that 
 
 Recordings stay apart:
 - An upload begins with the header that it's given, and keeps it. Continuing it adds to its body exactly the bytes that were read from its connection.
-- Beginning or continuing an upload changes no other, except that it may replace unfinished ones that announced the same length and checksum, and whose header has the same SHA-256. It then has all of their bodies, though nothing shows that its further bytes are that file's.
+- Apart from clearing, which is below, beginning or continuing an upload changes no other, except that it may replace unfinished ones that announced the same length and checksum, and whose header has the same SHA-256. It then has all of their bodies, though nothing shows that its further bytes are that file's.
 - However many of those there are, finding them takes at most one lookup in the tree for each byte that the upload has.
 - A finished upload's record is never changed or removed. This is also checked on every change.
 
@@ -94,6 +104,11 @@ Removing:
 - Every other upload keeps its header and all of its body.
 - Every stored byte belongs to some upload, even between the steps of a long removal, and no beginning of a body is stored twice. So a removal frees all that no other upload uses.
 - Any unfinished upload can be removed, and each step reports exactly what it freed.
+
+Clearing:
+- A try is only cleared if it's unfinished, announced a shorter body than the finished upload's, and has stored a beginning of that.
+- Its header, and then a beginning of the finished body, were also found to have the length and the checksum that it announced.
+- Its header goes with it. No byte of any body is freed, and no other upload changes.
 
 On the connection:
 - No command is run, and the archive isn't read, until the library has accepted the caller's token.
@@ -113,6 +128,7 @@ Where the proofs stop:
 
 - Commands and checksums are parsed correctly and reach the right handler, and an honest upload gets all the way to `DONE`.
 - Every try that an upload has overtaken is replaced. A finished file is found however it's divided, and is listed once, unless copies that were divided differently were sent at the same time.
+- Every earlier try is found and cleared before `DONE`, and none by an upload that doesn't finish.
 - Other callers are served while a long match is checked, and it's never all in memory.
 - Archives from before there were headers open with every upload intact.
 - The replies to `LIST` and `USAGE`, the total in the reply to `REMOVE`, and each refusal's reason.
@@ -126,7 +142,7 @@ Where the proofs stop:
 
 src/histories.tests compares the whole server with a plain list of files. Its generated callers divide files in different places, give false checksums, spoil headers and bodies, break off, and upload or remove things in the middle of each other's questions. src/slow_callers.tests does that to a caller who's slow enough for the store to merge its files.
 
-test/run.sh runs the built programs on 100 MB files, test/freed_room.sh watches the data folder shrink, test/odd_files.sh sends devices and the like, test/full_memory.sh fills the server's memory, and test/waiting_callers.sh measures it while callers wait. test/headers.sh sends rewritten WAVs, test/long_match.sh extends a long one, and test/old_archive.sh opens an earlier server's data. The gate doesn't run slow/slow_caller.sh, which has a very slow caller's match removed, or slow/long_match.sh, which times other callers while 2 GB are checked. The largest file that has been tried, by hand, is 8 GB, which went up at about 100 MB/s with the server under 100 MB of memory.
+test/run.sh runs the built programs on 100 MB files, test/freed_room.sh watches the data folder shrink, test/odd_files.sh sends devices and the like, test/full_memory.sh fills the server's memory, and test/waiting_callers.sh measures it while callers wait. test/headers.sh sends rewritten WAVs, test/long_match.sh extends a long one, test/clearing.sh finishes WAVs that broke off when they were shorter, and test/old_archive.sh and test/old_tries.sh open earlier servers' data. The gate doesn't run slow/slow_caller.sh, which has a very slow caller's match removed, or slow/long_match.sh, which times other callers while 2 GB are checked. The largest file that has been tried, by hand, is 8 GB, which went up at about 100 MB/s with the server under 100 MB of memory. Also by hand, an upload that had a million undivided tries to check took 47 seconds, and held other callers up once, for 0.4 seconds.
 
 ## Disk
 
