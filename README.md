@@ -89,16 +89,17 @@ The files that end in `_terms` define the words that claims use, and those that 
 
 Recordings stay apart:
 - An upload begins with the header that it's given, and keeps it. Continuing it adds to its body exactly the bytes that were read from its connection.
-- Apart from clearing, which is below, beginning or continuing an upload changes no other, except that it may replace unfinished ones that announced the same length and checksum, and whose header has the same SHA-256. It then has all of their bodies, though nothing shows that its further bytes are that file's.
-- However many of those there are, finding them takes at most one lookup in the tree for each byte that the upload has.
+- Beginning or continuing an upload changes no other, except by replacing a try at the same file, or by clearing, which is below.
+- A try is only replaced if it's unfinished, announced the same length and checksum, and has a header with the same SHA-256. The upload that takes its place has all of its body, but may have wrong bytes after that.
+- However many tries there are to replace, finding them takes at most one lookup in the tree for each byte that the upload has.
 - A finished upload's record is never changed or removed. This is also checked on every change.
 
 Resuming:
 - Whatever a caller answers, its upload resumes right after its header, or else after stored bytes of a body whose SHA-256 it gave.
 - A caller is only sent to a finished copy that was divided differently if that has the caller's header, and then bytes whose SHA-256 the caller gave.
-- If there's no such copy and its answers are true, the upload resumes after every beginning of its body that the server held from the first question until `SEND`, whatever its header is, and whatever was added or removed meanwhile.
+- If there's no such copy and the answers are true, the caller isn't asked to send any beginning of its body that some stored body had, from the first question until `SEND`. That holds whatever its header is, and whatever else is added or removed meanwhile.
 - That takes at most six questions. For true answers, up to six more follow only when a match that the server had found is no longer all there.
-- The archive never refuses an upload whose header and answers were true. It then accepts the file's next bytes, unless the upload has been removed or replaced. The file's last bytes finish it.
+- If there's no such copy, an archive that has room accepts any upload whose announced checksum, header and answers are true. It then accepts the file's next bytes, unless the upload has been removed, replaced or cleared. The file's last bytes finish it.
 
 Removing:
 - Every other upload keeps its header and all of its body.
@@ -107,28 +108,29 @@ Removing:
 
 Clearing:
 - A try is only cleared if it's unfinished, announced a shorter body than the finished upload's, and has stored a beginning of that.
-- Its header, and then a beginning of the finished body, were also found to have the length and the checksum that it announced.
+- The file that it announced is also its own header and then a beginning of the finished body, by its length and checksum.
 - Its header goes with it. No byte of any body is freed, and no other upload changes.
 
 On the connection:
 - No command is run, and the archive isn't read, until the library has accepted the caller's token.
-- `SEND` has the id of the upload that was just saved, and the number of bytes that it has.
+- `SEND` has the id of a saved upload, and the number of bytes that it has.
 - `DONE` has the id of a saved, finished upload whose stored bytes, header and body together, have the announced length and checksum.
 - `GET` sends the length and the checksum of the upload's stored bytes, and then just its header and its body, in order. It sends all of them unless the connection is ended.
 
 Where the proofs stop:
 - They take the libraries' word for the store's tables, its saving and the socket. The store may still refuse a change or a read, as when the disk is full or failing.
-- Wherever a checksum stands for bytes, they suppose that no stored beginning has the SHA-256 of a different beginning of that file.
-- They're about a sound archive. A new one is sound and every change keeps it so, but nothing checks the data on disk for that.
-- They don't rule out a panic, which ends that connection and discards its change, or running out of memory, or a loop that never ends.
-- A finished upload that has a header is proved to have its checksum if the hash that its connection kept was right. Each step that makes or uses that hash is proved to keep it so.
-- Each step of an upload has its own claims, which fit those of the next. No one claim spans a whole connection.
+- They suppose that no stored beginning has the same SHA-256 as a different beginning of the caller's file.
+- They suppose that the data on disk is as the server wrote it. `DONE` doesn't always read the stored bytes again, so a resend can be called finished even though the disk has damaged the stored copy. `client get` checks every byte.
+- Bytes are "freed" once the archive no longer has them. They may still be on the disk, as "Disk" below says.
+- They don't rule out a panic, which ends that connection and discards its change, or running out of memory, or work that's slow or never ends.
+- Each step of an upload is proved by itself, and no one proof spans a whole connection. So an upload that has a header is proved to have its checksum only if each step is handed the running hash that the last one left.
 
 ## What's only tested
 
-- Commands and checksums are parsed correctly and reach the right handler, and an honest upload gets all the way to `DONE`.
+- Commands and checksums are read correctly, and each command reaches the right handler with its header. The lengths in `ASK`, and the length and the checksum in the reply to `GET`, are written correctly.
+- An honest upload gets all the way to `DONE`.
 - Every try that an upload has overtaken is replaced. A finished file is found however it's divided, and is listed once, unless copies that were divided differently were sent at the same time.
-- Every earlier try is found and cleared before `DONE`, and none by an upload that doesn't finish.
+- Every try that meets the three conditions for clearing is found and cleared before `DONE`, and none by an upload that doesn't finish.
 - Other callers are served while a long match is checked, and it's never all in memory.
 - Archives from before there were headers open with every upload intact.
 - The replies to `LIST` and `USAGE`, the total in the reply to `REMOVE`, and each refusal's reason.
