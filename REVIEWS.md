@@ -35,3 +35,41 @@ Each is documented or deliberate, but could hurt a user. The worst is first.
 - A data folder behind a link. The server refused to start on one that was in use, or had a journal or a table that was cut short or missing.
 
 A full disk and a real power cut weren't tried.
+
+## 2027-01-08, at 360ca70
+
+A second review of the same code, which looked where the first didn't. One new bug, which can cost a recording.
+
+### Bug: the client says "finished" of a file that never existed, if it's written to during the first read
+
+`client send` reads the whole file before it connects. Both inputs change the file a tenth of a second after the client starts.
+
+- **Input 1, a file that's overwritten.** A and B are WAVs with the same 44-byte header, and each has its own 500,000,000 random bytes of sound. Send A, and hang up after 400,000,044 bytes. Start `client send` of A, and write B over that file in place, without truncating it.
+- **What it did.** It exited with 0 and `finished: 67895296 bytes already held, 432104748 sent`. `GET` gave about 68 MB of A's sound and then the rest of B's. That's neither recording, and a finished upload can't be removed.
+- **Input 2, a WAV that's still growing.** In an empty archive, start `client send` of a WAV that has 500,000,000 random bytes of sound and then a 28-byte `LIST` chunk. Extend it in place: write 96,000 more bytes of sound where the chunk was, then the chunk, and then the header's lengths.
+- **What it did.** It exited with 0 and `finished: 0 bytes already held, 500000072 sent`. `GET` gave the old header and sound, and then 28 bytes of the new sound where the header promises the chunk.
+- **Right answer.** Either the upload is the file as it was opened, or the client fails and says that the file changed. Rule 8 in NOTES.md says that on "finished" the server has every byte that the file had when it was opened. README.md says the same of a file that's still growing. Someone could wipe their card on that word.
+
+Two near cases were right. Input 1 without the broken-off try failed with "the file may have changed", and input 2 without the chunk stored the file as it was opened.
+
+### Gaps for the owner to decide
+
+None lost any data. The worst is first. The full disks were simulated, by giving the server's writes and its questions about free space a fixed capacity.
+
+1. **On a nearly full disk, a small removal gets other callers refused for minutes.** I filled a 16 GB disk with 14.6 GB of recordings, until one `ERR full`. Uploads of 100 KB then worked six times out of six. Removing a 200 MB try made the server write 48 GB in 140 seconds. Meanwhile 5 of 14 such uploads got `ERR full` before `SEND`, though about 1 GB was free just before each. README.md does warn of a rewrite of "much of the archive", but not of three times its size, or of refusals. Whether this breaks rule 6 depends on what "has room" means.
+2. **A download can't be resumed, and a very slow tunnel can keep it from finishing.** Through a local relay that passed 2 KB/s, `client get` of 1 MB was reset after 64 seconds, though bytes were still arriving. It says to run it again, which starts from nothing. It worked at 4 KB/s and above. The reset fits the server library's limit of a minute on a write.
+3. **A full disk can refuse a file that's already finished.** `client send` of one said "the server has no room", although there was nothing to store. That's also the command that confirms a file is safe, and that clears old tries.
+4. **A plain copy of a busy server's data folder is no backup.** I copied the journal and the tables two seconds apart, in both orders, during uploads. The server refused to start on all four copies, and said why. README.md doesn't say how to make a backup.
+
+### What else was tried, and was right
+
+- Disks of 1.5, 3, 6 and 16 GB that filled up, one of them by another program's file and with a kill while it was full. Removing worked and gave room back, and the finished recordings that I fetched were exact.
+- Failing writes and syncs during 25 uploads each, and then a kill. All that got `DONE` came back exactly. A data folder that was moved or deleted while in use gave `ERR down`, and never `DONE`.
+- 600 callers uploading and then fetching at once, 60 in 256 MB of memory, and 150 with 256 file descriptors.
+- 5,000 WAVs with one header and different lengths of opening silence. `client list` had each once and in order, one more resumed at the exact byte in 0.02 s, and a sample of 200 came back exactly after a restart.
+- Uploads of 17 minutes through a relay at 2, 4 and 8 KB/s, and downloads at 4 to 64 KB/s.
+- Headers and bodies that look like HTTP, TLS, STUN or this protocol. CR LF, commands sent without waiting, and callers who close their sending half.
+- A file that was cut short or renamed over during `client send`.
+- `client get` with a 255-byte name, through links, twice to one name, to a name that's taken meanwhile, under `nohup`, with signals, past a limit on file size, and where hard links fail.
+
+A real full disk, a real power cut and a clock that goes backward weren't tried.
