@@ -28,12 +28,7 @@ cmp b.wav copy
 expect "$(client send a.wav)" "* finished: 20000000 bytes already held, 44 sent"
 expect "$(client usage)" "2 uploads in 21000088 bytes"
 
-kill "$server"
-wait "$server"
-rm -r data
-mkdir -m 700 data
-start_server
-
+start_empty_server
 upload_part a.wav 5000044
 upload_part b.wav 9000044
 upload_part c.wav 15000044

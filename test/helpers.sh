@@ -23,15 +23,34 @@ start_server() {
   exit 1
 }
 
+# Stops the server, and starts one with an empty archive.
+start_empty_server() {
+  kill "$server"
+  wait "$server"
+  rm -r data
+  mkdir -m 700 data
+  start_server
+}
+
+# The upload $1 has to come back as the file $2.
+expect_holds() {
+  client get "$1" fetched
+  cmp "$2" fetched
+  rm fetched
+}
+
 # Prints the number $1 as four little-endian bytes.
 le32() { printf "$(printf '\\x%02x' $(($1 & 255)) $(($1 >> 8 & 255)) $(($1 >> 16 & 255)) $(($1 >> 24)))"; }
 
-# Prints the usual 44-byte header of a WAV that has $1 bytes of sound.
+# Prints the usual 44-byte header of a WAV that has $1 bytes of sound, and any $2 bytes after them.
 wav_header() {
-  printf RIFF; le32 $((36 + $1)); printf 'WAVEfmt '
+  printf RIFF; le32 $((36 + $1 + ${2:-0})); printf 'WAVEfmt '
   for field in 16 0x10001 48000 96000 0x100002; do le32 "$field"; done
   printf data; le32 "$1"
 }
+
+# Prints a chunk of 28 bytes, such as a recorder writes after the sound. $1 can give another name.
+list_chunk() { printf LIST; le32 20; printf INFOINAM; le32 8; printf '%-8s' "${1:-market}"; }
 
 # Prints on one line the checksums of the beginnings of the file $1's body, whose lengths follow it.
 # The body is what comes after the first $header bytes, or else the whole file.
