@@ -11,7 +11,7 @@
 5. A recording that the server calls done comes back exactly as I sent it, even after a power cut.
 6. If I answer truly and in time, nobody else's removing or uploading gets me refused before `SEND` by a server that has room and a working disk.
 7. What a waiting caller costs doesn't grow with what others upload or remove meanwhile.
-8. When the client says "finished", the server has every byte that the file had when it was opened.
+8. When the client says "finished", the server has the file as it was opened.
 9. The clock causes a rewrite of the archive at most once in 30 days. Today it causes none.
 10. Every recording comes back with its own header and its own body, exactly, whatever shares its sound and whatever is removed.
 11. Changing only a header never makes me send, or the server store, the body again.

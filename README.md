@@ -20,7 +20,13 @@ Once it says that it's listening:
     tmp/client usage                    # 2 uploads in 5001234 bytes
     tmp/client list
 
-If an upload breaks off, send the file again. `client get ID FILE` fetches an upload, finished or not, and `client remove ID` removes an unfinished one. `client send` refuses a device, a pipe, and a file that has more bytes than its length says, as those in /proc do. Of a file that's still growing, it sends what was there when it was opened.
+If an upload breaks off, send the file again. `client get ID FILE` fetches an upload, finished or not, and `client remove ID` removes an unfinished one. `client send` refuses a device, a pipe, and a file that has more bytes than its length says, as those in /proc do.
+
+`client send` reads the whole file before it connects. If the file is written to during that read, even only at its end, it exits with 1, says that the file changed, and adds nothing. After that read, bytes that are added at the end are left for another upload, and no other change can be finished in place of what was read. The client goes by the file's size and modification time, so it can't see a change that keeps both:
+- one in the same tick of the disk's clock as the write before it. A tick is a few milliseconds, or two seconds on a card that's formatted as FAT.
+- one that puts the time back afterward, or is made through a memory mapping.
+- the rest of a single write that began before the file was opened.
+- one from another computer, which a network disk may report late.
 
 The client divides a WAV, whatever its name, into a header and a body, so that a rewritten header costs only that header. A WAV begins with `RIFF`, `RF64` or `BW64`, any four bytes and `WAVE`, and its header ends after the name and size of its first `data` chunk. The header always counts as sent. There are limits:
 - A file is sent undivided if it isn't a WAV, or if no such header ends within the file and within 262,144 bytes.
@@ -139,12 +145,12 @@ Where the proofs stop:
 - Bytes are saved once their connection pauses.
 - Removing works when the disk or the memory is full, and so does reading when the memory is.
 - Time alone rewrites nothing, and removed bytes' room is given back.
-- The client, including where it divides a WAV.
+- The client, including where it divides a WAV, and that it notices a file that changes.
 - What was confirmed survives crashes, power cuts and failing disks, and callers who act at once don't disturb each other.
 
 src/histories.tests compares the whole server with a plain list of files. Its generated callers divide files in different places, give false checksums, spoil headers and bodies, break off, and upload or remove things in the middle of each other's questions. src/slow_callers.tests does that to a caller who's slow enough for the store to merge its files.
 
-test/run.sh runs the built programs on 100 MB files, test/freed_room.sh watches the data folder shrink, test/odd_files.sh sends devices and the like, test/full_memory.sh fills the server's memory, and test/waiting_callers.sh measures it while callers wait. test/headers.sh sends rewritten WAVs, test/long_match.sh extends a long one, test/clearing.sh finishes WAVs that broke off when they were shorter, and test/old_archive.sh and test/old_tries.sh open earlier servers' data. The gate doesn't run slow/slow_caller.sh, which has a very slow caller's match removed, or slow/long_match.sh, which times other callers while 2 GB are checked. The largest file that has been tried, by hand, is 8 GB, which went up at about 100 MB/s with the server under 100 MB of memory. Also by hand, an upload that had a million undivided tries to check took 47 seconds, and held other callers up once, for 0.4 seconds.
+test/run.sh runs the built programs on 100 MB files, test/freed_room.sh watches the data folder shrink, test/odd_files.sh sends devices and the like, test/changing_files.sh writes to files while they're sent, test/full_memory.sh fills the server's memory, and test/waiting_callers.sh measures it while callers wait. test/headers.sh sends rewritten WAVs, test/long_match.sh extends a long one, test/clearing.sh finishes WAVs that broke off when they were shorter, and test/old_archive.sh and test/old_tries.sh open earlier servers' data. The gate doesn't run slow/slow_caller.sh, which has a very slow caller's match removed, or slow/long_match.sh, which times other callers while 2 GB are checked. The largest file that has been tried, by hand, is 8 GB, which went up at about 100 MB/s with the server under 100 MB of memory. Also by hand, an upload that had a million undivided tries to check took 47 seconds, and held other callers up once, for 0.4 seconds.
 
 ## Disk
 

@@ -54,15 +54,23 @@ for path in /proc/{filesystems,cmdline} /proc/sys/fs/*max* /sys/devices/system/c
   fi
 done
 
-# A file that grows, from nothing and at any moment, is sent with at least the bytes that it had.
+# A file that grows, from nothing and at any moment, is sent with at least the bytes that it had,
+# unless it's seen to grow during the first read.
 for _ in $(seq 30); do
   : > growing.wav
   for ((count = 0; count < 100000; count++)); do printf . >> growing.wav; done &
   recorder=$!
   for _ in 1 2; do
     had=$(wc -c < growing.wav)
-    send_and_get growing.wav
-    expect "$(($(wc -c < copy.wav) >= had))" 1
+    before=$(client usage)
+    if receipt=$(client send growing.wav 2>&1); then
+      rm copy.wav
+      client get "${receipt%% *}" copy.wav
+      expect "$(($(wc -c < copy.wav) >= had))" 1
+    else
+      expect "$? $receipt" "1 error: the file changed while it was being read*"
+      expect "$(client usage)" "$before"
+    fi
   done
   kill "$recorder" 2> /dev/null || true
   wait "$recorder" || true

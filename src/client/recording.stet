@@ -8,13 +8,14 @@ import ./wav
 
 const block_size = 256 << 10
 
-pub type FileError = too_large | shrank | false_length(name: Text)
+pub type FileError = too_large | changed | shrank | false_length(name: Text)
 
 pub FileError is Shown {
   fn text(self) -> LogLine {
     match self {
       :too_large => "the file has to be under 64 GiB"
-      :shrank => "the file became shorter while it was being sent"
+      :changed => "the file changed while it was being read, so nothing was sent"
+      :shrank => "the file changed and became shorter while it was being sent"
       :false_length(name) => "{name}: it has more bytes than its length says, so copy it first"
     }
   }
@@ -22,7 +23,7 @@ pub FileError is Shown {
 
 pub type Recording {
   file: io.File,
-  // Bytes that are added after it's opened are left for another upload.
+  // Bytes that are added after the first read are left for another upload.
   pub readonly whole: Beginning,
   // It's read just once, since a recorder may rewrite it meanwhile. Only a WAV has one.
   pub readonly header: List<u8>,
@@ -30,9 +31,18 @@ pub type Recording {
   hashes: List<Sha256>,
 }
 
-// Reads through the whole file once.
+// Reads through the whole file once. The server judges all that follows by this read's checksum.
 pub fn Recording.open(path: Path) -> Recording {
   file = file_details.open_regular_file(path)
+  (whole, header, hashes) = file.fail_if_changed(() => read_through(file)) catch io.Error(e) {
+    if e.reason is :changed { fail FileError.changed }
+    fail e
+  }
+
+  Recording { file, whole, header, hashes }
+}
+
+fn read_through(file: io.File) -> (Beginning, List<u8>, List<Sha256>) {
   length = true_length(file)
   start = read(file, 0, min(length, beginning.max_header_length))
   header = start[..wav.header_length(start) else 0]
@@ -47,7 +57,7 @@ pub fn Recording.open(path: Path) -> Recording {
   }
 
   checksum = if header.is_empty() { hash.digest() } else { headed_hash.digest() }
-  Recording { file, whole: Beginning { length, checksum }, header, hashes }
+  (Beginning { length, checksum }, header, hashes)
 }
 
 // Some files, such as those in /proc, have bytes past the length that they report. So does one
