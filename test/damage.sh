@@ -1,0 +1,41 @@
+#!/bin/bash
+# Flips one stored bit of a finished recording of 300 MB, and sends that again.
+source "$(dirname "$0")/helpers.sh"
+
+size=300000000
+mark=chawpi-chawpi
+{ head -c $((size / 2)) /dev/urandom; printf $mark; head -c $((size / 2 - ${#mark})) /dev/urandom; } > sound
+
+# Turns the mark's "c" into a "b", in whichever of the store's tables has it.
+flip_bit() {
+  IFS=: read -r table offset _ < <(LC_ALL=C grep -HobaF $mark data/store/*.table)
+  printf b | dd of="$table" bs=1 seek="$offset" conv=notrunc status=none
+}
+
+expect_damaged() {
+  status=0
+  message=$(client send "$1" 2>&1) || status=$?
+  expect "$status $message" "1 client: the server's copy is damaged, so keep the file"
+}
+
+mkdir -m 700 data
+start_server
+
+for header in 0 44; do
+  start_empty_server
+  { ((header == 0)) || wav_header "$size"; cat sound; } > recording
+  client send recording > /dev/null
+
+  kill "$server"
+  wait "$server"
+  flip_bit
+  start_server
+
+  expect_damaged recording
+  printf more >> recording
+  expect_damaged recording
+  expect "$(client usage)" "1 upload in $((size + header)) bytes"
+done
+
+kill "$server"
+wait "$server"
