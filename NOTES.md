@@ -11,7 +11,7 @@
 5. A recording that the server calls done comes back exactly as I sent it, even after a power cut.
 6. If I answer truly and in time, nobody else's removing or uploading gets me refused before `SEND` by a server that has room and a working disk.
 7. What a waiting caller costs doesn't grow with what others upload or remove meanwhile.
-8. When the client says "finished", the server has the file as it was opened.
+8. When the client says "finished", the server has the file as it was opened, and has read back every byte that it counted as already held.
 9. The clock causes a rewrite of the archive at most once in 30 days. Today it causes none.
 10. Every recording comes back with its own header and its own body, exactly, whatever shares its sound and whatever is removed.
 11. Changing only a header never makes me send, or the server store, the body again.
@@ -31,6 +31,7 @@
 - Sending a file that's finished with another header length changes nothing, so any unfinished try at it stays listed, and so do its shorter tries. The caller is asked for its whole body's checksum, and gets `ERR mismatch` if that or its header isn't the finished copy's.
 - Bytes are saved every 256 KiB, after two seconds of silence, and when a connection ends. A crash loses only those since the last save, and so does a new try at the same file.
 - If an upload's bytes turn out not to have the announced checksum, its last 256 KiB or less aren't saved, and it stays unfinished.
+- Damage spoils a whole piece of up to 256 KiB, so a match that ends in that piece gets `ERR damaged` too. So does an upload that comes upon damage while it checks its earlier tries, though it's then finished.
 - In rule 4, "already holds" means from the first question until `SEND`, whatever else is removed meanwhile. Bytes that another caller adds during the questions may be asked for again, and are stored once.
 - When a caller's match has been cut short, the server finishes that round of questions, waits for the removals that are running, and starts again from the first question. So one `REMOVE` is one cut, however long it takes.
 - An unfinished upload can be removed while it's being sent, which ends that connection, or fetched, which may cut the download off.

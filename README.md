@@ -60,7 +60,9 @@ A caller can instead divide its file into a header and a body. `UPLOAD` means an
     caller: HEADED header-length length checksum [label]
     caller: the header's bytes
 
-The length and the checksum are the whole file's. A header is at most 262,144 bytes and no longer than the file, and nothing is added until all of it has come. The rest goes as above, but `ASK` and `SUMS` are about beginnings of the body, which can match any upload's body. The offset in `SEND` is the header's length plus the match. The server reads through the match before it says `SEND`, which takes about a second for each GB on a fast disk, and so does `GET` of an unfinished upload that has a header.
+The length and the checksum are the whole file's. A header is at most 262,144 bytes and no longer than the file, and nothing is added until all of it has come. The rest goes as above, but `ASK` and `SUMS` are about beginnings of the body, which can match any upload's body. The offset in `SEND` is the header's length plus the match.
+
+The server reads through every match before it says `SEND`, and says `ERR damaged` instead if its disk has damaged that. The read takes about a second for each GB on a fast disk, and so does `GET` of an unfinished upload that has a header.
 
 Each upload keeps its own header, and `GET` and `LIST` treat it and the body as one file. If the file is already finished, with whatever header length, an honest caller gets `SEND` at the file's length and the first copy's id.
 
@@ -82,7 +84,7 @@ A refusal is `ERR reason`, and closes the connection. share/refusal.stet lists t
 - **src/search.stet** looks for the answers in the tree. It keeps only those answers, so a caller who waits costs next to nothing. If the match is cut short during the questions, a new search finds what's left.
 - **src/archive.stet** has the uploads, each of which has a header and points to a node of the tree, and the claims about them.
 - **src/talk.stet** and **protocol.stet** handle a connection. **questions.stet** and **transfer.stet** take an upload, and **download.stet** sends one back.
-- **src/stored.stet** reads and hashes stored bytes a piece at a time, which is how a match is checked behind a new header.
+- **src/stored.stet** reads and hashes stored bytes a piece at a time, which is how a match is read back, and checked behind a new header.
 - **src/copies.stet** recognizes a finished file that was divided at another byte.
 - **src/clearing.stet** tells a finished recording's earlier tries from other recordings, and clears them.
 - **src/removals.stet** lets a new search wait until a long removal has taken all of its steps.
@@ -126,7 +128,7 @@ On the connection:
 Where the proofs stop:
 - They take the libraries' word for the store's tables, its saving and the socket. The store may still refuse a change or a read, as when the disk is full or failing.
 - They suppose that no stored beginning has the same SHA-256 as a different beginning of the caller's file.
-- They suppose that the data on disk is as the server wrote it. `DONE` doesn't always read the stored bytes again, so a resend can be called finished even though the disk has damaged the stored copy. `client get` checks every byte.
+- They suppose that the data on disk is as the server wrote it. Finding damage is left to the store's own checksums, and is only tested.
 - Bytes are "freed" once the archive no longer has them. They may still be on the disk, as "Disk" below says.
 - They don't rule out a panic, which ends that connection and discards its change, or running out of memory, or work that's slow or never ends.
 - Each step of an upload is proved by itself, and no one proof spans a whole connection. So an upload that has a header is proved to have its checksum only if each step is handed the running hash that the last one left.
@@ -137,6 +139,7 @@ Where the proofs stop:
 - An honest upload gets all the way to `DONE`.
 - Every try that an upload has overtaken is replaced. A finished file is found however it's divided, and is listed once, unless copies that were divided differently were sent at the same time.
 - Every try that meets the three conditions for clearing is found and cleared before `DONE`, and none by an upload that doesn't finish.
+- Every match is read back before `SEND`, and a damaged one gets `ERR damaged`.
 - Other callers are served while a long match is checked, and it's never all in memory.
 - Archives from before there were headers open with every upload intact.
 - The replies to `LIST` and `USAGE`, the total in the reply to `REMOVE`, and each refusal's reason.
@@ -150,7 +153,7 @@ Where the proofs stop:
 
 src/histories.tests compares the whole server with a plain list of files. Its generated callers divide files in different places, give false checksums, spoil headers and bodies, break off, and upload or remove things in the middle of each other's questions. src/slow_callers.tests does that to a caller who's slow enough for the store to merge its files.
 
-test/run.sh runs the built programs on 100 MB files, test/freed_room.sh watches the data folder shrink, test/odd_files.sh sends devices and the like, test/changing_files.sh writes to files while they're sent, test/full_memory.sh fills the server's memory, and test/waiting_callers.sh measures it while callers wait. test/headers.sh sends rewritten WAVs, test/long_match.sh extends a long one, test/clearing.sh finishes WAVs that broke off when they were shorter, and test/old_archive.sh and test/old_tries.sh open earlier servers' data. The gate doesn't run slow/slow_caller.sh, which has a very slow caller's match removed, or slow/long_match.sh, which times other callers while 2 GB are checked. The largest file that has been tried, by hand, is 8 GB, which went up at about 100 MB/s with the server under 100 MB of memory. Also by hand, an upload that had a million undivided tries to check took 47 seconds, and held other callers up once, for 0.4 seconds.
+test/run.sh runs the built programs on 100 MB files, test/freed_room.sh watches the data folder shrink, test/odd_files.sh sends devices and the like, test/changing_files.sh writes to files while they're sent, test/full_memory.sh fills the server's memory, and test/waiting_callers.sh measures it while callers wait. test/damage.sh flips a stored bit and restores a backup, test/headers.sh sends rewritten WAVs, test/long_match.sh extends a long one, test/clearing.sh finishes WAVs that broke off when they were shorter, and test/old_archive.sh and test/old_tries.sh open earlier servers' data. The gate doesn't run slow/slow_caller.sh, which has a very slow caller's match removed, or slow/long_match.sh, which times other callers while 2 GB are checked. The largest file that has been tried, by hand, is 8 GB, which went up at about 100 MB/s with the server under 100 MB of memory. Also by hand, an upload that had a million undivided tries to check took 47 seconds, and held other callers up once, for 0.4 seconds.
 
 ## Disk
 
@@ -162,6 +165,20 @@ The clock never causes a rewrite, so **removed bytes can stay on the disk indefi
 Each of those rewrites the files that hold removed or split pieces, which can be much of the archive.
 
 Once an archive has an upload with a header, a server from before `HEADED` refuses to open it.
+
+## Backups
+
+Nothing repairs a recording that the disk has damaged. `client send` of it says that the server's copy is damaged, so keep that file. The server's log names the damaged file in the data folder, which may in time stop other uploads too. Damage is only found when the bytes are read from the disk, and those that were used lately may be read from memory.
+
+**A plain copy of a running server's folder may not open.** So to make a backup, stop the server with Ctrl-C or SIGTERM, wait for it to exit, and copy the whole folder to another disk. Then start the server again.
+
+    cp -a data /mnt/backups/data-2027-01-09 && sync
+
+To restore one, stop the server, put a copy of the backup in the folder's place, and start it.
+
+    mv data data.damaged && cp -a /mnt/backups/data-2027-01-09 data
+
+That loses whatever was uploaded after the backup. So first fetch what you can of that with `client get`, and send it again afterward.
 
 ## Memory
 

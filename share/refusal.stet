@@ -7,6 +7,7 @@ pub table Refusal | meaning: Str {
   finished        | "a finished upload can't be removed"
   mismatch        | "the bytes don't have the file's checksum, so the file may have changed"
   gone            | "the upload was removed, or another caller has resumed it"
+  damaged         | "the server's copy is damaged, so keep the file"
   full            | "the server has no room"
   down            | "the server couldn't use its disk just now, so try again"
 }

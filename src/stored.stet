@@ -6,7 +6,7 @@ import tasks
 import server/listener
 import server/store
 import /share/beginning { Beginning, Length }
-import ./archive { Archive, Upload, database, is_hash_of, is_latest }
+import ./archive { Archive, Upload, database, is_latest }
 import ./search { Search }
 import ./tree
 
@@ -26,6 +26,12 @@ pub fn outline(latest: Frozen<Archive>, id: Str) -> Outline {
     upload = archive.upload(id)
     Outline { upload, header: archive.header(id), path: archive.tree.path(upload.body) }
   })
+}
+
+// Fails if the disk has damaged this upload's header. A change that came upon the damage would end
+// its connection with no reply.
+pub fn read_back_header(id: Str) {
+  _ = store.read_state(database.state(), archive => archive.header(id))
 }
 
 // Returns a node's bytes without the first `from` of them, or none if it has been removed.
@@ -121,6 +127,9 @@ fn hash_at(latest: Frozen<Archive>, node: Beginning) -> Sha256 { latest.tree.has
 fn path_to(latest: Frozen<Archive>, node: Beginning) -> List<Beginning> { latest.tree.path(node) }
 
 // Returns the hash of a header and then a search's match, or none if that has been cut short.
+//
+// With no header, the tree already has that checksum. But only reading the match shows whether the
+// disk has damaged it.
 pub fn hash_match(header: [u8], search: Search) -> Sha256? {
   // **Rule 5.** It's the hash of those very bytes.
   claim every body: List<u8> {
@@ -129,16 +138,13 @@ pub fn hash_match(header: [u8], search: Search) -> Sha256? {
         and search.best.is_beginning_of(body)
         and was_always_readable(body)
         and was_always_searchable(body) {
-      is_hash_of(hash, header, body[..search.best.length])
+      hash.has_input(header + body[..search.best.length])
     }
   }
 
   // **Rule 4.** It gives up only if the latest archive no longer holds the match.
   claim before find_match(searched, wanted) { is_latest(searched) and wanted == search }
   claim if succeeds and result is none { find_match returned none }
-
-  // The tree already has the checksum of the match alone.
-  if header.is_empty() { return Sha256.new() }
 
   // A node that's removed may have been stored again in other pieces, so this looks once more.
   loop {

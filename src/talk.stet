@@ -78,7 +78,10 @@ fn run_command(edit connection: Connection, command: Command) {
   match command {
     :upload(header_length, file, label) => {
       header = transfer.read_header(edit connection, header_length)
-      transfer.upload(edit connection, file, label, header)
+      transfer.upload(edit connection, file, label, header) catch error.Error(failure) {
+        if failure.cause is :damaged { fail Refusal.damaged }
+        fail failure
+      }
     }
     :get(id) => download.send(edit connection, id)
     :remove(id) => connection.send("OK {remove(id)}\n")

@@ -58,8 +58,12 @@ pub fn upload(edit connection: Connection, file: Beginning, label: Str, header: 
       }
   }
 
-  if database.state().first_copy(file) is some((id, first)) and first.header.length != header.size {
-    return copies.confirm(edit connection, id, file, header)
+  if database.state().first_copy(file) is some((id, first)) {
+    if first.header.length != header.size {
+      return copies.confirm(edit connection, id, file, header)
+    }
+
+    stored.read_back_header(id)
   }
 
   loop {

@@ -1,5 +1,5 @@
 #!/bin/bash
-# Flips one stored bit of a finished recording of 300 MB, and sends that again.
+# Flips one stored bit of a finished recording of 300 MB, sends that again, and restores a backup.
 source "$(dirname "$0")/helpers.sh"
 
 size=300000000
@@ -24,17 +24,26 @@ start_server
 for header in 0 44; do
   start_empty_server
   { ((header == 0)) || wav_header "$size"; cat sound; } > recording
-  client send recording > /dev/null
+  receipt=$(client send recording)
 
   kill "$server"
   wait "$server"
+  cp -a data backup
   flip_bit
   start_server
 
   expect_damaged recording
-  printf more >> recording
-  expect_damaged recording
+  { cat recording; printf more; } > extended
+  expect_damaged extended
   expect "$(client usage)" "1 upload in $((size + header)) bytes"
+
+  kill "$server"
+  wait "$server"
+  rm -r data
+  mv backup data
+  start_server
+  expect "$(client send recording)" "${receipt%% *} finished: $size bytes already held, $header sent"
+  expect_holds "${receipt%% *}" recording
 done
 
 kill "$server"
