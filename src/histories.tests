@@ -2,7 +2,7 @@
 // headers and bodies, and hang up or fall silent, and others act in the middle of their questions.
 import codec
 import sha256
-import server/scenarios { power_loss, start }
+import server/scenarios { main_host, power_loss, start }
 import ./callers {
   Invitation, announce, announce_headed, ask, expect_holds, say, send, send_and_hang_up,
   with_server,
@@ -280,6 +280,26 @@ fn Plain.upload(edit self, step: Step) {
   @send_bytes(caller, begun, step.attempt)
 }
 
+// None of these has anything to store, so the list's answers hold whether or not there's room.
+fn Plain.resend_finished_files(edit self) {
+  for file in File.all {
+    for division in Division.all {
+      contents = "{division.start}{file.contents()}"
+      if not @uploads.any(upload => upload.file == contents and upload.is_finished()) { continue }
+      attempt = Try {
+        file,
+        division,
+        answers: :truthful,
+        spoils: none,
+        stops: :nowhere,
+        ending: :hangs_up,
+      }
+
+      @upload(Step { attempt, meanwhile: [], before_message: 0 })
+    }
+  }
+}
+
 test "the server agrees with a plain list, whatever its callers do" (steps: Steps) {
   with_server(() => {
     var plain = Plain { has_headers: each(false, true) }
@@ -290,6 +310,11 @@ test "the server agrees with a plain list, whatever its callers do" (steps: Step
 
     power_loss()
     start([])
+    plain.expect_same_as_server()
+
+    main_host().edit_disk(disk => { disk.free_bytes = 0 })
+    expect announce_headed("too late", "CC", "CC") == "ERR full"
+    plain.resend_finished_files()
     plain.expect_same_as_server()
   })
 }
