@@ -64,7 +64,7 @@ The length and the checksum are the whole file's. A header is at most 262,144 by
 
 The server reads through every match before it says `SEND`, and says `ERR damaged` instead if its disk has damaged that. The read takes about a second for each GB on a fast disk, and so does `GET` of an unfinished upload that has a header.
 
-Each upload keeps its own header, and `GET` and `LIST` treat it and the body as one file. If the file is already finished, with whatever header length, an honest caller gets `SEND` at the file's length and the first copy's id.
+Each upload keeps its own header, and `GET` and `LIST` treat it and the body as one file. If the file is already finished, with whatever header length, an honest caller gets `SEND` at the file's length and the first copy's id, even if the server has no room.
 
 Earlier tries have gone before `DONE`. Their ids then get `ERR missing`, and a connection that's still sending one gets `ERR gone`. Checking a try that has a header takes about a second for each GB that it announced, and one without takes some 50 microseconds. A try that turns out to be another recording is checked again by each longer upload that begins as it does, until it's finished or removed.
 
@@ -146,7 +146,7 @@ Where the proofs stop:
 - A slow, honest caller isn't refused while others remove and upload, and one who waits doesn't use more memory for that.
 - A removal of many steps costs a caller only one new search.
 - Bytes are saved once their connection pauses.
-- Removing works when the disk or the memory is full, and so does reading when the memory is.
+- Removing works when the disk or the memory is full. So does reading when the memory is, and sending a finished file again when the disk is.
 - Time alone rewrites nothing, and removed bytes' room is given back.
 - The client, including where it divides a WAV, and that it notices a file that changes.
 - What was confirmed survives crashes, power cuts and failing disks, and callers who act at once don't disturb each other.

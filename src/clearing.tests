@@ -212,7 +212,6 @@ test "whatever fails, a try is gone after DONE, and never before the longer file
   })
 }
 
-// A full disk refuses an upload as it begins. Only a later copy gets to its tries without that.
 test "a try can be cleared when the disk is full" {
   with_server(() => {
     id = finish_two_copies()

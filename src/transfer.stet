@@ -102,7 +102,17 @@ fn begin(file: Beginning, label: Str, header: [u8], search: Search) -> Progress?
 
   hash = try stored.hash_match(header, search)
   database.change(rules.no_caller(), (archive, tx) => {
-    archive.begin(tx.new_id(), file, label, header, search, hash, tx.now)
+    // A file that's already finished needs no room. It goes by its copy's id, since making a new
+    // one would be saved.
+    is_all_held = header.size + search.best.length == file.length
+    id = if is_all_held and archive.copy_divided_at(file, header.size) is some(finished) {
+      tx.allow_when_full()
+      finished
+    } else {
+      tx.new_id()
+    }
+
+    archive.begin(id, file, label, header, search, hash, tx.now)
   })
 }
 
