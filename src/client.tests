@@ -7,7 +7,7 @@ import server/scenarios {
 import /share/beginning { Beginning }
 import ./client/main as client
 import ./main
-import ./samples { noise }
+import ./samples { noise, wav_header }
 
 with scenarios
 
@@ -44,15 +44,8 @@ test "a recording that was renamed and extended carries on from another computer
   })
 }
 
-// A WAV's header is 44 bytes, and then those of any notes.
 fn wav(sound: [u8], notes_size: Size? = none) -> List<u8> {
-  var chunks = concat(["WAVEfmt ", u32(16).le_bytes(), List.filled(16, u8(1))])
-  if notes_size is some(size) {
-    chunks += concat(["bext", u32(size).le_bytes(), List.filled(size + size % 2, u8('n'))])
-  }
-
-  chunks += concat(["data", u32(sound.size).le_bytes(), sound])
-  concat(["RIFF", u32(chunks.size).le_bytes(), chunks])
+  wav_header(sound.size, notes_size) + sound
 }
 
 // Sends a file, checks the report and that the file comes back, and returns its id.

@@ -33,6 +33,17 @@ pub fn noise(seed: u64, size: Size) -> List<u8> {
   List.filled_by(size, _ => u8(rng.below(256)))
 }
 
+// A WAV's header is 44 bytes, and then those of any notes.
+pub fn wav_header(sound_size: Size, notes_size: Size? = none) -> List<u8> {
+  var chunks = concat(["WAVEfmt ", u32(16).le_bytes(), List.filled(16, u8(1))])
+  if notes_size is some(size) {
+    chunks += concat(["bext", u32(size).le_bytes(), List.filled(size + size % 2, u8('n'))])
+  }
+
+  chunks += concat(["data", u32(sound_size).le_bytes()])
+  concat(["RIFF", u32(chunks.size + sound_size).le_bytes(), chunks])
+}
+
 // A file that has just the first `length` bytes of `file`, and then one that differs.
 pub fn branch_of(file: [u8], length: Size) -> List<u8> { file[..length] + [~file[length]] }
 
