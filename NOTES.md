@@ -1,7 +1,7 @@
 # Notes
 
 ## Open questions
-- **Should a finished upload clear a shorter try that's another recording?** The ticket clears every shorter try whose stored body is a beginning of the finished one's. That would take in another recording that broke off in the same opening silence, and anyone's shorter upload that has saved nothing yet, which would get `ERR gone`. Rule 1 forbids that, so today a try is only cleared if its header, and then the finished body up to the length that it announced, have the checksum that it announced. A try with a spoiled header, or from before an edit in the part that it never sent, can't be told from another recording, and stays too.
+- **Should an RF64's `ds64` chunk count as its `data` size?** Such a header usually has 4,294,967,295 in the `data` chunk, and the true size in `ds64`. The ticket names only the first, and keeps any other try. So today an extended RF64's try stays if a chunk or a pad byte followed its sound.
 
 ## Rules that must always hold
 1. Continuing one recording never changes another, even one with the same header and silence.
@@ -18,6 +18,7 @@
 12. However large a match is, other callers are served while it's being checked, and it's never all in memory.
 13. Clearing a try frees its header, and no byte of any body.
 14. A finished upload is never cleared, however short it is.
+15. Finishing one recording never clears a try at another, even one with the same silence and the same closing chunk. A try that can't be told from another recording stays.
 
 ## Other rules that a user would notice
 - A finished recording can't be removed, and nothing expires by itself.
@@ -25,6 +26,7 @@
 - Anyone who announces my file's checksum, which `LIST` shows, can replace my unfinished try and end its connection. My bytes stay, under the new id.
 - An upload gets a new id each time that it's resumed. When it begins, and again when it finishes, it replaces every unfinished try at the same file, if it has the same header and all of that try's body. A connection that's still sending one of those gets `ERR gone`. A try with a spoiled byte stays listed, and so does one that was divided differently.
 - An extended file is a new upload. When it finishes, or is sent again divided as before, it clears the unfinished tries from when it was shorter, before `DONE`.
+- If a finished WAV's `data` size is more than its body, all of that body counts as its sound.
 - If the server stops or its disk fails while it's clearing, the upload is finished but gets no `DONE`. Sending it again clears the rest.
 - Sending a finished file again, with whatever header length, gives the first copy's id, and keeps its label. So the id in `DONE` can differ from the one in `SEND`.
 - Copies that are sent at the same time, divided differently, may both be kept. The first copy is then the one that finished first.

@@ -36,7 +36,9 @@ The client divides a WAV, whatever its name, into a header and a body, so that a
 When an upload finishes, it clears the tries from when the recording was shorter. So does sending a finished file again, divided as before. An unfinished upload is cleared if all of these hold:
 - It announced a shorter body.
 - Its stored body is a beginning of the finished one's. The headers needn't be the same.
-- The file that it announced is its own header and then a beginning of the finished body, by its checksum. So another recording that broke off in the same opening silence stays, and so does a try with a spoiled header.
+- The file that it announced has one of two forms, by its checksum. One is its own header and then a beginning of the finished body. The other is for two WAVs: its own header, as much of the finished sound as that header's `data` size says, a zero pad byte if that's odd, and then whatever follows the finished sound and its pad byte.
+
+Any other try stays until it's removed. That includes another recording that broke off in the same opening silence, and a try with a spoiled header. It also includes a WAV's try if the chunk after its sound has changed since, if it had already stored some of that chunk, or if it has such a chunk and a header doesn't give the true `data` size, as an RF64's seldom does.
 
 Clearing frees a try's header, and no byte of any body. A finished upload is never cleared. An upload that breaks off or gets `ERR mismatch` clears nothing, and nor does opening an archive.
 
@@ -89,7 +91,8 @@ A refusal is `ERR reason`, and closes the connection. share/refusal.stet lists t
 - **src/clearing.stet** tells a finished recording's earlier tries from other recordings, and clears them.
 - **src/removals.stet** lets a new search wait until a long removal has taken all of its steps.
 - **src/room.stet** decides when the store rewrites its files.
-- **src/client/** is the client, and its wav.stet finds a WAV's header.
+- **src/client/** is the client.
+- **share/wav.stet** finds a WAV's header for the client, and its `data` size for the server.
 
 The files that end in `_terms` define the words that claims use, and those that end in `_proofs` have lemmas.
 
@@ -116,7 +119,7 @@ Removing:
 
 Clearing:
 - A try is only cleared if it's unfinished, announced a shorter body than the finished upload's, and has stored a beginning of that.
-- The file that it announced is also its own header and then a beginning of the finished body, by its length and checksum.
+- The file that it announced also has one of the two forms above, by its length and checksum. Reading the `data` size from a WAV's header is only tested.
 - Its header goes with it. No byte of any body is freed, and no other upload changes.
 
 On the connection:
@@ -153,7 +156,7 @@ Where the proofs stop:
 
 src/histories.tests compares the whole server with a plain list of files. Its generated callers divide files in different places, give false checksums, spoil headers and bodies, break off, and upload or remove things in the middle of each other's questions. src/slow_callers.tests does that to a caller who's slow enough for the store to merge its files.
 
-test/run.sh runs the built programs on 100 MB files, test/freed_room.sh watches the data folder shrink, test/odd_files.sh sends devices and the like, test/changing_files.sh writes to files while they're sent, test/full_memory.sh fills the server's memory, and test/waiting_callers.sh measures it while callers wait. test/damage.sh flips a stored bit and restores a backup, test/headers.sh sends rewritten WAVs, test/long_match.sh extends a long one, test/clearing.sh finishes WAVs that broke off when they were shorter, and test/old_archive.sh and test/old_tries.sh open earlier servers' data. The gate doesn't run slow/slow_caller.sh, which has a very slow caller's match removed, or slow/long_match.sh, which times other callers while 2 GB are checked. The largest file that has been tried, by hand, is 8 GB, which went up at about 100 MB/s with the server under 100 MB of memory. Also by hand, an upload that had a million undivided tries to check took 47 seconds, and held other callers up once, for 0.4 seconds.
+test/run.sh runs the built programs on 100 MB files, test/freed_room.sh watches the data folder shrink, test/odd_files.sh sends devices and the like, test/changing_files.sh writes to files while they're sent, test/full_memory.sh fills the server's memory, and test/waiting_callers.sh measures it while callers wait. test/damage.sh flips a stored bit and restores a backup, test/headers.sh sends rewritten WAVs, test/long_match.sh extends a long one, test/clearing.sh and test/closing_chunks.sh finish WAVs that broke off when they were shorter, and test/old_archive.sh and test/old_tries.sh open earlier servers' data. The gate doesn't run slow/slow_caller.sh, which has a very slow caller's match removed, or slow/long_match.sh, which times other callers while 2 GB are checked. The largest file that has been tried, by hand, is 8 GB, which went up at about 100 MB/s with the server under 100 MB of memory. Also by hand, an upload that had a million undivided tries to check took 47 seconds, and held other callers up once, for 0.4 seconds.
 
 ## Disk
 

@@ -66,27 +66,52 @@ pub fn hash_path(start: [u8], path: [Beginning], from: Length = 0) -> Sha256? {
     }
   }
 
-  var hash = Sha256.new(), hashed = from
+  var hash = Sha256.new()
   hash.add(start)
+  hash_range(hash, path, from, path.last()?.length else 0)
+}
+
+// The same, for a hash that has begun, and only the path's bytes before `to`.
+pub fn hash_range(start: Sha256, path: [Beginning], from: Length, to: Length) -> Sha256? {
+  spec end = path.last()?.length else 0
+  claim every body: List<u8> {
+    if succeeds
+        and result is some(hash)
+        and from <= to <= end <= body.size
+        and beginning.lead_through(path, body[..end])
+        and was_always_readable(body) {
+      has_added(hash, start, body[from..to])
+    }
+  }
+
+  var hash = start, hashed = from
   for index, node in path {
-    invariant from <= hashed and every passed in path[..index] { passed.length <= hashed }
+    invariant from <= hashed and every passed in path[..index] { min(passed.length, to) <= hashed }
     invariant every body: List<u8> {
-      if from <= end <= body.size
+      if from <= to <= end <= body.size
           and beginning.lead_through(path, body[..end])
           and was_always_readable(body) {
-        hashed <= end and hash.has_input(start + body[from..hashed])
+        hashed <= to and has_added(hash, start, body[from..hashed])
       }
     }
 
-    if node.length <= hashed { continue }
+    if min(node.length, to) <= hashed { continue }
 
     // **Rule 12.** Other callers have their turn between any two pieces.
     if not tasks.yield_now() { fail listener.EndReason.aborted }
-    hash.add(try read(database.state(), node, hashed))
-    hashed = node.length
+    bytes = try read(database.state(), node, hashed)
+    hash.add(bytes.first_items(to - hashed))
+    hashed = min(node.length, to)
   }
 
   hash
+}
+
+// Whatever the hash `start` has had, `hash` has had that and then these bytes.
+pub spec fn has_added(hash: Sha256, start: Sha256, bytes: [u8]) -> Bool {
+  every earlier: [u8] {
+    if start.has_input(earlier) { hash.has_input(earlier + bytes) }
+  }
 }
 
 // Returns the hash of a header and then the first `length` bytes of a finished upload's path.

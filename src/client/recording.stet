@@ -4,7 +4,7 @@ import file_details
 import io
 import sha256 { Sha256 }
 import /share/beginning { Beginning, Length }
-import ./wav
+import /share/wav
 
 const block_size = 256 << 10
 

@@ -20,6 +20,7 @@ test "the header ends after the first data chunk's size, and a file that ends so
   header += concat(["data", sizes[1].le_bytes()])
   expect header_length(concat([header, sound, "data...."])) == header.size
   expect header_length(header) == header.size
+  expect sound_length(header) == Int(sizes[1]) and sound_length(header + [0]) is none
   for length in 0..header.size { expect header_length(header[..length]) is none }
 }
 

@@ -1,4 +1,4 @@
-// Finds where a WAV file's sound begins.
+// Finds where a WAV file's sound begins, and how long its header says that it is.
 
 const first_chunk_at = 12
 const chunk_heading_size = 8  // A chunk begins with its name and its size.
@@ -22,4 +22,10 @@ pub fn header_length(start: [u8]) -> Size? {
     if start[at..].starts_with("data") { return at + chunk_heading_size }
     at += chunk_heading_size + size + size % 2
   }
+}
+
+// Returns the size of the `data` chunk, or none unless this is exactly a WAV's header.
+pub fn sound_length(header: [u8]) -> Size? {
+  if header_length(header) != header.size { return none }
+  Int(try header.le32(header.size - 4))
 }
