@@ -1,12 +1,18 @@
 // What callers are told when the server's disk has no room.
-import server/scenarios { main_host, set_disk_fault }
-import ./callers { Invitation, announce_headed, answer_all, ask, upload_headed, with_server }
+import server/scenarios { main_host, set_disk_fault, wait, write_bytes }
+import ./callers {
+  Invitation, announce, announce_headed, answer_all, ask, expect_holds, upload, upload_headed,
+  upload_part, with_server,
+}
+import ./samples { noise }
 
 with scenarios
 
 fn set_free_bytes(count: Int) {
   main_host().edit_disk(disk => { disk.free_bytes = count })
 }
+
+// ## Finished files
 
 test "a finished file is confirmed when the disk is full, even if nothing at all can be written" {
   with_server(() => {
@@ -39,5 +45,60 @@ test "a full disk lets a finished file's tries go, and takes no new one" {
     question = announce_headed("again", "BB0123456789ab", "BB")
     expect answer_all("again", question, "0123456789ab") == "SEND {id} 14\nDONE {id}"
     expect ask("USAGE") == "OK 1 14"
+  })
+}
+
+// ## While room is being given back
+
+// Waits for the reply longer than the server may wait for room.
+fn send_patiently(caller: Str, bytes: [u8]) -> Text {
+  write_bytes(caller, bytes, 6m).bytes().utf8_lossy().trim_suffix("\n")
+}
+
+// Returns the first reply that isn't a question.
+fn offer_patiently(caller: Str, file: [u8]) -> Text {
+  reply = answer_all(caller, announce(caller, file), file)
+  if reply.is_empty() { send_patiently(caller, "") } else { reply }
+}
+
+// Carries on from that reply, and returns the last one.
+fn finish_patiently(caller: Str, file: [u8], reply: Str) -> Text {
+  if not reply.starts_with("SEND ") { return reply }
+  send_patiently(caller, file[Invitation.parse(reply).offset..])
+}
+
+fn upload_patiently(caller: Str, file: [u8]) -> Text {
+  finish_patiently(caller, file, offer_patiently(caller, file))
+}
+
+fn expect_done(reply: Str, file: [u8]) {
+  expect reply.cut(' ').0 == "DONE"
+  expect_holds(reply[5..], file)
+}
+
+// Leaves a recording and a try in the archive, and returns the try's id.
+fn leave_try() -> Text {
+  _ = upload(noise(1, 3_000_000))
+  upload_part(noise(2, 1_000_001), 1_000_000).id
+}
+
+// Has the server run out of room, and then leaves it this much.
+fn run_out(free_bytes: Int) {
+  set_free_bytes(0)
+  expect announce_headed("too late", "CC", "CC") == "ERR full"
+  set_free_bytes(free_bytes)
+}
+
+test "small uploads are all taken while a removed try's room is given back" {
+  with_server(() => {
+    abandoned = leave_try()
+    run_out(300_000)
+    set_disk_fault(:slow(300ms))
+    expect ask("REMOVE {abandoned}") == "OK 1000000"
+    for number in 0..8 {
+      file = noise(u64(10 + number), 100_000)
+      expect_done(upload_patiently("caller {number}", file), file)
+      wait(2s)
+    }
   })
 }
