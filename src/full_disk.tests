@@ -1,4 +1,5 @@
 // What callers are told when the server's disk has no room.
+import tasks
 import server/scenarios { main_host, set_disk_fault, wait, write_bytes }
 import ./callers {
   Invitation, announce, announce_headed, answer_all, ask, expect_holds, upload, upload_headed,
@@ -100,5 +101,40 @@ test "small uploads are all taken while a removed try's room is given back" {
       expect_done(upload_patiently("caller {number}", file), file)
       wait(2s)
     }
+  })
+}
+
+// A caller may have got as far as SEND before the disk filled. It goes on so long after the
+// removal.
+data Caller { is_invited: Bool, lag: Tenths }
+type Callers = List<Caller> where it.size <= 3
+type Tenths = u8 where it <= 120
+type FreeKilobytes = u16 where it <= 4_000
+
+test "whenever they come, callers get the room that a removal makes" (
+  callers: Callers,
+  free: FreeKilobytes,
+  is_slow: Bool,
+) {
+  with_server(() => {
+    abandoned = leave_try()
+    files = List.filled_by(callers.size, index => noise(u64(10 + index), 100_000))
+    var invitations = Map<Int, Text>()
+    for index, caller in callers {
+      if caller.is_invited {
+        invitations[index] = offer_patiently("caller {index}", files[index])
+      }
+    }
+
+    run_out(1_000 * Int(free))
+    if is_slow { set_disk_fault(:slow(300ms), optional: true) }
+    expect ask("REMOVE {abandoned}") == "OK 1000000"
+    replies = tasks.map_index(callers.size, index => {
+      _ = tasks.sleep(100ms * callers[index].lag)
+      (name, file) = ("caller {index}", files[index])
+      finish_patiently(name, file, copy invitations.get(index) else offer_patiently(name, file))
+    })
+
+    for index, reply in replies { expect_done(reply, files[index]) }
   })
 }
