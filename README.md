@@ -90,7 +90,7 @@ A refusal is `ERR reason`, and closes the connection. share/refusal.stet lists t
 - **src/copies.stet** recognizes a finished file that was divided at another byte.
 - **src/clearing.stet** tells a finished recording's earlier tries from other recordings, and clears them.
 - **src/removals.stet** lets a new search wait until a long removal has taken all of its steps.
-- **src/room.stet** decides when the store rewrites its files.
+- **src/room.stet** decides when the store rewrites its files, and has callers wait for the room.
 - **src/client/** is the client.
 - **share/wav.stet** finds a WAV's header for the client, and its `data` size for the server.
 
@@ -124,6 +124,7 @@ Clearing:
 
 On the connection:
 - No command is run, and the archive isn't read, until the library has accepted the caller's token.
+- Every change to the archive goes through the code that waits for room. How long that waits is only tested.
 - `SEND` has the id of a saved upload, and the number of bytes that it has.
 - `DONE` has the id of a saved, finished upload whose stored bytes, header and body together, have the announced length and checksum.
 - `GET` sends the length and the checksum of the upload's stored bytes, and then just its header and its body, in order. It sends all of them unless the connection is ended.
@@ -150,7 +151,7 @@ Where the proofs stop:
 - A removal of many steps costs a caller only one new search.
 - Bytes are saved once their connection pauses.
 - Removing works when the disk or the memory is full. So does reading when the memory is, and sending a finished file again when the disk is.
-- Time alone rewrites nothing, and removed bytes' room is given back.
+- Time alone rewrites nothing, and removed bytes' room is given back. Callers wait for that as "Disk" below says.
 - The client, including where it divides a WAV, and that it notices a file that changes.
 - What was confirmed survives crashes, power cuts and failing disks, and callers who act at once don't disturb each other.
 
@@ -163,9 +164,11 @@ test/run.sh runs the built programs on 100 MB files, test/freed_room.sh watches 
 The clock never causes a rewrite, so **removed bytes can stay on the disk indefinitely.** They can't be fetched, but someone who can read the data folder may find them. Their room is given back:
 - within a minute or so, if the removal was large beside the archive.
 - when the store merges its files, as more is uploaded. It also does that soon after the server starts.
-- soon after both a removal and an `ERR full`, in either order, however small the removal was.
+- soon after something has been removed and a caller has found no room, in either order, however small the removal was.
 
-Each of those rewrites the files that hold removed or split pieces, which can be much of the archive.
+Each of those rewrites the files that hold removed or split pieces. **That work can write several times the archive's size,** and take minutes. On a nearly full disk, it also uses what room there is.
+
+So while the server is giving room back, a caller who finds none waits, before or after `SEND`. It gets `ERR full` only if none has come for five minutes, or there's still none when that work is over. At other times `ERR full` comes at once.
 
 Once an archive has an upload with a header, a server from before `HEADED` refuses to open it.
 

@@ -10,6 +10,7 @@ import /share/beginning { Beginning, Checksum, Length }
 import /share/refusal { Refusal }
 import /share/wav
 import ./archive { Archive, database }
+import ./room
 import ./stored { Outline, was_always_traceable }
 
 // Each try takes a change of its own, and other callers are served while it's checked.
@@ -27,7 +28,7 @@ pub fn clear_earlier_tries(finished: Str) {
   later = stored.outline(database.state(), finished)
   for id in ids {
     if not tasks.yield_now() { fail listener.EndReason.aborted }
-    if is_earlier_version(id, later) { clear(id, finished) }
+    if is_earlier_version(id, later) { room.wait_if_full(() => clear(id, finished)) }
   }
 }
 

@@ -1,6 +1,6 @@
 // What callers are told when the server's disk has no room.
 import tasks
-import server/scenarios { main_host, set_disk_fault, wait, write_bytes }
+import server/scenarios { checkpoint, main_host, send_sigterm, set_disk_fault, wait, write_bytes }
 import ./callers {
   Invitation, announce, announce_headed, answer_all, ask, expect_holds, upload, upload_headed,
   upload_part, with_server,
@@ -101,6 +101,39 @@ test "small uploads are all taken while a removed try's room is given back" {
       expect_done(upload_patiently("caller {number}", file), file)
       wait(2s)
     }
+  })
+}
+
+test "a file that's larger than the disk is refused when the work is over, and then at once" {
+  set_time_limit(120s)
+  with_server(() => {
+    abandoned = leave_try()
+    run_out(0)
+    expect ask("REMOVE {abandoned}") == "OK 1000000"
+    since = checkpoint()
+    expect upload_patiently("large", noise(3, 30_000_000)) == "ERR full"
+    expect checkpoint().at - since.at < 60_000
+
+    wait(1m)
+    set_free_bytes(0)
+    over = checkpoint()
+    expect upload_patiently("small", noise(4, 1_000_000)) == "ERR full"
+    expect checkpoint().at - over.at < 1_000
+  })
+}
+
+test "a shutdown doesn't wait for room" {
+  with_server(() => {
+    abandoned = leave_try()
+    file = noise(3, 100_000)
+    expect offer_patiently("a", file).starts_with("SEND ")
+    expect ask("REMOVE {abandoned}") == "OK 1000000"
+    set_disk_fault(:full)
+    expect write_bytes("a", file[..each(50_000, 100_000)], 100ms).bytes().is_empty()
+
+    since = checkpoint()
+    send_sigterm()
+    expect since.exit_codes() == [0] and checkpoint().at - since.at < 4_000
   })
 }
 

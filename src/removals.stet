@@ -11,7 +11,7 @@ default Removals = Running {}
 const has_ended = tasks.Notify.new()
 
 // A removal counts as running until this is dropped, however its connection ends.
-pub unique type Ticket { number: Int } cleanup Removals.end(number)
+pub unique type Ticket { pub readonly number: Int } cleanup Removals.end(number)
 
 fn Running.begin(edit self) -> Ticket {
   number = @begun_count

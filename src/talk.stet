@@ -42,7 +42,7 @@ pub fn handle_connection(edit connection: Connection, tokens: config.Tokens) {
       Refusal(reason) => reason
       error.Error(failure) => {
         Log.line("the store failed: {failure}")
-        if failure.status == 507 { Refusal.full } else { Refusal.down }
+        if room.is_lack_of_room(failure) { Refusal.full } else { Refusal.down }
       }
     }
 
@@ -102,14 +102,13 @@ fn remove(id: Str) -> Size {
     any saved_state.Database<Archive>.change<Removal> returned removal { removal.is_complete }
   }
 
-  _running = Removals.begin()
+  running = Removals.begin()
   var freed_bytes: Size = 0
   loop {
-    max_pieces = pieces_per_removal()
-    removal = database.change(rules.no_caller(), (archive, tx) => {
-      tx.allow_when_full()
-      archive.remove(id, max_pieces)
-    })
+    removal = room.wait_if_full(() => take_removal_step(id), running.number) catch e {
+      if freed_bytes > 0 { Room.note_removal() }
+      fail e
+    }
 
     freed_bytes += removal.freed_bytes
     if removal.is_complete {
@@ -117,6 +116,14 @@ fn remove(id: Str) -> Size {
       return freed_bytes
     }
   }
+}
+
+fn take_removal_step(id: Str) -> Removal {
+  max_pieces = pieces_per_removal()
+  database.change(rules.no_caller(), (archive, tx) => {
+    tx.allow_when_full()
+    archive.remove(id, max_pieces)
+  })
 }
 
 // The store reads each piece that it removes, so a server that's short of memory takes small steps.

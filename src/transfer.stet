@@ -9,6 +9,7 @@ import ./clearing
 import ./copies
 import ./questions
 import ./removals
+import ./room
 import ./search { Search }
 import ./stored
 import ./tree
@@ -98,10 +99,11 @@ fn begin(file: Beginning, label: Str, header: [u8], search: Search) -> Progress?
     stored.hash_match returned none or Archive.begin returned none
   }
 
-  claim if succeeds and result is some(begun) { begun.file == file and was_begun(begun) }
+  claim if succeeds and result is some(begun) { begun.file == file }
+  claim if succeeds and result is some(begun) { was_begun(begun) }
 
   hash = try stored.hash_match(header, search)
-  database.change(rules.no_caller(), (archive, tx) => {
+  room.wait_if_full(() => database.change(rules.no_caller(), (archive, tx) => {
     // A file that's already finished needs no room. It goes by its copy's id, since making a new
     // one would be saved.
     is_all_held = header.size + search.best.length == file.length
@@ -113,7 +115,7 @@ fn begin(file: Beginning, label: Str, header: [u8], search: Search) -> Progress?
     }
 
     archive.begin(id, file, label, header, search, hash, tx.now)
-  })
+  }))
 }
 
 // A change that began this upload has been synced to the disk.
@@ -164,7 +166,7 @@ fn take_rest(edit connection: Connection, begun: Progress) {
 // Reads and saves the next `size` bytes, or those that came before the connection paused or ended.
 fn receive(edit connection: Connection, progress: Progress, size: Size) -> Progress {
   claim if succeeds { result.file == progress.file and save returned result }
-  claim save.calls.size <= 1
+  claim before save(_, _) { not save returned _ }
   claim connection.consumed == old connection.consumed or save called
   claim every save(to, bytes) returned _ {
     to == progress and connection.consumed == old connection.consumed + bytes
@@ -179,14 +181,17 @@ fn receive(edit connection: Connection, progress: Progress, size: Size) -> Progr
       connection.read_some(size - bytes.size)
     } catch reason {
       // A shutdown ends the read by canceling this task, which would cancel the save too.
-      if not bytes.is_empty() { _ = tasks.uncanceled(10s, () => save(progress, bytes)) }
+      if not bytes.is_empty() {
+        _ = room.wait_if_full(() => tasks.uncanceled(10s, () => save(progress, bytes)))
+      }
+
       fail reason
     }
 
     bytes.extend(more)
   }
 
-  save(progress, bytes)
+  room.wait_if_full(() => save(progress, bytes))
 }
 
 fn has_paused(edit connection: Connection) -> Bool {
