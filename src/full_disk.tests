@@ -1,6 +1,8 @@
 // What callers are told when the server's disk has no room.
 import tasks
-import server/scenarios { checkpoint, main_host, send_sigterm, set_disk_fault, wait, write_bytes }
+import server/scenarios {
+  checkpoint, main_host, send_sigterm, set_disk_fault, start, wait, write_bytes,
+}
 import ./callers {
   Invitation, announce, announce_headed, answer_all, ask, expect_holds, upload, upload_headed,
   upload_part, with_server,
@@ -90,17 +92,35 @@ fn run_out(free_bytes: Int) {
   set_free_bytes(free_bytes)
 }
 
+// Sends a new file every two seconds.
+fn expect_uploads_done(count: Size, size: Size) {
+  for number in 0..count {
+    file = noise(u64(10 + number), size)
+    expect_done(upload_patiently("caller {number}", file), file)
+    wait(2s)
+  }
+}
+
 test "small uploads are all taken while a removed try's room is given back" {
   with_server(() => {
     abandoned = leave_try()
     run_out(300_000)
     set_disk_fault(:slow(300ms))
     expect ask("REMOVE {abandoned}") == "OK 1000000"
-    for number in 0..8 {
-      file = noise(u64(10 + number), 100_000)
-      expect_done(upload_patiently("caller {number}", file), file)
-      wait(2s)
-    }
+    expect_uploads_done(count: 8, size: 100_000)
+  })
+}
+
+test "small uploads are all taken while room is given back after a restart" {
+  set_time_limit(120s)
+  with_server(() => {
+    _ = upload(noise(3, 20_000_000))  // A smaller store is rewritten before the server listens.
+    abandoned = leave_try()
+    expect ask("REMOVE {abandoned}") == "OK 1000000"
+    start([])
+    set_free_bytes(3_000_000)
+    set_disk_fault(:slow(300ms))
+    expect_uploads_done(count: 30, size: 1_000)
   })
 }
 
