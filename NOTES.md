@@ -39,7 +39,7 @@
 - When a caller's match has been cut short, the server finishes that round of questions, waits for the removals that are running, and starts again from the first question. So one `REMOVE` is one cut, however long it takes.
 - An unfinished upload can be removed while it's being sent, which ends that connection, or fetched, which may cut the download off.
 - A long removal goes backward in steps. If it's interrupted, a shorter unfinished upload remains, with all of its header, and if another caller resumes, clears or removes that upload meanwhile, it ends with `ERR missing`.
-- The server counts as giving room back while a removal runs, and from when a caller finds no room after one until five seconds after the rewrite, whether or not that works. The five minutes of waiting start again whenever some of a caller's bytes are saved. `REMOVE` and clearing wait for room too.
+- The server counts as giving room back while a removal runs, and from when a caller finds no room after one until five seconds after the rewrite, whether or not that works. So it does during the rewrite that begins half a minute after a start, unless the archive was empty. The five minutes of waiting start again whenever some of a caller's bytes are saved. `REMOVE` and clearing wait for room too.
 - A connection that's silent for a minute is closed, and so is one that takes two minutes over an answer.
 - The client gives up on a server that's silent for ten minutes. Where the server may be hashing, which includes before `DONE`, it first allows a second for each 10 MB of the body, or of the largest file in a `get`.
 - A label can't have control characters, and its runs of spaces become one.

@@ -163,7 +163,8 @@ test/run.sh runs the built programs on 100 MB files, test/freed_room.sh watches 
 
 The clock never causes a rewrite, so **removed bytes can stay on the disk indefinitely.** They can't be fetched, but someone who can read the data folder may find them. Their room is given back:
 - within a minute or so, if the removal was large beside the archive.
-- when the store merges its files, as more is uploaded. It also does that soon after the server starts.
+- when the store merges its files, as more is uploaded.
+- half a minute after the server starts.
 - soon after something has been removed and a caller has found no room, in either order, however small the removal was.
 
 Each of those rewrites the files that hold removed or split pieces. **That work can write several times the archive's size,** and take minutes. On a nearly full disk, it also uses what room there is.

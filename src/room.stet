@@ -61,7 +61,17 @@ fn Pressure.end_turn(edit self, has_worked: Bool) {
   @rewrite = if has_worked { :none_running } else { :failed }
 }
 
-pub fn reclaim_when_needed() {
+pub fn reclaim_when_needed() { _ = tasks.all(ask_for_first_rewrite, take_turns) }
+
+// A minute after it starts, the store would give back the room of earlier removals without saying
+// so. This gets in first, so that callers know to wait. If there were none, it's soon over.
+fn ask_for_first_rewrite() {
+  if database.state().upload_count() == 0 or tasks.sleep(30s) is not :woke { return }
+  Room.note_removal()
+  Room.note_running_out()
+}
+
+fn take_turns() {
   while tasks.sleep(5s) is :woke {
     if not Room.take_turn() { continue }
     has_worked = rewrite()
