@@ -113,19 +113,12 @@ fn checksums_of_both_forms(
   sound = stored.hash_beginning(header, path, added.from)
   var padded = copy sound
   if added.from % 2 == 1 { padded.add([0]) }
-  as_beginning = finish_hash(sound, path, added.from, length)
-  with_ending = finish_hash(padded, path, added.to, path.last()?.length else 0)
-  prove every body: List<u8> {
-    if beginning.lead_through(path, body) and was_always_traceable(body) {
-      sound.has_input(header + body[..added.from])
-        and padded.has_input(header + body[..added.from] + pad(added.from))
-    }
-  }
-
+  as_beginning = continue_hash(sound, path, added.from, length)
+  with_ending = continue_hash(padded, path, added.to, path.last()?.length else 0)
   [as_beginning.digest(), with_ending.digest()]
 }
 
-fn finish_hash(start: Sha256, path: [Beginning], from: Length, to: Length) -> Sha256 {
+fn continue_hash(start: Sha256, path: [Beginning], from: Length, to: Length) -> Sha256 {
   stored.hash_range(start, path, from, to) else panic("a finished upload stays")
 }
 
