@@ -22,7 +22,7 @@ Once it says that it's listening:
 
 If an upload breaks off, send the file again. `client get ID FILE` fetches an upload, finished or not, and `client remove ID` removes an unfinished one. `client send` refuses a device, a pipe, and a file that has more bytes than its length says, as those in /proc do.
 
-`client send` reads the whole file before it connects. If the file is written to during that read, even only at its end, it exits with 1, says that the file changed, and adds nothing. After that read, bytes that are added at the end are left for another upload, and no other change can be finished in place of what was read. The client goes by the file's size and modification time, so it can't see a change that keeps both:
+`client send` reads the whole file before it connects. If the file is written to during that read, even only at its end, it exits with 1, says that the file changed, and adds nothing. After that read, bytes that are added at the end are left for another upload, and any other change can at worst make the upload fail. The client goes by the file's size and modification time, so it can't see a change that keeps both:
 - one in the same tick of the disk's clock as the write before it. A tick is a few milliseconds, or two seconds on a card that's formatted as FAT.
 - one that puts the time back afterward, or is made through a memory mapping.
 - the rest of a single write that began before the file was opened.
@@ -38,7 +38,7 @@ When an upload finishes, it clears the tries from when the recording was shorter
 - Its stored body is a beginning of the finished one's. The headers needn't be the same.
 - The file that it announced has one of two forms, by its checksum. One is its own header and then a beginning of the finished body. The other is for two WAVs: its own header, as much of the finished sound as that header's `data` size says, a zero pad byte if that's odd, and then whatever follows the finished sound and its pad byte.
 
-Any other try stays until it's removed. That includes another recording that broke off in the same opening silence, and a try with a spoiled header. It also includes a WAV's try if the chunk after its sound has changed since, if it had already stored some of that chunk, or if it has such a chunk and a header doesn't give the true `data` size, as an RF64's seldom does.
+Any other try stays until it's removed. That includes another recording that broke off in the same opening silence, and a try with a spoiled header. It also includes a WAV's try if the chunk after its sound has changed since, if it had already stored some of that chunk, or if a chunk or a pad byte followed its sound and either header's `data` size is false, as an RF64's usually is.
 
 Clearing frees a try's header, and no byte of any body. A finished upload is never cleared. An upload that breaks off or gets `ERR mismatch` clears nothing, and nor does opening an archive.
 
@@ -177,13 +177,13 @@ Once an archive has an upload with a header, a server from before `HEADED` refus
 
 Nothing repairs a recording that the disk has damaged. `client send` of it says that the server's copy is damaged, so keep that file. The server's log names the damaged file in the data folder, which may in time stop other uploads too. Damage is only found when the bytes are read from the disk, and those that were used lately may be read from memory.
 
-**A plain copy of a running server's folder may not open.** So to make a backup, stop the server with Ctrl-C or SIGTERM, wait for it to exit, and copy the whole folder to another disk. Then start the server again.
+**A plain copy of a running server's folder may not open.** So to make a backup, stop the server with Ctrl-C or SIGTERM, wait for it to exit, and copy the whole folder to one on another disk, here BACKUPS. Then start the server again.
 
-    cp -a data /mnt/backups/data-2027-01-09 && sync
+    cp -a data "$BACKUPS/data-2027-01-09" && sync
 
 To restore one, stop the server, put a copy of the backup in the folder's place, and start it.
 
-    mv data data.damaged && cp -a /mnt/backups/data-2027-01-09 data
+    mv data data.damaged && cp -a "$BACKUPS/data-2027-01-09" data
 
 That loses whatever was uploaded after the backup. So first fetch what you can of that with `client get`, and send it again afterward.
 
