@@ -38,7 +38,13 @@ When an upload finishes, it clears the tries from when the recording was shorter
 - Its stored body is a beginning of the finished one's. The headers needn't be the same.
 - The file that it announced has one of two forms, by its checksum. One is its own header and then a beginning of the finished body. The other is for two WAVs: its own header, as much of the finished sound as that header's `data` size says, a zero pad byte if that's odd, and then whatever follows the finished sound and its pad byte.
 
-Any other try stays until it's removed. That includes another recording that broke off in the same opening silence, and a try with a spoiled header. It also includes a WAV's try if the chunk after its sound has changed since, if it had already stored some of that chunk, or if a chunk or a pad byte followed its sound and either header's `data` size is false, as an RF64's usually is.
+Any other try stays until it's removed. That includes another recording that broke off in the same opening silence, a try with a spoiled header, and a WAV's try that had already stored some of the chunk after its sound, or whose chunk has changed since.
+
+The second form goes by the two `data` sizes. If the finished WAV's is more than its body, all of that body counts as its sound. So a false size matters only to a try that had a chunk or a pad byte after its sound. Unless its bytes happen to fit one of the forms anyway, such a try:
+- stays if its own `data` size is false, or if the finished WAV's is false and less than its body.
+- is cleared if only the finished WAV's is false, that's more than its body, and just a zero pad byte followed the try's sound. If a chunk followed, it stays.
+
+An RF64 usually has 4,294,967,295 as its `data` size, and its true size in a `ds64` chunk, which the server doesn't read. So an extended RF64's try stays if a chunk or a pad byte followed its sound.
 
 Clearing frees a try's header, and no byte of any body. A finished upload is never cleared. An upload that breaks off or gets `ERR mismatch` clears nothing, and nor does opening an archive.
 

@@ -162,7 +162,7 @@ pub fn Archive.begin(
   claim if was_sound and succeeds { @is_sound() }
   claim if was_sound and succeeds and (old self).is_tidy() { @is_tidy() }
 
-  // **Rules 2, 4 and 10.** It resumes after its own header, and after bytes that have the length
+  // **Rules 2, 4 and 5.** It resumes after its own header, and after bytes that have the length
   // and the checksum of those that were verified.
   claim if was_sound and succeeds and result is some(begun) {
     @header_of(begun.id) == header
@@ -246,7 +246,7 @@ pub fn Archive.append(edit self, progress: Progress, bytes: [u8], now: Moment) -
     @is_tracked_by(result) and (@has_true_checksums() or not (old self).has_true_checksums())
   }
 
-  // **Rules 1 and 10.** This upload keeps its header, and gains exactly these bytes. No other
+  // **Rules 1 and 5.** This upload keeps its header, and gains exactly these bytes. No other
   // changes, except that finishing a file replaces tries at it.
   claim if appended {
     @header_of(result.id) == (old self).header_of(progress.id)
@@ -345,11 +345,11 @@ pub fn Archive.clear_try(edit self, id: Str, by: Str) {
   claim if (old self).is_sound() and (old self).is_tidy() { @is_tidy() }
   claim if (old self).is_sound() and (old self).has_true_checksums() { @has_true_checksums() }
 
-  // **Rule 13.** No byte of any body is freed, and every other upload keeps its header.
+  // **Rule 11.** No byte of any body is freed, and every other upload keeps its header.
   claim identical(@tree, old @tree)
   claim every other: Text { other == id or @has_same_rows(old self, other) }
 
-  // **Rules 13 and 14.** This upload stays as it was, or else is a shorter try that has gone with
+  // **Rule 11.** This upload stays as it was, or else is a shorter try that has gone with
   // its header.
   claim if (old self).is_sound() {
     @has_same_rows(old self, id) or @has_cleared(old self, id, by)
@@ -380,7 +380,7 @@ pub fn Archive.remove(edit self, id: Str, max_pieces: Size) -> Removal {
   claim if (old self).is_sound() { @is_sound() }
   claim if (old self).is_sound() and (old self).has_true_checksums() { @has_true_checksums() }
 
-  // **Rules 3 and 10.** Every other upload keeps all of its bytes.
+  // **Rules 3 and 5.** Every other upload keeps all of its bytes.
   claim if (old self).is_sound() {
     every other: Text { other == id or @is_unchanged(old self, other) }
   }

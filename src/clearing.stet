@@ -15,7 +15,7 @@ import ./stored { Outline, was_always_traceable }
 
 // Each try takes a change of its own, and other callers are served while it's checked.
 pub fn clear_earlier_tries(finished: Str) {
-  // **Rules 1 and 15.** Nothing is cleared but a try that's an earlier version of this very upload.
+  // **Rule 1.** Nothing is cleared but a try that's an earlier version of this very upload.
   claim before Archive.clear_try(_, id, by) {
     by == finished and any is_earlier_version(checked, later) returned true {
       checked == id and stored.outline(_, finished) returned later

@@ -6,7 +6,7 @@ import ./stored { Outline, was_always_readable }
 
 // Sends what the server holds of an upload, even an unfinished one.
 pub fn send(edit connection: Connection, id: Str) {
-  // **Rules 5 and 10.** What's sent is this upload's header, and the path of its stored body.
+  // **Rule 5.** What's sent is this upload's header, and the path of its stored body.
   claim before send_bytes(_, whole, header, path) {
     any stored.outline(latest, wanted) returned found {
       wanted == id

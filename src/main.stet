@@ -13,7 +13,7 @@ import ./archive { database }
 import ./room
 import ./talk
 
-// **Rule 16.** Every change is one that waits for the room that's being given back.
+// **Rule 6.** Every change is one that waits for the room that's being given back.
 claim before saved_state.Database.change(_, _, _) inside room.wait_if_full { true }
 
 // Takes uploads from callers who have one of the TOKENS, which are name:token pairs.

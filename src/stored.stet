@@ -97,7 +97,7 @@ pub fn hash_range(start: Sha256, path: [Beginning], from: Length, to: Length) ->
 
     if min(node.length, to) <= hashed { continue }
 
-    // **Rule 12.** Other callers have their turn between any two pieces.
+    // **Rule 10.** Other callers have their turn between any two pieces.
     if not tasks.yield_now() { fail listener.EndReason.aborted }
     bytes = try read(database.state(), node, hashed)
     hash.add(bytes.first_items(to - hashed))
