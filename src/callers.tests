@@ -6,9 +6,11 @@ import /share/beginning { Beginning }
 import ./main
 
 pub const token = "a-token-for-the-tests"
+pub const second_token = "another-token-for-the-tests"
 
 pub fn with_server(scene: fn()) {
-  scenarios.run(main.main, settings: ["--listen", "127.0.0.1:8090", "TOKENS=killa:{token}"], scene)
+  settings: [Str] = ["--listen", "127.0.0.1:8090", "TOKENS=killa:{token},inti:{second_token}"]
+  scenarios.run(main.main, settings: settings, scene)
 }
 
 // Sends bytes on the named connection, which stays open, and returns the reply.

@@ -5,6 +5,7 @@ import server/scenarios {
   set_disk_fault, start_command, wait, write_bytes, write_file,
 }
 import /share/beginning { Beginning }
+import ./callers { ask, upload_headed }
 import ./client/main as client
 import ./main
 import ./samples { noise, wav_header }
@@ -90,6 +91,49 @@ test "a WAV is divided only if its header ends within the file and within 262,14
 
     // All that this shares is the "RIFF" of the other file that's undivided.
     _ = expect_sent("too_long.wav", wav(sound, 262_146 - 52), 4)
+  })
+}
+
+fn letters(size: Size) -> List<u8> { "abcdefghij".repeat(size / 10 + 1).bytes[..size] }
+
+// A usual header whose `data` size needn't be true.
+fn header_saying(name: Str, size: u32) -> List<u8> {
+  concat([name, wav_header(0)[4..40], size.le_bytes()])
+}
+
+test "an RF64's try is cleared unless a chunk followed its sound" {
+  with_server(() => {
+    chunk = concat(["LIST", u32(20).le_bytes(), "INFOINAM", u32(8).le_bytes(), "market  "])
+    (chunk_size, usage) = each((0, "OK 1 2044"), (28, "OK 2 2116"))
+    header = header_saying("RF64", 4_294_967_295)
+    _ = upload_headed(header, letters(1_000) + chunk[..chunk_size], 500)
+    _ = expect_sent("b.wav", header + letters(2_000) + chunk[..chunk_size], 500)
+    expect ask("USAGE") == usage
+  })
+}
+
+test "a padded try is cleared by a WAV whose data size is more than its body" {
+  with_server(() => {
+    _ = upload_headed(wav_header(1_001), letters(1_001) + [0], 500)
+    _ = expect_sent("b.wav", header_saying("RIFF", 1_000_000) + letters(2_000), 500)
+    expect ask("USAGE") == "OK 1 2044"
+  })
+}
+
+test "a try can be fetched as far as it got, and removed" {
+  with_server(() => {
+    id = upload_headed(wav_header(2_000), letters(2_000), 500).id
+    expect run_client("home", "get {id} copy.wav").exit_code == 0
+    expect host("home").read_file_bytes("copy.wav") == wav(letters(2_000))[..544]
+    expect run_client("home", "remove {id}").stdout == "removed: 544 bytes freed\n"
+    expect run_client("home", "usage").stdout == "0 uploads in 0 bytes\n"
+  })
+}
+
+test "a wrong token is explained" {
+  with_server(() => {
+    expect host("home").run_command("SERVER=server:8090 TOKEN=wrong usage", program: "client")
+      == CommandResult { exit_code: 1, stderr: "client: the token is wrong\n" }
   })
 }
 

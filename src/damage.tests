@@ -67,6 +67,18 @@ test "a finished copy whose header is damaged isn't confirmed, however the calle
   })
 }
 
+test "only an upload is told of damage, and a damaged try can't be removed" {
+  with_server(() => {
+    headers = [noise(1, 50_000), noise(2, 50_000), noise(3, 50_000)]
+    ids = headers.map(header => upload_headed(header, "market", 3).id)
+    damage(headers[1][25_000..25_016])
+
+    expect ask("GET {ids[1]}") == "ERR down"
+    expect ask("REMOVE {ids[1]}") == ""
+    expect ask("USAGE") == "OK 3 150003"
+  })
+}
+
 // There's one of these in each piece of the sound.
 table Place | offset: Size {
   first     | 100

@@ -5,8 +5,8 @@ import server/scenarios {
 }
 import /share/beginning { Beginning }
 import ./callers {
-  Invitation, announce, answer, answer_all, ask, begin, expect_holds, say, send, send_and_hang_up,
-  sign_in, statuses, token, upload, upload_part, with_server,
+  Invitation, announce, answer, answer_all, ask, begin, expect_holds, say, second_token, send,
+  send_and_hang_up, sign_in, statuses, token, upload, upload_part, with_server,
 }
 
 with scenarios
@@ -50,6 +50,22 @@ test "a line that isn't a command closes the connection" {
   })
 }
 
+test "commands can come in one write, and end in CR LF" {
+  with_server(() => {
+    expect send("a", "AUTH {token}\r\nUSAGE\r\nLIST\r\n") == "OK\nOK 0 0\nOK 0\n"
+  })
+}
+
+test "a caller with another token can fetch and remove my try" {
+  with_server(() => {
+    id = upload_part("0123456789", 6).id
+    expect say("other", "AUTH {second_token}") == "OK"
+    expect say("other", "GET {id}") == "OK {Beginning.of("012345").words()}\n012345"
+    expect say("other", "REMOVE {id}") == "OK 6"
+    expect ask("USAGE") == "OK 0 0"
+  })
+}
+
 test "a shutdown doesn't wait for an idle caller" {
   with_server(() => {
     sign_in("a")
@@ -74,6 +90,18 @@ test "a finished upload is listed and read back, even after a power cut" {
     expect listing.starts_with("OK 1\n{id} finished 600000 {Beginning.of(file).words()} 2027-")
     expect listing.ends_with("Z Ñawpa willakuy.wav")
     expect ask("LIST {id}") == "OK 0"
+  })
+}
+
+test "uploads are listed in order, 500 at a time" {
+  with_server(() => {
+    ids = List.filled_by(501, number => upload(number.zero_pad(3)).id)
+    page = ask("LIST")
+    expect page.lines()[0] == "OK 500"
+    expect page.lines()[1..].map(line => copy line.cut(' ').0) == ids[..500]
+    expect ask("LIST {ids[499]}").lines() is ["OK 1", last] and last.starts_with("{ids[500]} ")
+    expect ask("LIST {ids[500]}") == "OK 0"
+    expect ask("USAGE") == "OK 501 558"
   })
 }
 
@@ -158,6 +186,16 @@ test "a renamed file resumes at the byte where it stopped" {
     expect resumed.offset == 300_001
     expect statuses() == ["finished 600000"]
     expect_holds(resumed.id, file)
+  })
+}
+
+test "a file keeps the label that it was finished with" {
+  with_server(() => {
+    _ = upload_part("0123456789", 6, label: "ZOOM0001.WAV")
+    Invitation { id, offset } = upload("0123456789", label: "market.wav")
+    expect offset == 6
+    expect begin("again", "0123456789", label: "copy.wav") == Invitation { id, offset: 10 }
+    expect ask("LIST").lines() is ["OK 1", line] and line.ends_with("Z market.wav")
   })
 }
 

@@ -24,6 +24,13 @@ send_and_get() {
 expect_refused /proc/version "has more bytes than its length says"
 expect_refused /dev/urandom "a device"
 
+truncate -s 64G sparse.wav
+status=0
+message=$(client send sparse.wav 2>&1) || status=$?
+expect "$status $message" "1 error: the file has to be under 64 GiB*"
+expect "$(client usage)" "0 uploads in 0 bytes"
+rm sparse.wav
+
 : > empty.wav
 expect "$(client send empty.wav)" "* finished: 0 bytes already held, 0 sent"
 
