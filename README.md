@@ -93,7 +93,7 @@ A refusal is `ERR reason`, and closes the connection. share/refusal.stet lists t
 - **src/archive.stet** has the uploads, each of which has a header and points to a node of the tree, and the claims about them.
 - **src/talk.stet** and **protocol.stet** handle a connection. **questions.stet** and **transfer.stet** take an upload, and **download.stet** sends one back.
 - **src/stored.stet** reads and hashes stored bytes a piece at a time, which is how a match is read back, and checked behind a new header.
-- **src/copies.stet** recognizes a finished file that was divided at another byte.
+- **src/copies.stet** handles a finished file that's sent again, however it's divided.
 - **src/clearing.stet** tells a finished recording's earlier tries from other recordings, and clears them.
 - **src/removals.stet** lets a new search wait until a long removal has taken all of its steps.
 - **src/room.stet** decides when the store rewrites its files, and has callers wait for the room.

@@ -86,34 +86,6 @@ pub fn Archive.header(self, id: Str) -> List<u8> {
   @headers.get(id) else []
 }
 
-// Returns the upload that finished this file first. There can be others, if they were divided
-// differently and sent at the same time.
-pub fn Archive.first_copy(self, file: Beginning) -> (Text, Upload)? {
-  claim if result is some((id, upload)) {
-    @has_row(id, upload) and upload.file == file and upload.is_finished()
-  }
-
-  var first: (Text, Upload)? = none
-  for row in @uploads.all_with_key(it => it.file, file) {
-    upload = row.value()
-    if not upload.is_finished() { continue }
-    if first is some((_, other)) and other.active_at <= upload.active_at { continue }
-    first = (row.key(), upload)
-  }
-
-  first
-}
-
-// Returns the finished upload of this file whose header has this length, if there is one.
-pub fn Archive.copy_divided_at(self, file: Beginning, header_length: Length) -> Text? {
-  for row in @uploads.all_with_key(it => it.file, file) {
-    upload = row.value()
-    if upload.is_finished() and upload.header.length == header_length { return row.key() }
-  }
-
-  none
-}
-
 // Returns the first uploads whose ids come after `after`. Ids are in the order that uploads began.
 pub fn Archive.list(self, after: Str, limit: Size) -> List<(Text, Upload)> {
   @uploads.all().after(after).limit(limit).to_list()
@@ -143,8 +115,10 @@ pub fn Progress.is_finished(self) -> Bool { @held() == @file }
 // Begins an upload after a search's match, or returns none if the tree no longer holds all of that.
 // If there's a header, `hash` has had it and then the match.
 //
-// It always gets a new id, so only one connection ever adds to an upload. If it carries on from
-// earlier tries at the same file, it takes their place, and their connections are refused.
+// If it turns out to be identical to a finished upload, it goes by that one's id, and nothing is
+// added. Otherwise it's recorded under `id`, which has to be new, so that only one connection ever
+// adds to an upload. Either way it takes the place of the tries that it carries on from, and their
+// connections are refused.
 pub fn Archive.begin(
   edit self,
   id: Str,
@@ -198,7 +172,7 @@ pub fn Archive.begin(
   body = @tree.branch_at(try search.locate(@tree))
   begun = Progress { id, file, header: Beginning.of(header), body, hash }
   @remove_overtaken_tries(begun)
-  if @find_copy(begun, header) is some(first) { return Progress { ..begun, id: first } }
+  if @identical_copy(begun, header) is some(kept) { return Progress { ..begun, id: kept } }
 
   @record(begun, label, now)
   if not header.is_empty() { @headers.insert(id, header) }
@@ -285,9 +259,9 @@ pub fn Archive.append(edit self, progress: Progress, bytes: [u8], now: Moment) -
 
   if grown.is_finished() {
     @remove_overtaken_tries(grown)
-    if @find_copy(grown, @header(grown.id)) is some(first) {
+    if @identical_copy(grown, @header(grown.id)) is some(kept) {
       @remove_header(grown.id, upload)
-      return Progress { ..grown, id: first }
+      return Progress { ..grown, id: kept }
     }
   }
 
@@ -305,18 +279,38 @@ fn Archive.record(edit self, progress: Progress, label: Str, now: Moment) {
   @uploads.insert(id, Upload { file, header, body, label, active_at: now })
 }
 
-// If an upload is finished, returns any that finished before it with the same header and body.
-fn Archive.find_copy(self, progress: Progress, header: [u8]) -> Text? {
+// ## Finished files
+
+// A file's copies are its finished uploads, of which there's at most one for each header length.
+// copies.stet says what sending such a file again does.
+pub data Copies {
+  first: Text,           // The one that finished first.
+  divided_alike: Text?,  // The one whose header has the length that was asked about.
+}
+
+// Returns none if nobody has finished this file.
+pub fn Archive.copies(self, file: Beginning, header_length: Length) -> Copies? {
+  claim if result is some(copies) { @has_finished(copies.first, file) }
+
+  var finished = List<(Text, Upload)>()
+  for row in @uploads.all_with_key(it => it.file, file) {
+    if row.value().is_finished() { finished.push((row.key(), row.value())) }
+  }
+
+  (first, _) = try finished.min_by(((_, upload)) => upload.active_at)
+  alike = finished.first_where(((_, upload)) => upload.header.length == header_length)
+  Copies { first, divided_alike: alike?.0 }
+}
+
+// If an upload is finished, returns any copy that already has the same header and body.
+fn Archive.identical_copy(self, progress: Progress, header: [u8]) -> Text? {
   claim if result is some(id) {
     progress.is_finished() and @records(Progress { ..progress, id }) and @header_of(id) == header
   }
 
   if not progress.is_finished() { return none }
-  for row in @uploads.all_with_key(it => it.file, progress.file) {
-    if progress.is_at(row.value()) and @header(row.key()) == header { return row.key() }
-  }
-
-  none
+  id = try (try @copies(progress.file, progress.header.length)).divided_alike
+  if progress.is_at(try @uploads.get(id)) and @header(id) == header { id } else { none }
 }
 
 // ## Clearing

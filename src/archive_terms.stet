@@ -89,6 +89,10 @@ fn size_of(header: List<u8>) -> Int { header.size }
 
 pub spec fn Archive.has_row(self, id: Str, upload: Upload) -> Bool { @uploads.row(id) == upload }
 
+pub spec fn Archive.has_finished(self, id: Str, file: Beginning) -> Bool {
+  @uploads.row(id) is some(upload) and upload.file == file and upload.is_finished()
+}
+
 // The archive has that upload, just as far along as the connection thinks.
 pub spec fn Archive.records(self, progress: Progress) -> Bool {
   @uploads.row(progress.id) is some(upload)

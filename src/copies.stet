@@ -1,16 +1,73 @@
-// Recognizes a file that's already finished, but was divided at another byte. A search wouldn't
-// find its body, which begins at a different place in the tree or in that copy's header.
+// What sending a finished file again does. Its finished uploads are called its copies.
+//
+// An honest caller gets SEND at the file's length and then DONE, with the first copy's id. Nothing
+// is added, so it needs no room. But anyone can announce a checksum that they've seen in LIST, so
+// the caller has to show that it has the bytes, in one of two ways:
+// - If it divides the file as the first copy does, the usual search finds all of its body.
+//   `Archive.begin` then sees that it's identical to that copy, and replaces the tries at the file.
+// - Otherwise a search wouldn't find its body, which begins at another place in the tree or in that
+//   copy's header. So `confirm` asks for the body's checksum, and compares it with the copy.
+//
+// Either way the copy is read back, and if there's one that's divided as the caller's file is, its
+// shorter tries are cleared.
+//
+// An upload that's under way when a copy finishes is only merged with it if they're divided alike,
+// by `Archive.begin` or `Archive.append`. That's how a file comes to have more than one copy.
 import server/listener { Connection }
+import server/saved_state
+import server/store
 import /share/beginning { Beginning, Length }
 import /share/refusal { Refusal }
-import ./archive { database }
+import ./archive { Archive, database }
 import ./clearing
 import ./questions
+import ./search { Search }
 import ./stored { Outline, was_always_readable }
 
+pub type Outcome = confirmed | needs_search
+
+// Does all that a finished file needs before the search, which may be the whole upload.
+pub fn check(edit connection: Connection, file: Beginning, header: [u8]) -> Outcome {
+  require header.size <= file.length
+  claim questions.ask.calls.size <= 1
+  claim if succeeds and result is :needs_search { questions.ask.calls.size == 0 }
+
+  copies = database.state().copies(file, header.size) else return :needs_search
+  if copies.divided_alike != copies.first {
+    confirm(edit connection, copies.first, file, header)
+    return :confirmed
+  }
+
+  // The search only reads the body back. `Archive.begin` reads the header, but a change that comes
+  // upon damage ends its connection with no reply.
+  _ = store.read_state(database.state(), archive => archive.header(copies.first))
+  :needs_search
+}
+
+// Returns the id for `Archive.begin`, in the change that follows the search.
+//
+// Making a new id is itself saved, which a full disk would refuse. So none is made if the whole
+// body has matched, and there's a copy that's divided alike. The upload then either is that copy,
+// or is refused for its checksum.
+pub fn choose_id(
+  archive: Archive,
+  edit tx: saved_state.Tx,
+  file: Beginning,
+  header_length: Length,
+  search: Search,
+) -> Text {
+  is_all_held = header_length + search.best.length == file.length
+  if is_all_held and archive.copies(file, header_length)?.divided_alike is some(id) {
+    tx.allow_when_full()
+    return id
+  }
+
+  tx.new_id()
+}
+
 // Tells the caller that the finished upload `id` is its file, once its header and its body have
-// been verified. Anyone can announce a checksum that they've seen in LIST.
-pub fn confirm(edit connection: Connection, id: Str, file: Beginning, header: [u8]) {
+// been verified.
+fn confirm(edit connection: Connection, id: Str, file: Beginning, header: [u8]) {
   require header.size <= file.length
   claim questions.ask.calls.size <= 1
 
@@ -29,9 +86,9 @@ pub fn confirm(edit connection: Connection, id: Str, file: Beginning, header: [u
   body = ask_for_body(edit connection, file.length - header.size)
   if not divides_into(stored.outline(database.state(), id), header, body) { fail Refusal.mismatch }
 
-  // A copy that was sent at the same time may be divided just as this is.
-  same_division = database.state().copy_divided_at(file, header.size)
-  if same_division is some(other) { clearing.clear_earlier_tries(other) }
+  // This looks afresh, since such a copy may have finished while the caller was answering.
+  divided_alike = database.state().copies(file, header.size)?.divided_alike
+  if divided_alike is some(other) { clearing.clear_earlier_tries(other) }
   say_done(edit connection, id, file.length)
 }
 

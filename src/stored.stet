@@ -28,12 +28,6 @@ pub fn outline(latest: Frozen<Archive>, id: Str) -> Outline {
   })
 }
 
-// Fails if the disk has damaged this upload's header. A change that came upon the damage would end
-// its connection with no reply.
-pub fn read_back_header(id: Str) {
-  _ = store.read_state(database.state(), archive => archive.header(id))
-}
-
 // Returns a node's bytes without the first `from` of them, or none if it has been removed.
 pub fn read(latest: Frozen<Archive>, node: Beginning, from: Length) -> List<u8>? {
   claim if succeeds and latest.tree.is_sound() and result is some(bytes) {

@@ -54,18 +54,12 @@ pub fn upload(edit connection: Connection, file: Beginning, label: Str, header: 
   claim before copies.confirm(_, id, announced, given) {
     announced == file
       and given == header
-      and any Archive.first_copy(_, wanted) returned some(first) {
-        wanted == file and first.0 == id
+      and any Archive.copies(_, wanted) returned some(found) {
+        wanted == file and found.first == id
       }
   }
 
-  if database.state().first_copy(file) is some((id, first)) {
-    if first.header.length != header.size {
-      return copies.confirm(edit connection, id, file, header)
-    }
-
-    stored.read_back_header(id)
-  }
+  if copies.check(edit connection, file, header) is :confirmed { return }
 
   loop {
     invariant questions.ask.calls.size <= 6 * begin.calls.size and was_always_cut_short()
@@ -104,16 +98,7 @@ fn begin(file: Beginning, label: Str, header: [u8], search: Search) -> Progress?
 
   hash = try stored.hash_match(header, search)
   room.wait_if_full(() => database.change(rules.no_caller(), (archive, tx) => {
-    // A file that's already finished needs no room. It goes by its copy's id, since making a new
-    // one would be saved.
-    is_all_held = header.size + search.best.length == file.length
-    id = if is_all_held and archive.copy_divided_at(file, header.size) is some(finished) {
-      tx.allow_when_full()
-      finished
-    } else {
-      tx.new_id()
-    }
-
+    id = copies.choose_id(archive, edit tx, file, header.size, search)
     archive.begin(id, file, label, header, search, hash, tx.now)
   }))
 }
