@@ -1,7 +1,7 @@
 // How long a change waits for room, while the work that gives it back is played by hand.
 
 // Returns how long it took for a change to be made or refused, if room comes after that long.
-fn try_change(room_after: Duration, removal_number: Int = Int.max_value()) -> (Bool, Int) {
+fn try_change(room_after: Duration, removal_number: Int? = none) -> (Bool, Int) {
   began = Clock.monotonic()
   is_made = wait_if_full(() => {
     if Clock.monotonic() - began < room_after { fail error.new(507, "full") }
@@ -15,7 +15,7 @@ fn try_change(room_after: Duration, removal_number: Int = Int.max_value()) -> (B
 
 fn begin_rewrite() {
   Room.note_removal()
-  Room.note_running_out()
+  Room.note_refusal()
   expect Room.take_turn()
 }
 
@@ -39,7 +39,7 @@ test "a change is refused once the rewrite is over, whether or not that worked" 
   expect outcome == (false, 20) and try_change(1m) == (false, 0)
 
   // Only a rewrite that failed is tried again.
-  Room.note_running_out()
+  Room.note_refusal()
   expect Room.take_turn() == not has_worked
 }
 
@@ -66,4 +66,10 @@ test "no other failure is tried again, since its change may have been saved" {
   }) fails error.Error { status: 500, .. }
 
   expect tries == 1
+}
+
+test "a change waits for a rewrite that's been requested, though nothing was removed" {
+  Room.request_rewrite()
+  expect try_change(1m) == (true, 60)
+  expect Room.take_turn()
 }

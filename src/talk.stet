@@ -46,7 +46,7 @@ pub fn handle_connection(edit connection: Connection, tokens: config.Tokens) {
       }
     }
 
-    if refusal is :full { Room.note_running_out() }
+    if refusal is :full { Room.note_refusal() }
     connection.send("ERR {refusal.name}\n")
   }
 }
