@@ -95,7 +95,7 @@ A refusal is `ERR reason`, and closes the connection. share/refusal.stet lists t
 - **src/stored.stet** reads and hashes stored bytes a piece at a time, which is how a match is read back, and checked behind a new header.
 - **src/copies.stet** handles a finished file that's sent again, however it's divided.
 - **src/clearing.stet** tells a finished recording's earlier tries from other recordings, and clears them.
-- **src/removals.stet** lets a new search wait until a long removal has taken all of its steps.
+- **src/removals.stet** removes an upload in steps, and lets a new search wait until those are over.
 - **src/room.stet** decides when the store rewrites its files, and has callers wait for the room.
 - **src/client/** is the client.
 - **share/wav.stet** finds a WAV's header for the client, and its `data` size for the server.

@@ -4,19 +4,17 @@ import net
 import server/auth_throttle
 import server/config
 import server/listener { Connection }
-import server/rules
 import server/saved_state
 import /share/refusal { Refusal }
-import ./archive { Archive, Removal, database }
+import ./archive { database }
 import ./download
 import ./protocol { Command }
-import ./removals { Removals }
+import ./removals
 import ./room { Room }
 import ./transfer
 import ./tree
 
 const page_size = 500
-const max_pieces_per_removal = 128
 
 pub const options: listener.Options = listener.Options {
   shutdown_timeout: 4s,
@@ -36,16 +34,7 @@ pub fn handle_connection(edit connection: Connection, tokens: config.Tokens) {
 
   claim never uses saved_state.Store except [run_command]
 
-  converse(edit connection, tokens) catch e {
-    refusal = match e {
-      listener.EndReason(reason) => fail reason
-      Refusal(reason) => reason
-      error.Error(failure) => {
-        Log.line("the store failed: {failure}")
-        if room.is_lack_of_room(failure) { Refusal.full } else { Refusal.down }
-      }
-    }
-
+  converse(edit connection, tokens) catch Refusal(refusal) {
     if refusal is :full { Room.note_refusal() }
     connection.send("ERR {refusal.name}\n")
   }
@@ -55,8 +44,18 @@ fn converse(edit connection: Connection, tokens: config.Tokens) {
   check_token(edit connection, tokens)
   loop {
     command = protocol.parse_command(read_request(edit connection)) else fail Refusal.bad
-    run_command(edit connection, command)
+    run_command(edit connection, command) catch error.Error(failure) {
+      fail explain(failure, command)
+    }
   }
+}
+
+// Returns what a caller is told when the store fails, and logs the cause unless it's damage that
+// an upload came upon.
+fn explain(failure: error.Error, command: Command) -> Refusal {
+  if failure.cause is :damaged and command is :upload(..) { return :damaged }
+  Log.line("the store failed: {failure}")
+  if room.is_lack_of_room(failure) { :full } else { :down }
 }
 
 fn read_request(edit connection: Connection) -> List<u8> {
@@ -78,58 +77,16 @@ fn run_command(edit connection: Connection, command: Command) {
   match command {
     :upload(header_length, file, label) => {
       header = transfer.read_header(edit connection, header_length)
-      transfer.upload(edit connection, file, label, header) catch error.Error(failure) {
-        if failure.cause is :damaged { fail Refusal.damaged }
-        fail failure
-      }
+      transfer.upload(edit connection, file, label, header)
     }
     :get(id) => download.send(edit connection, id)
-    :remove(id) => connection.send("OK {remove(id)}\n")
+    :remove(id) => connection.send("OK {removals.remove(id)}\n")
     :usage => {
       archive = database.state()
       connection.send("OK {archive.upload_count()} {archive.stored_bytes()}\n")
     }
     :list(after) => connection.send(protocol.listing(database.state().list(after, page_size)))
   }
-}
-
-// Returns the number of bytes that were freed. A long upload takes many changes, so that other
-// callers' bytes can be saved in between.
-fn remove(id: Str) -> Size {
-  // **Rule 3.** It removes this upload alone, and doesn't return until the last step is saved.
-  claim before Archive.remove(_, removed, _) { removed == id }
-  claim if succeeds {
-    any saved_state.Database<Archive>.change<Removal> returned removal { removal.is_complete }
-  }
-
-  running = Removals.begin()
-  var freed_bytes: Size = 0
-  loop {
-    removal = room.wait_if_full(() => take_removal_step(id), running.number) catch e {
-      if freed_bytes > 0 { Room.note_removal() }
-      fail e
-    }
-
-    freed_bytes += removal.freed_bytes
-    if removal.is_complete {
-      if freed_bytes > 0 { Room.note_removal() }
-      return freed_bytes
-    }
-  }
-}
-
-fn take_removal_step(id: Str) -> Removal {
-  max_pieces = pieces_per_removal()
-  database.change(rules.no_caller(), (archive, tx) => {
-    tx.allow_when_full()
-    archive.remove(id, max_pieces)
-  })
-}
-
-// The store reads each piece that it removes, so a server that's short of memory takes small steps.
-fn pieces_per_removal() -> Size {
-  has_room = config.has_memory_for_growth(max_pieces_per_removal * tree.max_piece_size)
-  if has_room { max_pieces_per_removal } else { 1 }
 }
 
 pub fn send_goodbye(socket: net.Conn, reason: listener.EndReason) {
