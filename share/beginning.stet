@@ -32,6 +32,15 @@ pub spec fn lead_through(path: [Beginning], bytes: [u8]) -> Bool {
   are_true(path, bytes) and (path.last()?.length else 0) == bytes.size
 }
 
+// The length of the bytes that a path leads through.
+pub fn end_of(path: [Beginning]) -> Length {
+  claim every bytes: List<u8> {
+    if lead_through(path, bytes) { result == bytes.size }
+  }
+
+  path.last()?.length else 0
+}
+
 pub fn Beginning.of(bytes: [u8]) -> Beginning {
   claim result.describes(bytes)
 

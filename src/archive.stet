@@ -21,6 +21,7 @@ pub data Upload {
   active_at: Moment,  // When it began or last grew.
 }
 
+// Archives from before there were headers saved this field as `held`, and they still have to open.
 pub Upload is store.Row { body as "held" }
 
 pub fn Upload.held_length(self) -> Size { @header.length + @body.length }
@@ -313,11 +314,15 @@ fn Archive.identical_copy(self, progress: Progress, header: [u8]) -> Text? {
   if progress.is_at(try @uploads.get(id)) and @header(id) == header { id } else { none }
 }
 
+// Unwraps what was looked up for a finished upload, which no other caller can have removed.
+pub fn never_removed<T>(take found: T?) -> T { found else panic("a finished upload stays") }
+
 // ## Clearing
 
-// Returns the unfinished uploads that announced a shorter body than this one, and have stored a
-// beginning of it. Some of them may be other recordings.
-pub fn Archive.shorter_tries(self, body: Beginning) -> List<Text> {
+// Returns the unfinished uploads that announced a shorter body than the upload `than` has, and have
+// stored a beginning of it. Some of them may be other recordings.
+pub fn Archive.shorter_tries(self, than: Str) -> List<Text> {
+  body = @upload(than).body
   var ids = List<Text>()
   for node in [beginning.empty()] + @tree.path(body) {
     for row in @uploads.all_with_key(it => it.body, node) {
@@ -350,7 +355,7 @@ pub fn Archive.clear_try(edit self, id: Str, by: Str) {
   }
 
   upload = @uploads.get(id) else return
-  finished = @uploads.get(by) else panic("a finished upload stays")
+  finished = never_removed(@uploads.get(by))
   if not finished.is_finished() { panic("only a finished upload clears tries") }
   if not upload.is_shorter_try_than(finished.body) { return }
   if not @tree.on_the_way_to(finished.body, [upload.body]).has(upload.body) { return }

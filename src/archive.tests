@@ -167,8 +167,8 @@ test "of the uploads that a finished body begins with, only unfinished, shorter 
   _ = archive.add_part("spoiled", "CC", "0123X56789", 5)
   _ = archive.add_part("same length", "", "0123456789ab", 6)
   _ = archive.add_part("longer", "", "0123456789abc", 7)
-  body = archive.add_part("whole", "DD", "0123456789ab", 12).body
-  expect archive.shorter_tries(body) == ["empty", "shorter"]
+  _ = archive.add_part("whole", "DD", "0123456789ab", 12)
+  expect archive.shorter_tries(than: "whole") == ["empty", "shorter"]
 
   stored_before = archive.stored_bytes()
   for id in archive.uploads.all().keys() + ["missing"] { archive.clear_try(id, by: "whole") }

@@ -9,9 +9,10 @@ import server/rules
 import /share/beginning { Beginning, Checksum, Length }
 import /share/refusal { Refusal }
 import /share/wav
-import ./archive { Archive, database }
+import ./archive { Archive, database, never_removed }
 import ./room
-import ./stored { Outline, was_always_traceable }
+import ./stored { Outline }
+import ./tree { Tree }
 
 // Each try takes a change of its own, and other callers are served while it's checked.
 pub fn clear_earlier_tries(finished: Str) {
@@ -22,7 +23,7 @@ pub fn clear_earlier_tries(finished: Str) {
     }
   }
 
-  ids = find_tries(database.state(), finished)
+  ids = database.state().shorter_tries(than: finished)
   if ids.is_empty() { return }
 
   later = stored.outline(database.state(), finished)
@@ -30,10 +31,6 @@ pub fn clear_earlier_tries(finished: Str) {
     if not tasks.yield_now() { fail listener.EndReason.aborted }
     if is_earlier_version(id, later) { room.wait_if_full(() => clear(id, finished)) }
   }
-}
-
-fn find_tries(latest: Frozen<Archive>, finished: Str) -> List<Text> {
-  latest.shorter_tries(latest.upload(finished).body)
 }
 
 // Whether extending the file that a try announced would give the finished upload's body.
@@ -60,7 +57,7 @@ fn is_earlier_version(id: Str, later: Outline) -> Bool {
     return checksums_of_both_forms(shorter.header, later.path, length, added).has(checksum)
   }
 
-  stored.hash_beginning(shorter.header, later.path, length).digest() == checksum
+  hash_under_header(shorter.header, later.path, length).digest() == checksum
 }
 
 // `file` has this header, as much of the later WAV's sound as that says, a zero if that's odd, and
@@ -81,7 +78,7 @@ data AddedSound { from: Length, to: Length }
 
 // Returns none unless both are WAVs, and the try announced just the length that would be left.
 fn find_added_sound(header: [u8], length: Length, later: Outline) -> AddedSound? {
-  end = later.path.last()?.length else 0
+  end = beginning.end_of(later.path)
   from = try wav.sound_length(header)
   later_sound = min(try wav.sound_length(later.header), end)
   to = min(later_sound.round_up(2), end)
@@ -110,16 +107,40 @@ fn checksums_of_both_forms(
     }
   }
 
-  sound = stored.hash_beginning(header, path, added.from)
+  sound = hash_under_header(header, path, added.from)
   var padded = copy sound
   if added.from % 2 == 1 { padded.add([0]) }
-  as_beginning = continue_hash(sound, path, added.from, length)
-  with_ending = continue_hash(padded, path, added.to, path.last()?.length else 0)
+  as_beginning = never_removed(stored.hash_range(sound, path, added.from, length))
+  with_ending = never_removed(stored.hash_range(padded, path, added.to, beginning.end_of(path)))
   [as_beginning.digest(), with_ending.digest()]
 }
 
-fn continue_hash(start: Sha256, path: [Beginning], from: Length, to: Length) -> Sha256 {
-  stored.hash_range(start, path, from, to) else panic("a finished upload stays")
+// Returns the hash of a try's header and the first `length` bytes of the finished
+// upload's path.
+fn hash_under_header(header: [u8], path: [Beginning], length: Length) -> Sha256 {
+  require length <= beginning.end_of(path)
+  claim every body: List<u8> {
+    if succeeds and beginning.lead_through(path, body) and was_always_traceable(body) {
+      length <= body.size and result.has_input(header + body[..length])
+    }
+  }
+
+  if not header.is_empty() {
+    return never_removed(stored.hash_range(stored.start_hash(header), path, 0, length))
+  }
+
+  // The tree already has the hash of each node, so with no header only the last piece is read.
+  last = path.partition_point(node => node.length < length)
+  start = if last == 0 { beginning.empty() } else { path[last - 1] }
+  var hash = database.state().tree.hash_at(start)
+  rest = never_removed(stored.read(database.state(), path[last], start.length))
+  hash.add(rest[..length - start.length])
+  hash
+}
+
+spec fn was_always_traceable(body: [u8]) -> Bool {
+  stored.was_always_readable(body)
+    and every Tree.hash_at(latest, _) returned _ { stored.is_intact(latest, body) }
 }
 
 fn clear(id: Str, finished: Str) {

@@ -18,7 +18,7 @@ import server/saved_state
 import server/store
 import /share/beginning { Beginning, Length }
 import /share/refusal { Refusal }
-import ./archive { Archive, database }
+import ./archive { Archive, database, never_removed }
 import ./clearing
 import ./questions
 import ./search { Search }
@@ -117,13 +117,13 @@ fn divides_into(finished: Outline, header: [u8], body: Beginning) -> Bool {
   needed = header.size - finished.header.size
   node = ([beginning.empty()] + finished.path).first_where(node => node.length >= needed)
     else panic("the header is no longer than the file")
-  first_bytes = stored.read(database.state(), node, 0) else panic("a finished upload stays")
+  first_bytes = never_removed(stored.read(database.state(), node, 0))
   start = finished.header + first_bytes
   if not start.starts_with(header) { return false }
 
-  hash = stored.hash_path(start[header.size..], finished.path, from: node.length)
-    else panic("a finished upload stays")
-  hash.digest() == body.checksum
+  begun = stored.start_hash(start[header.size..])
+  hash = stored.hash_range(begun, finished.path, node.length, beginning.end_of(finished.path))
+  never_removed(hash).digest() == body.checksum
 }
 
 spec fn is_divided(file: [u8], header: [u8], body: Beginning) -> Bool {

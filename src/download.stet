@@ -43,7 +43,8 @@ fn measure(outline: Outline) -> Beginning {
   if upload.header.length == 0 { return upload.body }
   if upload.is_finished() { return upload.file }
 
-  hash = stored.hash_path(outline.header, outline.path) else fail listener.EndReason.aborted
+  hash = stored.hash_range(stored.start_hash(outline.header), outline.path, 0, upload.body.length)
+    else fail listener.EndReason.aborted
   Beginning { length: upload.held_length(), checksum: hash.digest() }
 }
 

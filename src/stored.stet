@@ -8,7 +8,7 @@ import server/store
 import /share/beginning { Beginning, Length }
 import ./archive { Archive, Upload, database, is_latest }
 import ./search { Search }
-import ./tree
+import ./tree { Tree }
 
 // An upload, and what it takes to read it. The path leads through its body.
 pub data Outline { upload: Upload, header: List<u8>, path: List<Beginning> }
@@ -40,34 +40,28 @@ pub fn read(latest: Frozen<Archive>, node: Beginning, from: Length) -> List<u8>?
   store.read_state(latest, archive => archive.tree.read(node, from))
 }
 
-pub spec fn was_always_readable(body: [u8]) -> Bool {
-  every read(latest, _, _) returned _ {
-    latest.tree.is_sound() and latest.tree.has_no_collision_with(body)
-  }
+// The tree is in order, and has nothing that could be mistaken for a beginning of `body`.
+pub spec fn is_intact(stored: Tree, body: [u8]) -> Bool {
+  stored.is_sound() and stored.has_no_collision_with(body)
 }
 
-// Returns the hash of `start` and then a path's bytes from `from` on, or none if some of those are
-// removed meanwhile.
-pub fn hash_path(start: [u8], path: [Beginning], from: Length = 0) -> Sha256? {
-  spec end = path.last()?.length else 0
-  claim every body: List<u8> {
-    if succeeds
-        and result is some(hash)
-        and from <= end <= body.size
-        and beginning.lead_through(path, body[..end])
-        and was_always_readable(body) {
-      hash.has_input(start + body[from..end])
-    }
-  }
+pub spec fn was_always_readable(body: [u8]) -> Bool {
+  every read(latest, _, _) returned _ { is_intact(latest.tree, body) }
+}
+
+// Begins a hash with bytes that are already in memory, such as a header.
+pub fn start_hash(bytes: [u8]) -> Sha256 {
+  claim result.has_input(bytes)
 
   var hash = Sha256.new()
-  hash.add(start)
-  hash_range(hash, path, from, path.last()?.length else 0)
+  hash.add(bytes)
+  hash
 }
 
-// The same, for a hash that has begun, and only the path's bytes before `to`.
+// Adds a path's bytes between `from` and `to` to a hash. Returns none if some of those are removed
+// meanwhile.
 pub fn hash_range(start: Sha256, path: [Beginning], from: Length, to: Length) -> Sha256? {
-  spec end = path.last()?.length else 0
+  spec end = beginning.end_of(path)
   claim every body: List<u8> {
     if succeeds
         and result is some(hash)
@@ -89,7 +83,8 @@ pub fn hash_range(start: Sha256, path: [Beginning], from: Length, to: Length) ->
       }
     }
 
-    if min(node.length, to) <= hashed { continue }
+    if to <= hashed { break }
+    if node.length <= hashed { continue }
 
     // **Rule 10.** Other callers have their turn between any two pieces.
     if not tasks.yield_now() { fail listener.EndReason.aborted }
@@ -108,43 +103,6 @@ pub spec fn has_added(hash: Sha256, start: Sha256, bytes: [u8]) -> Bool {
   }
 }
 
-// Returns the hash of a header and then the first `length` bytes of a finished upload's path.
-pub fn hash_beginning(header: [u8], path: [Beginning], length: Length) -> Sha256 {
-  claim every body: List<u8> {
-    if succeeds and beginning.lead_through(path, body) and was_always_traceable(body) {
-      length <= body.size and result.has_input(header + body[..length])
-    }
-  }
-
-  last = path.partition_point(node => node.length < length)
-  start = if last == 0 { beginning.empty() } else { path[last - 1] }
-
-  // The tree already has the hash of a node alone, so only a header means reading it all.
-  var hash = if header.is_empty() {
-    hash_at(database.state(), start)
-  } else {
-    hash_path(header, path_to(database.state(), start)) else panic("a finished upload stays")
-  }
-
-  rest = read(database.state(), path[last], start.length) else panic("a finished upload stays")
-  hash.add(rest[..length - start.length])
-  hash
-}
-
-pub spec fn was_always_traceable(body: [u8]) -> Bool {
-  was_always_readable(body)
-    and (every hash_at(latest, _) returned _ { is_intact(latest, body) })
-    and every path_to(latest, _) returned _ { is_intact(latest, body) }
-}
-
-spec fn is_intact(latest: Archive, body: [u8]) -> Bool {
-  latest.tree.is_sound() and latest.tree.has_no_collision_with(body)
-}
-
-fn hash_at(latest: Frozen<Archive>, node: Beginning) -> Sha256 { latest.tree.hash_at(node) }
-
-fn path_to(latest: Frozen<Archive>, node: Beginning) -> List<Beginning> { latest.tree.path(node) }
-
 // Returns the hash of a header and then a search's match, or none if that has been cut short.
 //
 // With no header, the tree already has that checksum. But only reading the match shows whether the
@@ -162,32 +120,29 @@ pub fn hash_match(header: [u8], search: Search) -> Sha256? {
   }
 
   // **Rule 4.** It gives up only if the latest archive no longer holds the match.
-  claim before find_match(searched, wanted) { is_latest(searched) and wanted == search }
-  claim if succeeds and result is none { find_match returned none }
+  claim before way_to_match(searched, wanted) { is_latest(searched) and wanted == search }
+  claim if succeeds and result is none { way_to_match returned none }
 
   // A node that's removed may have been stored again in other pieces, so this looks once more.
   loop {
-    (path, rest) = try find_match(database.state(), search)
-    var hash = hash_path(header, path) else continue
+    (path, rest) = try way_to_match(database.state(), search)
+    var hash = hash_range(start_hash(header), path, 0, beginning.end_of(path)) else continue
     hash.add(rest)
     return hash
   }
 }
 
 spec fn was_always_searchable(body: [u8]) -> Bool {
-  every find_match(latest, _) returned _ {
-    latest.tree.is_sound() and latest.tree.has_no_collision_with(body)
-  }
+  every way_to_match(latest, _) returned _ { is_intact(latest.tree, body) }
 }
 
 // Returns the path through a match's whole pieces, and the rest of its bytes. The piece that has
 // those may go on past the match, and so may be removed while all of the match stays.
-fn find_match(latest: Frozen<Archive>, search: Search) -> (List<Beginning>, List<u8>)? {
+fn way_to_match(latest: Frozen<Archive>, search: Search) -> (List<Beginning>, List<u8>)? {
   claim every body: List<u8> {
     if succeeds
         and result is some((path, rest))
-        and latest.tree.is_sound()
-        and latest.tree.has_no_collision_with(body)
+        and is_intact(latest.tree, body)
         and search.best.is_beginning_of(body) {
       tree.is_way_through(path, rest, body[..search.best.length])
     }
