@@ -36,15 +36,15 @@ pub spec fn is_asked(length: Int, matched: Length, following: Count) -> Bool {
 }
 
 // The question for one digit, once the higher digits are known to add up to `matched`.
-pub fn lengths_to_ask(matched: Length, following: Count, file_length: Length) -> List<Length> {
+pub fn lengths_to_ask(matched: Length, following: Count, body_length: Length) -> List<Length> {
   claim every length: Length {
-    result.has(length) == (is_asked(length, matched, following) and length <= file_length)
+    result.has(length) == (is_asked(length, matched, following) and length <= body_length)
   }
 
   var lengths = List<Length>()
   for digit in 1..base {
     length = matched + digit * stride(following)
-    if length <= file_length { lengths.push(length) }
+    if length <= body_length { lengths.push(length) }
   }
 
   lengths

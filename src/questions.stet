@@ -16,7 +16,7 @@ const max_answer_time = 2m
 //
 // No version of the archive may be kept while the caller thinks. It would hold on to all that the
 // store had in memory then, and the store soon gives up its bytes on disk.
-pub fn find_match(edit connection: Connection, file_length: Length) -> Search {
+pub fn find_match(edit connection: Connection, body_length: Length) -> Search {
   claim ask.calls.size <= 6
   claim before longest_match(searched, _) { is_latest(searched) }
 
@@ -25,29 +25,29 @@ pub fn find_match(edit connection: Connection, file_length: Length) -> Search {
     was_answered(result.best) and was_found(result.best)
   }
 
-  // **Rule 4.** True answers find at least as much of a file as was held at every question.
-  claim every file: List<u8> {
-    if succeeds and were_answers_true(file) { result.is_true_of(file) }
+  // **Rule 4.** True answers find at least as much of a body as was held at every question.
+  claim every body: List<u8> {
+    if succeeds and were_answers_true(body) { result.is_true_of(body) }
   }
 
-  claim every file: List<u8> {
+  claim every body: List<u8> {
     every held: Length {
-      if succeeds and held <= file_length and was_always_offered(file, held) {
+      if succeeds and held <= body_length and was_always_offered(body, held) {
         held <= result.best.length
       }
     }
   }
 
-  var search = Search(file_length)
+  var search = Search(body_length)
   while not search.is_over() {
     invariant ask.calls.size + search.open_digits <= 6
-    invariant every file: List<u8> {
-      if were_answers_true(file) { search.is_true_of(file) }
+    invariant every body: List<u8> {
+      if were_answers_true(body) { search.is_true_of(body) }
     }
 
-    invariant every file: List<u8> {
+    invariant every body: List<u8> {
       every held: Length {
-        if held <= file_length and was_always_offered(file, held) { search.can_reach(held) }
+        if held <= body_length and was_always_offered(body, held) { search.can_reach(held) }
       }
     }
 
@@ -67,14 +67,14 @@ pub spec fn was_found(answer: Beginning) -> Bool {
   any longest_match returned found { found.beginning == answer }
 }
 
-pub spec fn were_answers_true(file: [u8]) -> Bool {
-  every ask returned answers { beginning.are_true(answers, file) }
+pub spec fn were_answers_true(body: [u8]) -> Bool {
+  every ask returned answers { beginning.are_true(answers, body) }
 }
 
-// At every question, the answers were true of `file` and the server held this much of it.
-pub spec fn was_always_offered(file: [u8], held: Length) -> Bool {
-  were_answers_true(file)
-    and every longest_match(latest, _) returned _ { latest.tree.offers(file, held) }
+// At every question, the answers were true of `body` and the server held this much of it.
+pub spec fn was_always_offered(body: [u8], held: Length) -> Bool {
+  were_answers_true(body)
+    and every longest_match(latest, _) returned _ { latest.tree.offers(body, held) }
 }
 
 pub fn ask(edit connection: Connection, lengths: [Length]) -> List<Beginning> {

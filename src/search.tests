@@ -4,8 +4,8 @@ import ./samples { Runs, distinct_bytes, longest_shared, recording, search_for }
 type Recordings = List<Runs> where it.size <= 5
 
 // Runs a search in which just the first `longest` bytes match, and returns the lengths that did.
-fn matching_lengths(longest: Length, file_length: Length) -> List<Length> {
-  var search = Search(file_length)
+fn matching_lengths(longest: Length, body_length: Length) -> List<Length> {
+  var search = Search(body_length)
   while not search.is_over() {
     answers = search.question().map(length => Beginning { length, checksum: [0; 32] })
     held = (search.answers + answers).last_where(answer => answer.length <= longest) else empty()
