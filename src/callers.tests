@@ -33,25 +33,29 @@ pub fn sign_in(caller: Str) { expect say(caller, "AUTH {token}") == "OK" }
 // The server's invitation to send a file from `offset` on.
 pub data Invitation { id: Text, offset: Size }
 
-pub fn announce(caller: Str, file: [u8], label: Str = "") -> Text {
+// In all that follows, a caller has a header and then a body. With no header, it's undivided.
+//
+// `announced` is the file whose length and checksum it gives, if that isn't the one that it has.
+pub fn announce(
+  caller: Str,
+  body: [u8],
+  header: [u8] = [],
+  label: Str = "",
+  announced: [u8]? = none,
+) -> Text {
   sign_in(caller)
-  say(caller, "UPLOAD {Beginning.of(file).words()} {label}")
-}
-
-// Sends the header behind the announcement, whether or not it's the file's own.
-pub fn announce_headed(caller: Str, file: [u8], header: [u8]) -> Text {
-  sign_in(caller)
-  line = "HEADED {header.size} {Beginning.of(file).words()}\n"
-  send(caller, concat([line, header])).trim_suffix("\n")
+  command: Text = if header.is_empty() { "UPLOAD" } else { "HEADED {header.size}" }
+  file = Beginning.of(announced else header + body)
+  send(caller, concat(["{command} {file.words()} {label}\n", header])).trim_suffix("\n")
 }
 
 fn number(word: Str) -> Size { word.to_int() else panic("it isn't a number") }
 
-// Answers a question about `file`, and returns what the server says next.
-pub fn answer(caller: Str, question: Str, file: [u8]) -> Text {
+// Answers a question about `body`, and returns what the server says next.
+pub fn answer(caller: Str, question: Str, body: [u8]) -> Text {
   var line = "SUMS", hash = sha256.Sha256.new()
   for word in question.words().list()[1..] {
-    hash.add(file[hash.size()..number(word)])
+    hash.add(body[hash.size()..number(word)])
     line.add(" {codec.hex(hash.digest())}")
   }
 
@@ -59,9 +63,9 @@ pub fn answer(caller: Str, question: Str, file: [u8]) -> Text {
 }
 
 // Returns the first reply that isn't a question.
-pub fn answer_all(caller: Str, first: Str, file: [u8]) -> Text {
+pub fn answer_all(caller: Str, first: Str, body: [u8]) -> Text {
   var reply: Text = first
-  while reply.starts_with("ASK ") { reply = answer(caller, reply, file) }
+  while reply.starts_with("ASK ") { reply = answer(caller, reply, body) }
   reply
 }
 
@@ -70,36 +74,58 @@ pub fn Invitation.parse(reply: Str) -> Invitation {
   Invitation { id, offset: number(offset) }
 }
 
-pub fn begin(caller: Str, file: [u8], label: Str = "") -> Invitation {
-  Invitation.parse(answer_all(caller, announce(caller, file, label), file))
+// Announces a file and answers the questions. Returns the first reply that isn't one.
+pub fn offer(
+  caller: Str,
+  body: [u8],
+  header: [u8] = [],
+  label: Str = "",
+  announced: [u8]? = none,
+) -> Text {
+  answer_all(caller, announce(caller, body, header, label, announced), body)
 }
 
-// Uploads a file that the server doesn't have all of.
-pub fn upload(file: [u8], label: Str = "") -> Invitation {
-  invitation = begin("uploader", file, label)
-  expect send("uploader", file[invitation.offset..]) == "DONE {invitation.id}\n"
-  close("uploader")
+pub fn begin(caller: Str, body: [u8], header: [u8] = [], label: Str = "") -> Invitation {
+  Invitation.parse(offer(caller, body, header, label))
+}
+
+// Uploads a whole file. Unless `may_be_held`, the server has to ask for some of its body.
+pub fn upload(
+  body: [u8],
+  header: [u8] = [],
+  label: Str = "",
+  may_be_held: Bool = false,
+) -> Invitation {
+  reply = offer("uploader", body, header, label)
+  invitation = Invitation.parse(reply)
+  rest = body[invitation.offset - header.size..]
+  if rest.is_empty() {
+    expect may_be_held and reply.ends_with("\nDONE {invitation.id}")
+    expect send_and_hang_up("uploader", "") == ""
+  } else {
+    expect send("uploader", rest) == "DONE {invitation.id}\n"
+    close("uploader")
+  }
+
   invitation
 }
 
-// Uploads a file, and hangs up once the server has `length` bytes of it.
-pub fn upload_part(file: [u8], length: Size, label: Str = "") -> Invitation {
-  invitation = begin("uploader", file, label)
-  expect send_and_hang_up("uploader", file[invitation.offset..length]) == ""
+// Uploads a file, and hangs up once the server has `length` bytes of its body.
+pub fn upload_part(body: [u8], length: Size, header: [u8] = [], label: Str = "") -> Invitation {
+  invitation = begin("uploader", body, header, label)
+  expect send_and_hang_up("uploader", body[invitation.offset - header.size..length]) == ""
   invitation
 }
 
-pub fn begin_headed(caller: Str, header: [u8], body: [u8]) -> Invitation {
-  Invitation.parse(answer_all(caller, announce_headed(caller, header + body, header), body))
-}
-
-// Sends a header, and its body up to `length` bytes. That either finishes the file or hangs up.
-pub fn upload_headed(header: [u8], body: [u8], length: Size) -> Invitation {
-  invitation = begin_headed("uploader", header, body)
-  rest = body[invitation.offset - header.size..length]
-  is_last = length == body.size and not rest.is_empty()
-  expect send_and_hang_up("uploader", rest) == if is_last { "DONE {invitation.id}\n" } else { "" }
-  invitation
+// Returns the id of a try that has just `length` bytes of its body, however many the server holds.
+// Its answers are false past the first `matched` bytes, so it has to resume there.
+pub fn leave_short_try(body: [u8], length: Size, header: [u8], matched: Size = 0) -> Text {
+  other = body[..matched] + List.filled(body.size - matched, u8('?'))
+  Invitation { id, offset } =
+    Invitation.parse(offer("early", other, header, announced: header + body))
+  expect offset == header.size + matched
+  expect send_and_hang_up("early", body[matched..length]) == ""
+  id
 }
 
 // Runs one command on a new connection.

@@ -5,14 +5,12 @@ import server/scenarios {
   set_disk_fault, start_command, wait, write_bytes, write_file,
 }
 import /share/beginning { Beginning }
-import ./callers { ask, upload_headed }
+import ./callers { ask, token, upload_part }
 import ./client/main as client
 import ./main
 import ./samples { noise, wav_header }
 
 with scenarios
-
-const token = "a-token-for-the-tests"
 
 fn with_server(scene: fn()) {
   settings: [Str] = ["--listen", "0.0.0.0:8090", "TOKENS=killa:{token}"]
@@ -106,7 +104,7 @@ test "an RF64's try is cleared unless a chunk followed its sound" {
     chunk = concat(["LIST", u32(20).le_bytes(), "INFOINAM", u32(8).le_bytes(), "market  "])
     (chunk_size, usage) = each((0, "OK 1 2044"), (28, "OK 2 2116"))
     header = header_saying("RF64", 4_294_967_295)
-    _ = upload_headed(header, letters(1_000) + chunk[..chunk_size], 500)
+    _ = upload_part(letters(1_000) + chunk[..chunk_size], 500, header: header)
     _ = expect_sent("b.wav", header + letters(2_000) + chunk[..chunk_size], 500)
     expect ask("USAGE") == usage
   })
@@ -114,7 +112,7 @@ test "an RF64's try is cleared unless a chunk followed its sound" {
 
 test "a padded try is cleared by a WAV whose data size is more than its body" {
   with_server(() => {
-    _ = upload_headed(wav_header(1_001), letters(1_001) + [0], 500)
+    _ = upload_part(letters(1_001) + [0], 500, header: wav_header(1_001))
     _ = expect_sent("b.wav", header_saying("RIFF", 1_000_000) + letters(2_000), 500)
     expect ask("USAGE") == "OK 1 2044"
   })
@@ -122,7 +120,7 @@ test "a padded try is cleared by a WAV whose data size is more than its body" {
 
 test "a try can be fetched as far as it got, and removed" {
   with_server(() => {
-    id = upload_headed(wav_header(2_000), letters(2_000), 500).id
+    id = upload_part(letters(2_000), 500, header: wav_header(2_000)).id
     expect run_client("home", "get {id} copy.wav").exit_code == 0
     expect host("home").read_file_bytes("copy.wav") == wav(letters(2_000))[..544]
     expect run_client("home", "remove {id}").stdout == "removed: 544 bytes freed\n"

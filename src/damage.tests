@@ -1,10 +1,7 @@
 // Uploads to a server whose disk has damaged what it holds.
 import sim
 import server/scenarios { main_host, send_sigterm, start, wait }
-import ./callers {
-  Invitation, announce, announce_headed, answer_all, ask, expect_holds, send, upload_headed,
-  with_server,
-}
+import ./callers { Invitation, ask, expect_holds, offer, send, upload, upload_part, with_server }
 import ./samples { branch_of, longest_shared, noise }
 
 with scenarios
@@ -30,29 +27,16 @@ fn damage(bytes: [u8]) {
   start([])
 }
 
-fn caller_for(file: [u8]) -> Text { "caller with {file.size} bytes" }
-
-// Answers truly, and returns the first reply that isn't a question.
-fn offer(file: [u8], header_length: Size) -> Text {
-  caller = caller_for(file)
-  question = if header_length == 0 {
-    announce(caller, file)
-  } else {
-    announce_headed(caller, file, file[..header_length])
-  }
-
-  answer_all(caller, question, file[header_length..])
-}
-
 test "a damaged recording is refused when it's sent again, or extended" {
   with_server(() => {
-    header_length = each(0, 44)
     file = noise(1, 900_000)
-    _ = upload_headed(file[..header_length], file[header_length..], file.size - header_length)
+    header = file[..each(0, 44)]
+    body = file[header.size..]
+    _ = upload(body, header: header)
     damage(file[450_000..450_016])
 
-    expect offer(file, header_length) == "ERR damaged"
-    expect offer(concat([file, "more"]), header_length) == "ERR damaged"
+    expect offer("again", body, header: header) == "ERR damaged"
+    expect offer("extended", concat([body, "more"]), header: header) == "ERR damaged"
     expect ask("USAGE") == "OK 1 900000"
   })
 }
@@ -61,16 +45,17 @@ test "a finished copy whose header is damaged isn't confirmed, however the calle
   with_server(() => {
     // The neighbors keep this header apart from the rows that the store needs in order to start.
     headers = [noise(1, 50_000), noise(2, 50_000), noise(3, 50_000)]
-    for header in headers { _ = upload_headed(header, "market", 6) }
+    for header in headers { _ = upload("market", header: header, may_be_held: true) }
     damage(headers[1][25_000..25_016])
-    expect offer(concat([headers[1], "market"]), each(0, 4, 50_000)) == "ERR damaged"
+    (file, at) = (concat([headers[1], "market"]), each(0, 4, 50_000))
+    expect offer("a", file[at..], header: file[..at]) == "ERR damaged"
   })
 }
 
 test "only an upload is told of damage, and a damaged try can't be removed" {
   with_server(() => {
     headers = [noise(1, 50_000), noise(2, 50_000), noise(3, 50_000)]
-    ids = headers.map(header => upload_headed(header, "market", 3).id)
+    ids = headers.map(header => upload_part("market", 3, header: header).id)
     damage(headers[1][25_000..25_016])
 
     expect ask("GET {ids[1]}") == "ERR down"
@@ -116,7 +101,12 @@ test "whatever is damaged, an upload is refused if it would count on that, or el
   with_server(() => {
     (header, sound) = (noise(1, stored.length), noise(2, 900_000))
     held = if is_finished { sound.size } else { sound.size - 1 }
-    _ = upload_headed(header, sound, held)
+    _ = if is_finished {
+      upload(sound, header: header)
+    } else {
+      upload_part(sound, held, header: header)
+    }
+
     damage(sound[place.offset..place.offset + 16])
 
     (file, header_length) = match offered {
@@ -128,12 +118,12 @@ test "whatever is damaged, an upload is refused if it would count on that, or el
     body = file[header_length..]
     is_copy = is_finished and file == header + sound
     usage = ask("USAGE")
-    reply = offer(file, header_length)
+    reply = offer("a", body, header: file[..header_length])
     if is_copy or longest_shared(body, [copy sound[..held]]) > place.offset {
       expect reply == "ERR damaged" and ask("USAGE") == usage
     } else {
       Invitation { id, offset } = Invitation.parse(reply)
-      expect "{reply}{send(caller_for(file), file[offset..])}".trim().ends_with("DONE {id}")
+      expect "{reply}{send("a", file[offset..])}".trim().ends_with("DONE {id}")
       expect_holds(id, file)
     }
   })

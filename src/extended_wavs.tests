@@ -1,9 +1,6 @@
 // Which tries a finished WAV clears, whatever its recorder writes after the sound.
 import server/scenarios
-import ./callers {
-  Invitation, announce_headed, answer_all, ask, expect_holds, send_and_hang_up, upload_headed,
-  with_server,
-}
+import ./callers { ask, expect_holds, leave_short_try, upload, with_server }
 import ./samples { Runs, recording, wav_header }
 
 with scenarios
@@ -74,23 +71,16 @@ test "a finished WAV clears the tries at its earlier versions, and no others" (
       }
 
       held = body[..length]
-      id = break_off(wav.header(), body, length)
+      id = leave_short_try(body, length, header: wav.header())
       if not (wav.is_earlier_version_of(finished) and finished.body().starts_with(held)) {
         kept.push((id, wav.header() + held))
       }
     }
 
     body = finished.body()
-    kept.push((upload_headed(finished.header(), body, body.size).id, finished.header() + body))
+    invitation = upload(body, header: finished.header(), may_be_held: true)
+    kept.push((invitation.id, finished.header() + body))
     expect ask("LIST").lines()[1..].map(line => copy line.cut(' ').0) == kept.map(((id, _)) => id)
     for (id, bytes) in kept { expect_holds(id, bytes) }
   })
-}
-
-// Leaves a try with just `length` bytes of its body. False answers keep it from resuming further.
-fn break_off(header: [u8], body: [u8], length: Size) -> Text {
-  question = announce_headed("early", header + body, header)
-  id = Invitation.parse(answer_all("early", question, List.filled(body.size, u8('?')))).id
-  expect send_and_hang_up("early", body[..length]) == ""
-  id
 }

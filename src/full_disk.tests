@@ -4,8 +4,7 @@ import server/scenarios {
   checkpoint, main_host, send_sigterm, set_disk_fault, start, wait, write_bytes,
 }
 import ./callers {
-  Invitation, announce, announce_headed, answer_all, ask, expect_holds, upload, upload_headed,
-  upload_part, with_server,
+  Invitation, announce, ask, expect_holds, offer, upload, upload_part, with_server,
 }
 import ./samples { noise }
 
@@ -20,33 +19,30 @@ fn set_free_bytes(count: Int) {
 test "a finished file is confirmed when the disk is full, even if nothing at all can be written" {
   with_server(() => {
     header: Str = each("", "BB")
-    id = upload_headed(header, "0123456789ab", 12).id
+    id = upload("0123456789ab", header: header).id
     if each(true, false) { set_free_bytes(0) } else { set_disk_fault(:full) }
-    expect announce_headed("new", "CC", "CC") == "ERR full"
+    expect announce("new", "", header: "CC") == "ERR full"
 
     file = "{header}0123456789ab"
-    expect answer_all("again", announce_headed("again", file, header), "0123456789ab")
-      == "SEND {id} {file.size}\nDONE {id}"
+    expect offer("again", "0123456789ab", header: header) == "SEND {id} {file.size}\nDONE {id}"
     expect ask("USAGE") == "OK 1 {file.size}"
-    expect announce_headed("newer", "CC", "CC") == "ERR full"
+    expect announce("newer", "", header: "CC") == "ERR full"
   })
 }
 
 test "a full disk lets a finished file's tries go, and takes no new one" {
   with_server(() => {
-    id = upload_headed("BB", "0123456789ab", 12).id
+    id = upload("0123456789ab", header: "BB").id
     for file in ["BB0123456789ab", "BB0123456789"] {
-      question = announce_headed(file, file, "BB")
-      expect Invitation.parse(answer_all(file, question, "012345??????")).offset == 8
+      reply = offer(file, "012345??????", header: "BB", announced: file)
+      expect Invitation.parse(reply).offset == 8
     }
 
     set_free_bytes(0)
-    expect answer_all("liar", announce_headed("liar", "BB0123456789ab", "BB"), "0123????????")
-      == "ERR full"
+    expect offer("liar", "0123????????", header: "BB", announced: "BB0123456789ab") == "ERR full"
     expect ask("USAGE") == "OK 3 18"
 
-    question = announce_headed("again", "BB0123456789ab", "BB")
-    expect answer_all("again", question, "0123456789ab") == "SEND {id} 14\nDONE {id}"
+    expect offer("again", "0123456789ab", header: "BB") == "SEND {id} 14\nDONE {id}"
     expect ask("USAGE") == "OK 1 14"
   })
 }
@@ -60,7 +56,7 @@ fn send_patiently(caller: Str, bytes: [u8]) -> Text {
 
 // Returns the first reply that isn't a question.
 fn offer_patiently(caller: Str, file: [u8]) -> Text {
-  reply = answer_all(caller, announce(caller, file), file)
+  reply = offer(caller, file)
   if reply.is_empty() { send_patiently(caller, "") } else { reply }
 }
 
@@ -79,8 +75,8 @@ fn expect_done(reply: Str, file: [u8]) {
   expect_holds(reply[5..], file)
 }
 
-// Leaves a recording and a try in the archive, and returns the try's id.
-fn leave_try() -> Text {
+// Returns the try's id.
+fn store_recording_and_try() -> Text {
   _ = upload(noise(1, 3_000_000))
   upload_part(noise(2, 1_000_001), 1_000_000).id
 }
@@ -88,7 +84,7 @@ fn leave_try() -> Text {
 // Has the server run out of room, and then leaves it this much.
 fn run_out(free_bytes: Int) {
   set_free_bytes(0)
-  expect announce_headed("too late", "CC", "CC") == "ERR full"
+  expect announce("too late", "", header: "CC") == "ERR full"
   set_free_bytes(free_bytes)
 }
 
@@ -103,7 +99,7 @@ fn expect_uploads_done(count: Size, size: Size) {
 
 test "small uploads are all taken while a removed try's room is given back" {
   with_server(() => {
-    abandoned = leave_try()
+    abandoned = store_recording_and_try()
     run_out(300_000)
     set_disk_fault(:slow(300ms))
     expect ask("REMOVE {abandoned}") == "OK 1000000"
@@ -115,7 +111,7 @@ test "small uploads are all taken while room is given back after a restart" {
   set_time_limit(120s)
   with_server(() => {
     _ = upload(noise(3, 20_000_000))  // A smaller store is rewritten before the server listens.
-    abandoned = leave_try()
+    abandoned = store_recording_and_try()
     expect ask("REMOVE {abandoned}") == "OK 1000000"
     start([])
     set_free_bytes(3_000_000)
@@ -127,7 +123,7 @@ test "small uploads are all taken while room is given back after a restart" {
 test "a file that's larger than the disk is refused when the work is over, and then at once" {
   set_time_limit(120s)
   with_server(() => {
-    abandoned = leave_try()
+    abandoned = store_recording_and_try()
     run_out(0)
     expect ask("REMOVE {abandoned}") == "OK 1000000"
     since = checkpoint()
@@ -144,7 +140,7 @@ test "a file that's larger than the disk is refused when the work is over, and t
 
 test "a shutdown doesn't wait for room" {
   with_server(() => {
-    abandoned = leave_try()
+    abandoned = store_recording_and_try()
     file = noise(3, 100_000)
     expect offer_patiently("a", file).starts_with("SEND ")
     expect ask("REMOVE {abandoned}") == "OK 1000000"
@@ -170,7 +166,7 @@ test "whenever they come, callers get the room that a removal makes" (
   is_slow: Bool,
 ) {
   with_server(() => {
-    abandoned = leave_try()
+    abandoned = store_recording_and_try()
     files = List.filled_by(callers.size, index => noise(u64(10 + index), 100_000))
     var invitations = Map<Int, Text>()
     for index, caller in callers {

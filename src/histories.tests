@@ -4,8 +4,7 @@ import codec
 import sha256
 import server/scenarios { main_host, power_loss, start }
 import ./callers {
-  Invitation, announce, announce_headed, ask, expect_holds, say, send, send_and_hang_up,
-  with_server,
+  Invitation, announce, ask, begin, expect_holds, say, send, send_and_hang_up, upload, with_server,
 }
 import ./samples { distinct_bytes, longest_shared }
 
@@ -190,12 +189,7 @@ fn Plain.begin(edit self, caller: Str, step: Step) -> PlainUpload? {
   has_the_file = "{header}{claimed}" == file
   first_copy = copy @uploads.first_where(upload => upload.file == file and upload.is_finished())
 
-  var reply = if header.is_empty() {
-    announce(caller, file)
-  } else {
-    announce_headed(caller, file, header)
-  }
-
+  var reply = announce(caller, body, header: header, announced: file)
   var questions = 0, cuts = 0
   var always_held = longest_shared(claimed, @held()), longest_true_answer = 0
   while reply.starts_with("ASK ") {
@@ -313,7 +307,7 @@ test "the server agrees with a plain list, whatever its callers do" (steps: Step
     plain.expect_same_as_server()
 
     main_host().edit_disk(disk => { disk.free_bytes = 0 })
-    expect announce_headed("too late", "CC", "CC") == "ERR full"
+    expect announce("too late", "", header: "CC") == "ERR full"
     plain.resend_finished_files()
     plain.expect_same_as_server()
   })

@@ -5,8 +5,8 @@ import server/scenarios {
 }
 import /share/beginning { Beginning }
 import ./callers {
-  Invitation, announce, answer, answer_all, ask, begin, expect_holds, say, second_token, send,
-  send_and_hang_up, sign_in, statuses, token, upload, upload_part, with_server,
+  Invitation, announce, answer, answer_all, ask, begin, expect_holds, offer, say, second_token,
+  send, send_and_hang_up, sign_in, statuses, token, upload, upload_part, with_server,
 }
 
 with scenarios
@@ -81,7 +81,7 @@ test "a shutdown doesn't wait for an idle caller" {
 test "a finished upload is listed and read back, even after a power cut" {
   with_server(() => {
     file = "allillanchu ".repeat(50_000)
-    id = upload(file, "Ñawpa   willakuy.wav").id
+    id = upload(file, label: "Ñawpa   willakuy.wav").id
     power_loss()
     start([])
 
@@ -180,8 +180,8 @@ test "an upload that can't be saved isn't called done" {
 test "a renamed file resumes at the byte where it stopped" {
   with_server(() => {
     file = "allillanchu ".repeat(50_000)
-    _ = upload_part(file, 300_001, "ZOOM0001.WAV")
-    resumed = upload(file, "market.wav")
+    _ = upload_part(file, 300_001, label: "ZOOM0001.WAV")
+    resumed = upload(file, label: "market.wav")
 
     expect resumed.offset == 300_001
     expect statuses() == ["finished 600000"]
@@ -213,8 +213,7 @@ test "an extended file sends only its new end, and the shorter one stays" {
 test "a file whose bytes are all held sends nothing, and is listed once" {
   with_server(() => {
     id = upload("RIFF....market").id
-    expect answer_all("a", announce("a", "RIFF....market"), "RIFF....market")
-      == "SEND {id} 14\nDONE {id}"
+    expect offer("a", "RIFF....market") == "SEND {id} 14\nDONE {id}"
     expect begin("b", "RIFF....mark").offset == 12
     expect statuses() == ["finished 14", "finished 12"]
   })
@@ -222,8 +221,8 @@ test "a file whose bytes are all held sends nothing, and is listed once" {
 
 test "a recording that stopped in the silence isn't taken for another with the same silence" {
   with_server(() => {
-    market = upload_part("RIFF....market", 6, "same name.wav")
-    harvest = upload("RIFF....harvest", "same name.wav")
+    market = upload_part("RIFF....market", 6, label: "same name.wav")
+    harvest = upload("RIFF....harvest", label: "same name.wav")
     expect harvest.offset == 6
     expect_holds(market.id, "RIFF..")
 
@@ -239,11 +238,10 @@ test "announcing another file's checksum does nothing to that file's upload" {
   with_server(() => {
     market = upload_part("RIFF....market", 10)
     _ = upload("RIFF....harves")
-    question = announce("liar", "RIFF....market")
-    expect Invitation.parse(answer_all("liar", question, "RIFF....harv??")).offset == 12
+    reply = offer("liar", "RIFF....harv??", announced: "RIFF....market")
+    expect Invitation.parse(reply).offset == 12
     expect send("liar", "??") == "ERR mismatch\n"
-    expect answer_all("other", announce("other", "RIFF....market"), "RIFF....harves")
-      == "ERR mismatch"
+    expect offer("other", "RIFF....harves", announced: "RIFF....market") == "ERR mismatch"
     expect_holds(market.id, "RIFF....ma")
   })
 }
