@@ -3,14 +3,15 @@ import codec
 import sha256
 import server/scenarios { close, wait, write_bytes }
 import /share/beginning { Beginning }
+import ./client/main as client
 import ./main
 
 pub const token = "a-token-for-the-tests"
 pub const second_token = "another-token-for-the-tests"
 
 pub fn with_server(scene: fn()) {
-  settings: [Str] = ["--listen", "127.0.0.1:8090", "TOKENS=killa:{token},inti:{second_token}"]
-  scenarios.run(main.main, settings: settings, scene)
+  settings: [Str] = ["--listen", "0.0.0.0:8090", "TOKENS=killa:{token},inti:{second_token}"]
+  scenarios.run(main.main, settings: settings, other_programs: _ => client.main(), scene)
 }
 
 // Sends bytes on the named connection, which stays open, and returns the reply.

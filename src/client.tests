@@ -1,25 +1,15 @@
 // These tests run the real client and the real server, each on simulated machines.
 import tasks
 import server/scenarios {
-  CommandResult, HostProcess, TestHost, close, main_host, host, listen_at, read_file, run_command,
+  CommandResult, HostProcess, TestHost, close, main_host, host, listen_at, read_file,
   set_disk_fault, start_command, wait, write_bytes, write_file,
 }
 import /share/beginning { Beginning }
-import ./callers { ask, token, upload_part }
-import ./client/main as client
-import ./main
-import ./samples { noise, wav_header }
+import ./callers { ask, token, upload_part, with_server }
+import ./clients { expect_sent, run_client }
+import ./samples { noise, wav, wav_header }
 
 with scenarios
-
-fn with_server(scene: fn()) {
-  settings: [Str] = ["--listen", "0.0.0.0:8090", "TOKENS=killa:{token}"]
-  scenarios.run(main.main, settings: settings, other_programs: _ => client.main(), scene)
-}
-
-fn run_client(machine: Str, arguments: Str) -> CommandResult {
-  host(machine).run_command("SERVER=server:8090 TOKEN={token} {arguments}", program: "client")
-}
 
 test "a recording that was renamed and extended carries on from another computer" {
   with_server(() => {
@@ -41,22 +31,6 @@ test "a recording that was renamed and extended carries on from another computer
     expect run_client("home", "get {id} copy.wav").exit_code == 0
     expect host("home").read_file("copy.wav") == recording
   })
-}
-
-fn wav(sound: [u8], notes_size: Size? = none) -> List<u8> {
-  wav_header(sound.size, notes_size) + sound
-}
-
-// Sends a file, checks the report and that the file comes back, and returns its id.
-fn expect_sent(name: Str, file: [u8], already_held: Size) -> Text {
-  host("cafe").write_file(name, file)
-  report = run_client("cafe", "send {name}").stdout
-  id = report[..32]
-  expect report
-    == "{id} finished: {already_held} bytes already held, {file.size - already_held} sent\n"
-  expect run_client("home", "get {id} {name}").exit_code == 0
-  expect host("home").edit_disk(disk => disk.files.get(name) == file)
-  id
 }
 
 test "a WAV whose header is rewritten sends only that header and its new sound" {
@@ -187,82 +161,9 @@ test "a refusal is heard while a long file is still being sent" {
   })
 }
 
-test "a download that's damaged or cut short leaves no file" {
-  with_server(() => {
-    body: Str = each("RIFF....marked", "RIFF..")
-    listen_at("impostor", 9000)
-    command = "SERVER=127.0.0.1:9000 TOKEN={token} get {"0".repeat(32)} copy.wav"
-    (result, _) = tasks.all(
-      () => run_command(command, program: "client"),
-      () => {
-        _ = write_bytes("impostor", "", 1s)
-        _ = write_bytes("impostor", "OK\nOK {Beginning.of("RIFF....market").words()}\n{body}", 1s)
-        close("impostor")
-      },
-    )
-
-    expect result.exit_code == 1
-    expect result.stderr.contains(if body.size == 14 { "wrong checksum" } else { "was lost" })
-    expect read_file("copy.wav") is none
-  })
-}
-
-test "the client waits for a server that takes long to hash what it holds" {
-  with_server(() => {
-    listen_at("slow", 9000)
-    command = "SERVER=127.0.0.1:9000 TOKEN={token} get {"0".repeat(32)} copy.wav"
-    download = start_command(command, program: "client")
-    _ = write_bytes("slow", "", 1s)
-    expect write_bytes("slow", "OK\n", 1s).bytes().starts_with("GET ")
-    wait(30m)
-    _ = write_bytes("slow", "OK {Beginning.of("RIFF").words()}\nRIFF", 1s)
-
-    expect download.wait_for_exit(1s) == 0
-    expect read_file("copy.wav") == "RIFF"
-  })
-}
-
-test "the client waits longer for DONE, the more there is to check the earlier tries against" {
-  with_server(() => {
-    listen_at("slow", 9000)
-    write_file("a.wav", List.filled(20_000_000, u8(0)))
-    upload = start_command("SERVER=127.0.0.1:9000 TOKEN={token} send a.wav", program: "client")
-    _ = write_bytes("slow", "", 1s)
-    expect write_bytes("slow", "OK\n", 1s).bytes().starts_with("UPLOAD ")
-    _ = write_bytes("slow", "SEND {"0".repeat(32)} 20000000\n", 1s)
-    wait(10m)
-    _ = write_bytes("slow", "DONE {"0".repeat(32)}\n", 1s)
-
-    expect upload.wait_for_exit(1s) == 0
-  })
-}
-
-// Starts a download of "RIFF....market" to copy.wav, from a server that has only sent "RIFF" yet.
-fn start_slow_download() -> HostProcess {
-  listen_at("slow", 9000)
-  command = "SERVER=127.0.0.1:9000 TOKEN={token} get {"0".repeat(32)} copy.wav"
-  download = start_command(command, program: "client")
-  _ = write_bytes("slow", "", 1s)
-  _ = write_bytes("slow", "OK\nOK {Beginning.of("RIFF....market").words()}\nRIFF", 1s)
-  download
-}
-
 // These include the hidden file that a download is first written to.
 fn downloaded_files(machine: TestHost) -> List<Text> {
   machine.edit_disk(disk => disk.files.keys()).filter(name => name.contains("copy.wav"))
-}
-
-test "a download doesn't replace a file that was made while it ran" {
-  with_server(() => {
-    download = start_slow_download()
-    write_file("copy.wav", "RIFF....harvest")
-    expect downloaded_files(main_host()).size == 2
-    _ = write_bytes("slow", "....market", 1s)
-
-    expect read_file("copy.wav") == "RIFF....harvest"
-    expect download.wait_for_exit(1s) == 1
-    expect downloaded_files(main_host()).size == 1
-  })
 }
 
 test "a download survives a power cut, and one that can't be written leaves no file" {
@@ -281,9 +182,81 @@ test "a download survives a power cut, and one that can't be written leaves no f
   })
 }
 
+// ## With a pretend server
+
+const some_id = "0".repeat(32)
+
+// Starts the client, and accepts its token. The test then plays the server, on the connection
+// "pretender". The client's first request has to begin with the word `command`.
+fn start_with_pretender(arguments: Str, command: Str) -> HostProcess {
+  listen_at("pretender", 9000)
+  process = start_command("SERVER=127.0.0.1:9000 TOKEN={token} {arguments}", program: "client")
+  _ = reply("")
+  expect reply("OK\n").starts_with("{command} ")
+  process
+}
+
+// Returns what the client says next.
+fn reply(text: Str) -> List<u8> { write_bytes("pretender", text, 1s).bytes() }
+
+// Starts a download of "RIFF....market" to copy.wav, from a server that has only sent these bytes.
+fn start_download(sent: Str) -> HostProcess {
+  download = start_with_pretender("get {some_id} copy.wav", "GET")
+  _ = reply("OK {Beginning.of("RIFF....market").words()}\n{sent}")
+  download
+}
+
+test "a download that's damaged or cut short leaves no file" {
+  with_server(() => {
+    body: Str = each("RIFF....marked", "RIFF..")
+    download = start_download(body)
+    close("pretender")
+
+    expect download.wait_for_exit(1s) == 1
+    expect download.stderr().contains(if body.size == 14 { "wrong checksum" } else { "was lost" })
+    expect read_file("copy.wav") is none
+  })
+}
+
+test "the client waits for a server that takes long to hash what it holds" {
+  with_server(() => {
+    download = start_with_pretender("get {some_id} copy.wav", "GET")
+    wait(30m)
+    _ = reply("OK {Beginning.of("RIFF").words()}\nRIFF")
+
+    expect download.wait_for_exit(1s) == 0
+    expect read_file("copy.wav") == "RIFF"
+  })
+}
+
+test "the client waits longer for DONE, the more there is to check the earlier tries against" {
+  with_server(() => {
+    write_file("a.wav", List.filled(20_000_000, u8(0)))
+    upload = start_with_pretender("send a.wav", "UPLOAD")
+    _ = reply("SEND {some_id} 20000000\n")
+    wait(10m)
+    _ = reply("DONE {some_id}\n")
+
+    expect upload.wait_for_exit(1s) == 0
+  })
+}
+
+test "a download doesn't replace a file that was made while it ran" {
+  with_server(() => {
+    download = start_download("RIFF")
+    write_file("copy.wav", "RIFF....harvest")
+    expect downloaded_files(main_host()).size == 2
+    _ = reply("....market")
+
+    expect read_file("copy.wav") == "RIFF....harvest"
+    expect download.wait_for_exit(1s) == 1
+    expect downloaded_files(main_host()).size == 1
+  })
+}
+
 test "a download that's stopped by a signal leaves nothing on the computer" {
   with_server(() => {
-    download = start_slow_download()
+    download = start_download("RIFF")
     download.signal(each(:int, :term, :hup))
 
     expect download.wait_for_exit(1s) is some(exit_code) and exit_code > 128

@@ -44,6 +44,10 @@ pub fn wav_header(sound_size: Size, notes_size: Size? = none) -> List<u8> {
   concat(["RIFF", u32(chunks.size + sound_size).le_bytes(), chunks])
 }
 
+pub fn wav(sound: [u8], notes_size: Size? = none) -> List<u8> {
+  wav_header(sound.size, notes_size) + sound
+}
+
 // A file that has just the first `length` bytes of `file`, and then one that differs.
 pub fn branch_of(file: [u8], length: Size) -> List<u8> { file[..length] + [~file[length]] }
 
