@@ -129,6 +129,15 @@ pub fn leave_short_try(body: [u8], length: Size, header: [u8], matched: Size = 0
   id
 }
 
+// Finishes "BB0123456789ab" undivided, and then with the header "BB". Returns the first one's id.
+pub fn finish_two_copies() -> Text {
+  first = begin("first", "BB0123456789ab").id
+  second = begin("second", "0123456789ab", header: "BB").id
+  expect send("first", "BB0123456789ab") == "DONE {first}\n"
+  expect send("second", "0123456789ab") == "DONE {second}\n"
+  first
+}
+
 // Runs one command on a new connection.
 pub fn ask(line: Str) -> Text {
   sign_in("asker")

@@ -1,8 +1,8 @@
 // The tries that an extended recording leaves, through the real server.
 import tasks
-import server/scenarios { main_host, power_loss, start, wait }
+import server/scenarios { power_loss, start, wait }
 import ./callers {
-  Invitation, announce, ask, begin, expect_holds, leave_short_try, offer, say, send,
+  Invitation, ask, begin, expect_holds, finish_two_copies, leave_short_try, offer, say, send,
   send_and_hang_up, sign_in, statuses, upload, upload_part, with_server,
 }
 import ./samples { noise }
@@ -106,15 +106,6 @@ test "sending a finished file again clears its tries, unless it's divided differ
   })
 }
 
-// Returns the id of the first, which is undivided.
-fn finish_two_copies() -> Text {
-  first = begin("first", "BB0123456789ab").id
-  second = begin("second", "0123456789ab", header: "BB").id
-  expect send("first", "BB0123456789ab") == "DONE {first}\n"
-  expect send("second", "0123456789ab") == "DONE {second}\n"
-  first
-}
-
 test "a file's tries are cleared by sending the later of two copies that were divided differently" {
   with_server(() => {
     first = finish_two_copies()
@@ -202,17 +193,5 @@ test "whatever fails, a try is gone after DONE, and never before the longer file
     id = upload("0123456789ab", header: "BB", may_be_held: true).id
     expect_holds(id, "BB0123456789ab")
     expect ask("USAGE") == "OK 1 14"
-  })
-}
-
-test "a try can be cleared when the disk is full" {
-  with_server(() => {
-    id = finish_two_copies()
-    _ = leave_short_try("0123456789", 6, header: "AAAA", matched: 6)
-    main_host().edit_disk(disk => { disk.free_bytes = 0 })
-    expect announce("new", "", header: "CC") == "ERR full"
-
-    expect offer("again", "0123456789ab", header: "BB") == "SEND {id} 14\nDONE {id}"
-    expect ask("USAGE") == "OK 2 28"
   })
 }

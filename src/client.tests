@@ -109,29 +109,6 @@ test "a wrong token is explained" {
   })
 }
 
-test "a server with no room still says that it has a finished file" {
-  set_time_limit(120s)
-  with_server(() => {
-    sound = noise(1, 21_000_000)
-    files: List<(Text, List<u8>, Size)> = [
-      ("a.wav", wav(sound), sound.size),
-      ("notes", noise(2, 1_000_000), 1_000_000),
-    ]
-    ids = files.map(((name, file, _)) => expect_sent(name, file, 0))
-
-    main_host().edit_disk(disk => { disk.free_bytes = 0 })
-    host("cafe").write_file("new", "allillanchu")
-    expect run_client("cafe", "send new").stderr == "client: the server has no room\n"
-    for index, (name, file, held) in files {
-      expect run_client("cafe", "send {name}").stdout
-        == "{ids[index]} finished: {held} bytes already held, {file.size - held} sent\n"
-    }
-
-    expect run_client("home", "usage").stdout == "2 uploads in 22000044 bytes\n"
-    expect run_client("cafe", "send new").stderr == "client: the server has no room\n"
-  })
-}
-
 test "a refusal is explained, and a download replaces no file" {
   with_server(() => {
     host("cafe").write_file("a.wav", "RIFF....market")

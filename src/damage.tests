@@ -1,7 +1,8 @@
 // Uploads to a server whose disk has damaged what it holds.
 import sim
-import server/scenarios { main_host, send_sigterm, start, wait }
+import server/scenarios { main_host, send_sigterm, start }
 import ./callers { Invitation, ask, expect_holds, offer, send, upload, upload_part, with_server }
+import ./machine { restart }
 import ./samples { branch_of, longest_shared, noise }
 
 with scenarios
@@ -10,10 +11,7 @@ with scenarios
 fn damage(bytes: [u8]) {
   sim.allow_panics(2)  // The store ends each read of a damaged row with one.
 
-  // A restart has the store move all that it holds from its log to its tables.
-  send_sigterm()
-  start([])
-  wait(2m)
+  restart()
   send_sigterm()
   main_host().edit_disk(disk => {
     (name, at) = disk.files

@@ -1,17 +1,46 @@
 // What callers are told when the server's disk has no room.
 import tasks
 import server/scenarios {
-  checkpoint, main_host, send_sigterm, set_disk_fault, start, wait, write_bytes,
+  checkpoint, count_files_containing, host, send_sigterm, set_disk_fault, start, wait, write_bytes,
 }
+import /share/beginning
 import ./callers {
-  Invitation, announce, ask, expect_holds, offer, upload, upload_part, with_server,
+  Invitation, announce, ask, begin, expect_holds, finish_two_copies, leave_short_try, offer, send,
+  statuses, upload, upload_part, with_server,
 }
-import ./samples { noise }
+import ./clients { expect_sent, run_client }
+import ./machine { restart, run_out_of_room, set_free_bytes }
+import ./samples { noise, wav }
 
 with scenarios
 
-fn set_free_bytes(count: Int) {
-  main_host().edit_disk(disk => { disk.free_bytes = count })
+// ## Adding and removing
+
+test "an upload that can't be saved isn't called done" {
+  with_server(() => {
+    _ = begin("a", "RIFF....market")
+    set_disk_fault(:full)
+    expect send("a", "RIFF....market") == "ERR full\n"
+    expect statuses() == ["unfinished 0"]
+  })
+}
+
+test "an upload can be removed when the disk is full" {
+  with_server(() => {
+    id = upload_part("allillanchu ".repeat(50_000), 500_000).id
+    set_free_bytes(0)
+    expect ask("UPLOAD {beginning.empty().words()}") == "ERR full"
+    expect ask("REMOVE {id}") == "OK 500000"
+  })
+}
+
+test "an upload and its header can be removed when the disk is full" {
+  with_server(() => {
+    id = upload_part(noise(2, 600_000), 500_000, header: noise(1, 262_144)).id
+    run_out_of_room()
+    expect ask("REMOVE {id}") == "OK 762144"
+    expect ask("USAGE") == "OK 0 0"
+  })
 }
 
 // ## Finished files
@@ -44,6 +73,70 @@ test "a full disk lets a finished file's tries go, and takes no new one" {
 
     expect offer("again", "0123456789ab", header: "BB") == "SEND {id} 14\nDONE {id}"
     expect ask("USAGE") == "OK 1 14"
+  })
+}
+
+test "a try can be cleared when the disk is full" {
+  with_server(() => {
+    id = finish_two_copies()
+    _ = leave_short_try("0123456789", 6, header: "AAAA", matched: 6)
+    run_out_of_room()
+
+    expect offer("again", "0123456789ab", header: "BB") == "SEND {id} 14\nDONE {id}"
+    expect ask("USAGE") == "OK 2 28"
+  })
+}
+
+test "a server with no room still says that it has a finished file" {
+  set_time_limit(120s)
+  with_server(() => {
+    sound = noise(1, 21_000_000)
+    files: List<(Text, List<u8>, Size)> = [
+      ("a.wav", wav(sound), sound.size),
+      ("notes", noise(2, 1_000_000), 1_000_000),
+    ]
+    ids = files.map(((name, file, _)) => expect_sent(name, file, 0))
+
+    set_free_bytes(0)
+    host("cafe").write_file("new", "allillanchu")
+    expect run_client("cafe", "send new").stderr == "client: the server has no room\n"
+    for index, (name, file, held) in files {
+      expect run_client("cafe", "send {name}").stdout
+        == "{ids[index]} finished: {held} bytes already held, {file.size - held} sent\n"
+    }
+
+    expect run_client("home", "usage").stdout == "2 uploads in 22000044 bytes\n"
+    expect run_client("cafe", "send new").stderr == "client: the server has no room\n"
+  })
+}
+
+// ## Giving room back
+
+// Leaves little room on the disk, and sends a file that doesn't fit.
+fn overfill_disk() {
+  set_free_bytes(300_000)
+  file = noise(3, 2_000_000)
+  offset = begin("filler", file).offset
+  expect send("filler", file[offset..]) == "ERR full\n"
+}
+
+test "even a small removal's room is given back, whether the disk fills before or after it" {
+  set_time_limit(120s)
+  with_server(() => {
+    recording = noise(1, 3_000_000)
+    finished = upload(recording).id
+    restart()
+    abandoned = upload_part(concat(["qunqasqa", noise(2, 300_000)]), 300_000).id
+    expect count_files_containing("qunqasqa") > 0
+
+    is_full_first = each(true, false)
+    if is_full_first { overfill_disk() }
+    expect ask("REMOVE {abandoned}") == "OK 300000"
+    if not is_full_first { overfill_disk() }
+    wait(1m)
+
+    expect count_files_containing("qunqasqa") == 0
+    expect_holds(finished, recording)
   })
 }
 
@@ -81,13 +174,6 @@ fn store_recording_and_try() -> Text {
   upload_part(noise(2, 1_000_001), 1_000_000).id
 }
 
-// Has the server run out of room, and then leaves it this much.
-fn run_out(free_bytes: Int) {
-  set_free_bytes(0)
-  expect announce("too late", "", header: "CC") == "ERR full"
-  set_free_bytes(free_bytes)
-}
-
 // Sends a new file every two seconds.
 fn expect_uploads_done(count: Size, size: Size) {
   for number in 0..count {
@@ -100,7 +186,8 @@ fn expect_uploads_done(count: Size, size: Size) {
 test "small uploads are all taken while a removed try's room is given back" {
   with_server(() => {
     abandoned = store_recording_and_try()
-    run_out(300_000)
+    run_out_of_room()
+    set_free_bytes(300_000)
     set_disk_fault(:slow(300ms))
     expect ask("REMOVE {abandoned}") == "OK 1000000"
     expect_uploads_done(count: 8, size: 100_000)
@@ -124,7 +211,7 @@ test "a file that's larger than the disk is refused when the work is over, and t
   set_time_limit(120s)
   with_server(() => {
     abandoned = store_recording_and_try()
-    run_out(0)
+    run_out_of_room()
     expect ask("REMOVE {abandoned}") == "OK 1000000"
     since = checkpoint()
     expect upload_patiently("large", noise(3, 30_000_000)) == "ERR full"
@@ -175,7 +262,8 @@ test "whenever they come, callers get the room that a removal makes" (
       }
     }
 
-    run_out(1_000 * Int(free))
+    run_out_of_room()
+    set_free_bytes(1_000 * Int(free))
     if is_slow { set_disk_fault(:slow(300ms), optional: true) }
     expect ask("REMOVE {abandoned}") == "OK 1000000"
     replies = tasks.map_index(callers.size, index => {

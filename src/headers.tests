@@ -1,6 +1,6 @@
 // Uploads that are divided into a header and a body, through the real server.
 import tasks
-import server/scenarios { main_host, power_loss, start, wait }
+import server/scenarios { power_loss, start, wait }
 import /share/beginning { Beginning }
 import ./callers {
   Invitation, announce, answer, answer_all, ask, begin, expect_holds, offer, say, send,
@@ -241,15 +241,5 @@ test "whatever fails, a rewritten recording can be resumed, and the first keeps 
     expect_holds(first, "AAAA0123")
     expect_holds(id, "BB0123xy")
     expect ask("USAGE") == "OK 2 12"
-  })
-}
-
-test "an upload and its header can be removed when the disk is full" {
-  with_server(() => {
-    id = upload_part(noise(2, 600_000), 500_000, header: noise(1, 262_144)).id
-    main_host().edit_disk(disk => { disk.free_bytes = 0 })
-    expect announce("a", "", header: "AAAA") == "ERR full"
-    expect ask("REMOVE {id}") == "OK 762144"
-    expect ask("USAGE") == "OK 0 0"
   })
 }

@@ -2,10 +2,11 @@
 // headers and bodies, and hang up or fall silent, and others act in the middle of their questions.
 import codec
 import sha256
-import server/scenarios { main_host, power_loss, start }
+import server/scenarios { power_loss, start }
 import ./callers {
   Invitation, announce, ask, begin, expect_holds, say, send, send_and_hang_up, upload, with_server,
 }
+import ./machine { run_out_of_room }
 import ./samples { distinct_bytes, longest_shared }
 
 with scenarios
@@ -306,8 +307,7 @@ test "the server agrees with a plain list, whatever its callers do" (steps: Step
     start([])
     plain.expect_same_as_server()
 
-    main_host().edit_disk(disk => { disk.free_bytes = 0 })
-    expect announce("too late", "", header: "CC") == "ERR full"
+    run_out_of_room()
     plain.resend_finished_files()
     plain.expect_same_as_server()
   })

@@ -1,8 +1,6 @@
 // These tests run the real server on a simulated network, disk and clock.
 import net
-import server/scenarios {
-  checkpoint, close, main_host, power_loss, send_sigterm, set_disk_fault, start, wait, write_bytes,
-}
+import server/scenarios { checkpoint, close, power_loss, send_sigterm, start, wait, write_bytes }
 import /share/beginning { Beginning }
 import ./callers {
   Invitation, announce, answer, answer_all, ask, begin, expect_holds, offer, say, second_token,
@@ -163,15 +161,6 @@ test "a malformed upload and an unknown id are refused" {
     expect ask("UPLOAD 1 {checksum} \u{1b}[2J") == "ERR bad"
     expect ask("UPLOAD 1 {checksum} {"x".repeat(1_025)}") == "ERR bad"
     expect ask("GET nothing") == "ERR missing"
-  })
-}
-
-test "an upload that can't be saved isn't called done" {
-  with_server(() => {
-    _ = begin("a", "RIFF....market")
-    set_disk_fault(:full)
-    expect send("a", "RIFF....market") == "ERR full\n"
-    expect statuses() == ["unfinished 0"]
   })
 }
 
@@ -344,15 +333,6 @@ test "a finished upload can't be removed" {
     id = upload("RIFF....market").id
     expect ask("REMOVE {id}") == "ERR finished"
     expect_holds(id, "RIFF....market")
-  })
-}
-
-test "an upload can be removed when the disk is full" {
-  with_server(() => {
-    id = upload_part("allillanchu ".repeat(50_000), 500_000).id
-    main_host().edit_disk(disk => { disk.free_bytes = 0 })
-    expect ask("UPLOAD {beginning.empty().words()}") == "ERR full"
-    expect ask("REMOVE {id}") == "OK 500000"
   })
 }
 

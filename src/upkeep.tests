@@ -1,21 +1,12 @@
 // What the store does with its files, as time passes and as uploads are removed.
-import server/scenarios {
-  count_files_containing, count_writes_containing, day, main_host, move_clock, send_sigterm, start,
-  wait,
-}
-import ./callers { ask, begin, expect_holds, send, upload, upload_part, with_server }
+import server/scenarios { count_writes_containing, day, move_clock, wait }
+import ./callers { ask, upload, upload_part, with_server }
+import ./machine { restart }
 import ./samples { noise }
 
 with scenarios
 
 const old_words = "ñawpa willakuy"
-
-// This has the store settle all that it holds in its files.
-fn restart() {
-  send_sigterm()
-  start([])
-  wait(2m)
-}
 
 fn upload_old_recording() {
   _ = upload(concat(["RIFF", old_words, noise(1, 100_000)]))
@@ -65,34 +56,6 @@ test "whatever the archive is used for, time rewrites a recording at most once i
     }
 
     expect day * 30 * rewrites <= elapsed
-  })
-}
-
-// Leaves little room on the disk, and sends a file that doesn't fit.
-fn fill_disk() {
-  main_host().edit_disk(disk => { disk.free_bytes = 300_000 })
-  file = noise(3, 2_000_000)
-  offset = begin("filler", file).offset
-  expect send("filler", file[offset..]) == "ERR full\n"
-}
-
-test "even a small removal's room is given back, whether the disk fills before or after it" {
-  set_time_limit(120s)
-  with_server(() => {
-    recording = noise(1, 3_000_000)
-    finished = upload(recording).id
-    restart()
-    abandoned = upload_part(concat(["qunqasqa", noise(2, 300_000)]), 300_000).id
-    expect count_files_containing("qunqasqa") > 0
-
-    is_full_first = each(true, false)
-    if is_full_first { fill_disk() }
-    expect ask("REMOVE {abandoned}") == "OK 300000"
-    if not is_full_first { fill_disk() }
-    wait(1m)
-
-    expect count_files_containing("qunqasqa") == 0
-    expect_holds(finished, recording)
   })
 }
 
