@@ -5,8 +5,7 @@ PROGRAM=$PWD/tmp/server BIN=$PWD/tmp PORT=${PORT:-9000}
 source "$(dirname "$0")/../test/helpers.sh"
 
 cd "$(mktemp -d tmp/slow_caller.XXXX)"
-mkdir -m 700 data
-start_server
+start_empty_server
 
 # Has the server hold 18 MB of a new song, and then sends the song while the function $1 interferes.
 # That has to resume at byte $2, after at most $3 questions.
@@ -19,9 +18,7 @@ send_song() {
   upload_part song.wav 20000000 "$1"
   expect "$offset" "$2"
   expect "$((questions <= $3))" 1
-  client get "$id" copy.wav
-  cmp song.wav copy.wav
-  rm copy.wav
+  expect_holds "$id" song.wav
 }
 
 send_unrelated() {
@@ -55,16 +52,14 @@ send_song remove_unrelated 18000000 6
 
 # The same happens to the longest body, among WAVs that each have their own header.
 head -c 21000000 /dev/urandom > sound
-for size in 16 20 21; do { wav_header "${size}000000"; head -c "${size}000000" sound; } > "$size.wav"; done
+for size in 16 20 21; do wav sound "${size}000000" > "$size.wav"; done
 header=44
 client send 16.wav > /dev/null
 upload_part 20.wav 18000044
 remove_body() { [ "$1" != 2 ] || expect "$(client remove "$id")" "removed: 2000044 bytes freed"; }
 upload_part 21.wav 21000044 remove_body
 expect "$offset $((questions <= 12))" "16000044 1"
-client get "$id" copy.wav
-cmp 21.wav copy.wav
+expect_holds "$id" 21.wav
 
-kill "$server"
-wait "$server"
+stop_server
 rm -r "$PWD"

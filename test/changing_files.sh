@@ -5,7 +5,8 @@ source "$(dirname "$0")/helpers.sh"
 size=500000000
 header=44
 
-# Starts sending the file $1, and holds the client once it has read the first few megabytes.
+# Starts sending the file $1, and holds the client once it has read the first few megabytes. This
+# sets `sender` to its process id, and the file `receipt` gets what it says.
 hold_in_first_read() {
   "$BIN/client" send "$1" > receipt 2>&1 &
   sender=$!
@@ -23,11 +24,10 @@ expect_outcome() {
 
 changed="1 error: the file changed *"
 
-mkdir -m 700 data
-start_server
+start_empty_server
 
 # A WAV that ends in a chunk is extended in place, only added to, and cut short.
-{ wav_header "$size" 28; head -c "$size" /dev/urandom; list_chunk; } > opened.wav
+wav /dev/urandom "$size" market > opened.wav
 head -c 96000 /dev/urandom > more
 
 cp opened.wav a.wav
@@ -76,5 +76,4 @@ receipt=$(client send a.wav)
 expect "$receipt" "* finished: 0 bytes already held, $((size + 44)) sent"
 expect_holds "${receipt%% *}" b.wav
 
-kill "$server"
-wait "$server"
+stop_server

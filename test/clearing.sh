@@ -3,28 +3,22 @@
 source "$(dirname "$0")/helpers.sh"
 
 head -c 22000000 /dev/urandom > sound
-wav() { wav_header "$1"; head -c "$1" sound; }
-
-wav 20000000 > a.wav
-wav 21000000 > b.wav
-wav 22000000 > c.wav
+wav sound 20000000 > a.wav
+wav sound 21000000 > b.wav
+wav sound 22000000 > c.wav
 header=44
 
-mkdir -m 700 data
-start_server
+start_empty_server
 
 upload_part a.wav 12000044
 receipt=$(client send b.wav)
 expect "$receipt" "* finished: 12000000 bytes already held, 9000044 sent"
-kill -9 "$server"
-wait "$server" 2> /dev/null || true
-start_server
+crash_and_restart_server
 
 expect "$(client list | cut -d ' ' -f 1,2)" "${receipt%% *} finished"
 expect "$(client usage)" "1 upload in 21000044 bytes"
 expect "$(client get "$id" copy 2>&1)" "client: there's no such upload"
-client get "${receipt%% *}" copy
-cmp b.wav copy
+expect_holds "${receipt%% *}" b.wav
 expect "$(client send a.wav)" "* finished: 20000000 bytes already held, 44 sent"
 expect "$(client usage)" "2 uploads in 21000088 bytes"
 
@@ -37,5 +31,4 @@ expect "$(client usage)" "3 uploads in 15000132 bytes"
 expect "$(client send c.wav)" "* finished: 15000000 bytes already held, 7000044 sent"
 expect "$(client usage)" "1 upload in 22000044 bytes"
 
-kill "$server"
-wait "$server"
+stop_server

@@ -5,14 +5,6 @@ source "$(dirname "$0")/helpers.sh"
 head -c 21000000 /dev/urandom > sound
 header=44
 
-# Prints a WAV that has the first $1 bytes of the file `sound`, and any closing chunk named $2.
-wav() {
-  wav_header "$1" $(($1 % 2 + (${#2} > 0 ? 28 : 0)))
-  head -c "$1" sound
-  head -c $(($1 % 2)) /dev/zero
-  [ -z "$2" ] || list_chunk "$2"
-}
-
 # In an empty archive, breaks a.wav off after $1 bytes of its sound and sends b.wav. The archive
 # then has to list the statuses $2, and store $3 bytes.
 expect_after_extending() {
@@ -25,27 +17,23 @@ expect_after_extending() {
   expect_holds "${receipt%% *}" b.wav
 }
 
-mkdir -m 700 data
-start_server
-
-wav 21000000 market > b.wav
-wav 20000000 market > a.wav
+wav sound 21000000 market > b.wav
+wav sound 20000000 market > a.wav
 expect_after_extending 12000000 finished 21000072
-wav 20000000 marked > a.wav
+wav sound 20000000 marked > a.wav
 expect_after_extending 12000000 "unfinished finished" 21000116
-wav 20000001 market > a.wav
+wav sound 20000001 market > a.wav
 expect_after_extending 12000000 finished 21000072
 
-wav 21000000 > b.wav
-wav 20000001 > a.wav
+wav sound 21000000 > b.wav
+wav sound 20000001 > a.wav
 expect_after_extending 12000000 finished 21000044
 
 # These are two recordings, with the same silence and the same chunk.
 { head -c 1000000 /dev/zero; head -c 1000000 /dev/urandom; } > sound
-wav 2000000 market > a.wav
+wav sound 2000000 market > a.wav
 { head -c 1000000 /dev/zero; head -c 2000000 /dev/urandom; } > sound
-wav 3000000 market > b.wav
+wav sound 3000000 market > b.wav
 expect_after_extending 500000 "unfinished finished" 3000116
 
-kill "$server"
-wait "$server"
+stop_server

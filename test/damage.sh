@@ -13,21 +13,15 @@ flip_bit() {
 }
 
 expect_damaged() {
-  status=0
-  message=$(client send "$1" 2>&1) || status=$?
-  expect "$status $message" "1 client: the server's copy is damaged, so keep the file"
+  expect "$(outcome_of send "$1")" "1 client: the server's copy is damaged, so keep the file"
 }
-
-mkdir -m 700 data
-start_server
 
 for header in 0 44; do
   start_empty_server
   { ((header == 0)) || wav_header "$size"; cat sound; } > recording
   receipt=$(client send recording)
 
-  kill "$server"
-  wait "$server"
+  stop_server
   cp -a data backup
   flip_bit
   start_server
@@ -37,8 +31,7 @@ for header in 0 44; do
   expect_damaged extended
   expect "$(client usage)" "1 upload in $((size + header)) bytes"
 
-  kill "$server"
-  wait "$server"
+  stop_server
   rm -r data
   mv backup data
   start_server
@@ -46,5 +39,4 @@ for header in 0 44; do
   expect_holds "${receipt%% *}" recording
 done
 
-kill "$server"
-wait "$server"
+stop_server

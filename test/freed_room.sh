@@ -2,8 +2,7 @@
 # Removes a large upload, and waits for its room to be given back.
 source "$(dirname "$0")/helpers.sh"
 
-mkdir -m 700 data
-start_server
+start_empty_server
 
 megabytes() { du -sm data 2> /dev/null | cut -f 1; }
 
@@ -24,8 +23,6 @@ for _ in $(seq 90); do
 done
 expect "$(($(megabytes) <= limit))" 1
 
-client get "${receipt%% *}" copy.wav
-cmp market.wav copy.wav
+expect_holds "${receipt%% *}" market.wav
 
-kill "$server"
-wait "$server"
+stop_server

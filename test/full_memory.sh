@@ -3,8 +3,7 @@
 # working.
 source "$(dirname "$0")/helpers.sh"
 
-mkdir -m 700 data
-STET_MEMORY=96M start_server
+STET_MEMORY=96M start_empty_server
 
 head -c 10000000 /dev/zero > silence.wav
 receipt=$(client send silence.wav)
@@ -32,9 +31,7 @@ done
 for caller in "${callers[@]}"; do wait "$caller"; done
 
 expect "$(client usage | tr -d ,)" "$(client list | wc -l) uploads in 49999999 bytes"
-client get "$finished" copy.wav
-cmp silence.wav copy.wav
+expect_holds "$finished" silence.wav
 expect "$(client remove "$id")" "removed: 39999999 bytes freed"
 
-kill "$server"
-wait "$server"
+stop_server

@@ -3,13 +3,12 @@
 source "$(dirname "$0")/helpers.sh"
 
 head -c 21000000 /dev/urandom > sound
-wav() { wav_header "$1"; head -c "$1" sound; }
-
-wav 20000000 > a.wav
-wav 21000000 > b.wav
+wav sound 20000000 > a.wav
+wav sound 21000000 > b.wav
 { head -c 36 b.wav; printf bext; le32 603; printf %0604d 0; tail -c +37 b.wav; printf %0100d 0; } > notes.wav
 { printf RF64; le32 0xFFFFFFFF; head -c 40 b.wav | tail -c +9; le32 0xFFFFFFFF; cat sound; } > rf64.wav
 
+# This holds the id of each file that's been sent, by its name.
 declare -A ids
 
 # Sends the file $1, of which $2 bytes have to be held already, and $3 sent.
@@ -20,15 +19,10 @@ expect_sent() {
 }
 
 expect_back() {
-  for name in "$@"; do
-    client get "${ids[$name]}" copy
-    cmp "$name" copy
-    rm copy
-  done
+  for name in "$@"; do expect_holds "${ids[$name]}" "$name"; done
 }
 
-mkdir -m 700 data
-start_server
+start_empty_server
 
 expect_sent a.wav 0 20000044
 expect_sent b.wav 20000000 1000044
@@ -37,9 +31,7 @@ expect_sent renamed 21000000 44
 expect "${ids[renamed]}" "${ids[b.wav]}"
 expect "$(client usage)" "2 uploads in 21000088 bytes"
 
-kill -9 "$server"
-wait "$server" 2> /dev/null || true
-start_server
+crash_and_restart_server
 expect_back a.wav b.wav
 
 expect_sent notes.wav 21000000 756
@@ -51,5 +43,4 @@ upload_part a.wav 20000044
 expect "$id $offset" "${ids[a.wav]} 20000044"
 expect "$(client usage)" "4 uploads in 21000888 bytes"
 
-kill "$server"
-wait "$server"
+stop_server

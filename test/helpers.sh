@@ -1,5 +1,6 @@
 # What the scripts that run the built programs share. They need PROGRAM, BIN and PORT.
 set -e
+server=
 trap 'kill "$server" 2> /dev/null || true' EXIT
 
 export TOKEN=a-token-for-the-tests SERVER=127.0.0.1:$PORT
@@ -11,6 +12,14 @@ client() { "$BIN/client" "$@"; }
 # Exits with an error unless the text $1 matches the pattern $2.
 expect() { [[ $1 == $2 ]] || { echo "expected '$2', but got '$1'" >&2; exit 1; }; }
 
+# Prints the client's exit code and then all that it says, when it's run with these arguments.
+outcome_of() {
+  local status=0 message
+  message=$(client "$@" 2>&1) || status=$?
+  echo "$status $message"
+}
+
+# Starts the server on the folder `data`, as it is. While it runs, `server` is its process id.
 start_server() {
   : > ready
   TOKENS=killa:$TOKEN "$PROGRAM" --listen "$SERVER" --data data > ready 2>> server.log &
@@ -23,20 +32,35 @@ start_server() {
   exit 1
 }
 
-# Stops the server, and starts one with an empty archive.
-start_empty_server() {
+# The server has to exit with 0.
+stop_server() {
   kill "$server"
   wait "$server"
-  rm -r data
+  server=
+}
+
+# Stops any server that's running, and starts one with an empty archive.
+start_empty_server() {
+  [ -z "$server" ] || stop_server
+  rm -rf data
   mkdir -m 700 data
   start_server
 }
 
+crash_and_restart_server() {
+  kill -9 "$server"
+  wait "$server" 2> /dev/null || true
+  start_server
+}
+
+# Prints the server's peak memory so far, in KB.
+peak_memory() { awk '/^VmHWM/ { print $2 }' "/proc/$server/status"; }
+
 # The upload $1 has to come back as the file $2.
 expect_holds() {
-  client get "$1" fetched
-  cmp "$2" fetched
-  rm fetched
+  client get "$1" "$1.fetched"
+  cmp "$2" "$1.fetched"
+  rm "$1.fetched"
 }
 
 # Prints the number $1 as four little-endian bytes.
@@ -51,6 +75,14 @@ wav_header() {
 
 # Prints a chunk of 28 bytes, such as a recorder writes after the sound. $1 can give another name.
 list_chunk() { printf LIST; le32 20; printf INFOINAM; le32 8; printf '%-8s' "${1:-market}"; }
+
+# Prints a WAV whose sound is the first $2 bytes of the file $1, with any closing chunk named $3.
+wav() {
+  wav_header "$2" $(($2 % 2 + (${#3} > 0 ? 28 : 0)))
+  head -c "$2" "$1"
+  head -c $(($2 % 2)) /dev/zero
+  [ -z "$3" ] || list_chunk "$3"
+}
 
 # Prints on one line the checksums of the beginnings of the file $1's body, whose lengths follow it.
 # The body is what comes after the first $header bytes, or else the whole file.

@@ -6,10 +6,9 @@ source "$(dirname "$0")/helpers.sh"
 
 size=$((${MEGABYTES:-300} * 1000000))
 
-mkdir -m 700 data
-start_server
+start_empty_server
 
-{ wav_header "$size"; head -c "$size" /dev/urandom; } > long.wav
+wav /dev/urandom "$size" > long.wav
 expect "$(client send long.wav)" "* finished: 0 bytes already held, $((size + 44)) sent"
 
 head -c 1000000 /dev/urandom >> long.wav
@@ -29,13 +28,11 @@ done
 wait "$sender"
 expect "$(cat receipt)" "* finished: $size bytes already held, 1000044 sent"
 
-client get "$(cut -d ' ' -f 1 receipt)" copy.wav
-cmp long.wav copy.wav
+expect_holds "$(cut -d ' ' -f 1 receipt)" long.wav
 
-peak=$(awk '/^VmHWM/ { print $2 }' "/proc/$server/status")
+peak=$(peak_memory)
 echo "the slowest small upload took $slowest ms, and the peak was $peak KB"
 expect "$((peak * 1024 < 150000000))" 1
 [ -z "$MAX_MS" ] || expect "$((slowest < MAX_MS))" 1
 
-kill "$server"
-wait "$server"
+stop_server

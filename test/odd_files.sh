@@ -2,32 +2,26 @@
 # Sends what isn't an ordinary file, such as a device or a file that the kernel makes up.
 source "$(dirname "$0")/helpers.sh"
 
-mkdir -m 700 data
-start_server
+start_empty_server
 
 # Sending $1 has to fail with its name and the reason $2, and add nothing.
 expect_refused() {
   before=$(client usage)
-  status=0
-  message=$(client send "$1" 2>&1) || status=$?
-  expect "$status $message" "1 *\"$1\"*$2*"
+  expect "$(outcome_of send "$1")" "1 *\"$1\"*$2*"
   expect "$(client usage)" "$before"
 }
 
-# Sends the file $1, and fetches it as copy.wav.
-send_and_get() {
+# Sends the file $1, which has to come back as the file $2.
+expect_round_trip() {
   receipt=$(client send "$1")
-  rm -f copy.wav
-  client get "${receipt%% *}" copy.wav
+  expect_holds "${receipt%% *}" "$2"
 }
 
 expect_refused /proc/version "has more bytes than its length says"
 expect_refused /dev/urandom "a device"
 
 truncate -s 64G sparse.wav
-status=0
-message=$(client send sparse.wav 2>&1) || status=$?
-expect "$status $message" "1 error: the file has to be under 64 GiB*"
+expect "$(outcome_of send sparse.wav)" "1 error: the file has to be under 64 GiB*"
 expect "$(client usage)" "0 uploads in 0 bytes"
 rm sparse.wav
 
@@ -36,8 +30,7 @@ expect "$(client send empty.wav)" "* finished: 0 bytes already held, 0 sent"
 
 head -c 100000 /dev/urandom > market.wav
 ln -s market.wav link.wav
-send_and_get link.wav
-cmp market.wav copy.wav
+expect_round_trip link.wav market.wav
 
 # Only a regular file is sent, under whatever name.
 mkfifo pipe
@@ -54,8 +47,7 @@ for path in /proc/{filesystems,cmdline} /proc/sys/fs/*max* /sys/devices/system/c
   [ -f "$path" ] && cat "$path" > contents 2> /dev/null || continue
   before=$(client usage)
   if client send "$path" > /dev/null 2>&1; then
-    send_and_get "$path"
-    cmp contents copy.wav
+    expect_round_trip "$path" contents
   else
     expect "$(client usage)" "$before"
   fi
@@ -71,7 +63,7 @@ for _ in $(seq 30); do
     had=$(wc -c < growing.wav)
     before=$(client usage)
     if receipt=$(client send growing.wav 2>&1); then
-      rm copy.wav
+      rm -f copy.wav
       client get "${receipt%% *}" copy.wav
       expect "$(($(wc -c < copy.wav) >= had))" 1
     else
@@ -83,5 +75,4 @@ for _ in $(seq 30); do
   wait "$recorder" || true
 done
 
-kill "$server"
-wait "$server"
+stop_server

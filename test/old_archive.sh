@@ -11,10 +11,8 @@ unfinished=0664928d729ef0e0141f7447cdee282b
 tar --no-same-owner -xzf "$(dirname "$0")/old_archive.tar.gz"
 start_server
 
-client get "$finished" a.copy
-cmp a.wav a.copy
-client get "$unfinished" b.copy
-head -c 3000 b.wav | cmp - b.copy
+expect_holds "$finished" a.wav
+expect_holds "$unfinished" <(head -c 3000 b.wav)
 expect "$(client list)" "$finished finished 3913 3913 * a.wav*$unfinished unfinished 3000 3804 *"
 
 expect "$(client send a.wav)" "$finished finished: 3893 bytes already held, 20 sent"
@@ -24,5 +22,4 @@ upload_part b.wav 3804
 expect "$offset" 3000
 expect "$(client usage)" "2 uploads in 5805 bytes"
 
-kill "$server"
-wait "$server"
+stop_server

@@ -3,7 +3,7 @@
 # bytes of a try from when that had 2,000 bytes of sound. It was packed as old_archive.tar.gz was.
 source "$(dirname "$0")/helpers.sh"
 
-{ wav_header 2100; seq 5000 | head -c 2100; } > b.wav
+wav <(seq 5000) 2100 > b.wav
 finished=066493d65cc1080107bff4a20b274893
 
 tar --no-same-owner -xzf "$(dirname "$0")/old_tries.tar.gz"
@@ -12,8 +12,6 @@ start_server
 expect "$(client usage)" "2 uploads in 2188 bytes"
 expect "$(client send b.wav)" "$finished finished: 2100 bytes already held, 44 sent"
 expect "$(client usage)" "1 upload in 2144 bytes"
-client get "$finished" copy
-cmp b.wav copy
+expect_holds "$finished" b.wav
 
-kill "$server"
-wait "$server"
+stop_server

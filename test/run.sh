@@ -5,16 +5,13 @@ source "$(dirname "$0")/helpers.sh"
 
 size=$((${MEGABYTES:-100} * 1000000))
 
-mkdir -m 700 data
-start_server
+start_empty_server
 
 # An upload that broke off resumes at its last byte, after a kill and under another name.
 head -c "$size" /dev/urandom > ZOOM0001.WAV
 part=$((size / 2 + 1))
 upload_part ZOOM0001.WAV "$part"
-kill -9 "$server"
-wait "$server" 2> /dev/null || true
-start_server
+crash_and_restart_server
 mv ZOOM0001.WAV market.wav
 receipt=$(client send market.wav)
 expect "$receipt" "* finished: $part bytes already held, $((size - part)) sent"
@@ -24,8 +21,7 @@ expect "$receipt" "* finished: $part bytes already held, $((size - part)) sent"
 upload_part other.wav $((size - 1))
 expect "$(client remove "$id")" "removed: $((size - 1000004)) bytes freed"
 expect "$(client usage)" "1 upload in $size bytes"
-client get "${receipt%% *}" copy.wav
-cmp market.wav copy.wav
+expect_holds "${receipt%% *}" market.wav
 
 # Twenty callers at once send recordings with the same silence, more than one page of the list holds.
 callers=()
@@ -33,9 +29,7 @@ for caller in $(seq 10 29); do
   for take in $(seq 10 39); do
     { head -c 5000 market.wav; head -c 300000 /dev/zero; echo "$caller$take"; } > "$caller.wav"
     receipt=$(client send "$caller.wav")
-    client get "${receipt%% *}" "$caller.copy"
-    cmp "$caller.wav" "$caller.copy"
-    rm "$caller.copy"
+    expect_holds "${receipt%% *}" "$caller.wav"
   done &
   callers+=($!)
 done
@@ -51,5 +45,4 @@ remove_it() { [ "$1" != 2 ] || expect "$(client remove "$id")" "removed: 200000 
 upload_part song.wav 1900000 remove_it
 expect "$offset" 1600000
 
-kill "$server"
-wait "$server"
+stop_server

@@ -70,9 +70,7 @@ anywhere() {
 # Uploads 100 files of 10 MB, and calls the function $1 before each of the first 50. Then the
 # waiting callers answer on. This sets peak to the server's peak memory, in KB.
 measure() {
-  rm -rf data
-  mkdir -m 700 data
-  STET_MEMORY=256M start_server
+  STET_MEMORY=256M start_empty_server
   client send first.wav > /dev/null
 
   connected=() waiting=()
@@ -92,9 +90,8 @@ measure() {
   done
   for caller in "${connected[@]}"; do exec {caller}>&-; done
 
-  peak=$(awk '/^VmHWM/ { print $2 }' "/proc/$server/status")
-  kill "$server"
-  wait "$server"
+  peak=$(peak_memory)
+  stop_server
 }
 
 measure nobody
