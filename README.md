@@ -163,7 +163,7 @@ Where the proofs stop:
 
 src/histories.tests compares the whole server with a plain list of files. Its generated callers divide files in different places, give false checksums, spoil headers and bodies, break off, and upload or remove things in the middle of each other's questions. src/slow_callers.tests does that to a caller who's slow enough for the store to merge its files.
 
-test/run.sh runs the built programs on 100 MB files, test/freed_room.sh watches the data folder shrink, test/odd_files.sh sends devices and the like, test/changing_files.sh writes to files while they're sent, test/full_memory.sh fills the server's memory, and test/waiting_callers.sh measures it while callers wait. test/damage.sh flips a stored bit and restores a backup, test/headers.sh sends rewritten WAVs, test/long_match.sh extends a long one, test/clearing.sh and test/closing_chunks.sh finish WAVs that broke off when they were shorter, and test/old_archive.sh and test/old_tries.sh open earlier servers' data. The gate doesn't run slow/slow_caller.sh, which has a very slow caller's match removed, or slow/long_match.sh, which times other callers while 2 GB are checked. The largest file that has been tried, by hand, is 8 GB, which went up at about 100 MB/s with the server under 100 MB of memory. Also by hand, an upload that had a million undivided tries to check took 47 seconds, and held other callers up once, for 0.4 seconds.
+test/resuming_and_removing.sh runs the built programs on 100 MB files, test/freed_room.sh watches the data folder shrink, test/odd_files.sh sends devices and the like, test/changing_files.sh writes to files while they're sent, test/full_memory.sh fills the server's memory, and test/waiting_callers.sh measures it while callers wait. test/damage.sh flips a stored bit and restores a backup, test/headers.sh sends rewritten WAVs, test/long_match.sh extends a long one, test/clearing.sh and test/closing_chunks.sh finish WAVs that broke off when they were shorter, and test/old_archive.sh and test/old_tries.sh open earlier servers' data. The gate doesn't run slow/slow_caller.sh, which has a very slow caller's match removed, or slow/long_match.sh, which times other callers while 2 GB are checked. The largest file that has been tried, by hand, is 8 GB, which went up at about 100 MB/s with the server under 100 MB of memory. Also by hand, an upload that had a million undivided tries to check took 47 seconds, and held other callers up once, for 0.4 seconds.
 
 ## Disk
 

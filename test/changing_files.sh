@@ -3,7 +3,6 @@
 source "$(dirname "$0")/helpers.sh"
 
 size=500000000
-header=44
 
 # Starts sending the file $1, and holds the client once it has read the first few megabytes. This
 # sets `sender` to its process id, and the file `receipt` gets what it says.
@@ -64,8 +63,7 @@ start_empty_server
 { wav_header "$size"; printf B; head -c $((size - 1)) /dev/urandom; } > b.wav
 
 # True answers would take long, and an empty archive matches none.
-checksums() { printf '%064d ' "${@:2}"; }
-upload_part a.wav 400000044
+upload_part a.wav 400000044 --header 44 --false-answers
 
 hold_in_first_read a.wav
 cat b.wav 1<> a.wav

@@ -3,13 +3,12 @@
 source "$(dirname "$0")/helpers.sh"
 
 head -c 21000000 /dev/urandom > sound
-header=44
 
 # In an empty archive, breaks a.wav off after $1 bytes of its sound and sends b.wav. The archive
 # then has to list the statuses $2, and store $3 bytes.
 expect_after_extending() {
   start_empty_server
-  upload_part a.wav $((44 + $1))
+  upload_part a.wav $((44 + $1)) --header 44
   receipt=$(client send b.wav)
   expect "$receipt" "* finished: $1 bytes already held, $(($(wc -c < b.wav) - $1)) sent"
   expect "$(client list | cut -d ' ' -f 2 | paste -s -d " ")" "$2"

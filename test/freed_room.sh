@@ -13,9 +13,9 @@ receipt=$(client send market.wav)
 limit=$(($(megabytes) + 80))
 
 head -c 300000000 /dev/urandom > abandoned.wav
-upload_part abandoned.wav 299999999
+try=$(upload_part abandoned.wav 299999999)
 expect "$(($(megabytes) > limit))" 1
-expect "$(client remove "$id")" "removed: * bytes freed"
+expect "$(client remove "${try%% *}")" "removed: * bytes freed"
 
 for _ in $(seq 90); do
   (($(megabytes) <= limit)) && break

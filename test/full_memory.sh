@@ -9,7 +9,7 @@ head -c 10000000 /dev/zero > silence.wav
 receipt=$(client send silence.wav)
 finished=${receipt%% *}
 { printf RIFF; head -c 40000000 /dev/urandom; } > market.wav
-upload_part market.wav 39999999
+try=$(upload_part market.wav 39999999)
 
 # Abandons uploads with the longest label until one is refused. $1 keeps its checksums distinct.
 fill() {
@@ -32,6 +32,6 @@ for caller in "${callers[@]}"; do wait "$caller"; done
 
 expect "$(client usage | tr -d ,)" "$(client list | wc -l) uploads in 49999999 bytes"
 expect_holds "$finished" silence.wav
-expect "$(client remove "$id")" "removed: 39999999 bytes freed"
+expect "$(client remove "${try%% *}")" "removed: 39999999 bytes freed"
 
 stop_server

@@ -39,8 +39,8 @@ expect_sent rf64.wav 21000000 44
 expect_back a.wav b.wav notes.wav rf64.wav
 
 # A caller who doesn't divide the file finds it too.
-upload_part a.wav 20000044
-expect "$id $offset" "${ids[a.wav]} 20000044"
+report=$(upload_whole a.wav)
+expect "$report" "${ids[a.wav]} 20000044 *"
 expect "$(client usage)" "4 uploads in 21000888 bytes"
 
 stop_server

@@ -1,11 +1,10 @@
 # What the scripts that run the built programs share. They need PROGRAM, BIN and PORT.
 set -e
+shopt -s inherit_errexit
 server=
 trap 'kill "$server" 2> /dev/null || true' EXIT
 
 export TOKEN=a-token-for-the-tests SERVER=127.0.0.1:$PORT
-
-header=0
 
 client() { "$BIN/client" "$@"; }
 
@@ -84,42 +83,75 @@ wav() {
   [ -z "$3" ] || list_chunk "$3"
 }
 
-# Prints on one line the checksums of the beginnings of the file $1's body, whose lengths follow it.
-# The body is what comes after the first $header bytes, or else the whole file.
+# Prints on one line the checksums of the beginnings of the file $1's body, which is what comes after
+# its first $2 bytes. Their lengths are the other arguments.
 checksums() {
-  echo $(for n in "${@:2}"; do
-    tail -c "+$((header + 1))" "$1" | head -c "$n" | sha256sum | cut -c -64
+  echo $(for n in "${@:3}"; do
+    tail -c "+$(($2 + 1))" "$1" | head -c "$n" | sha256sum | cut -c -64
   done)
 }
 
-# Uploads the first $2 bytes of the file $1, and hangs up. Before each answer, it calls any
-# function $3 with the question's number. If that's the whole file, it waits for DONE.
-upload_part() {
-  exec 3<> "/dev/tcp/127.0.0.1/$PORT"
+# ## Uploading without the client
+#
+# Each of these prints the upload's id, the offset in SEND and the number of questions, on one line.
+# They set no variable, and take these options last:
+#   --header LENGTH            Send that many bytes as a header.
+#   --false-answers            Give checksums that match nothing, which takes no time.
+#   --before-answer COMMAND…   Run that before each answer, with the question's number added to it.
+
+# Announces the file $1 on the connection that is descriptor 3, and answers until SEND.
+begin_upload() {
+  local file=$1 header=0 is_honest=true before_answer=(true) questions=0 reply words
+  shift
+  while (($# > 0)); do
+    case $1 in
+      --header) header=$2; shift 2 ;;
+      --false-answers) is_honest=false; shift ;;
+      --before-answer) before_answer=("${@:2}"); break ;;
+      *) echo "unknown option $1" >&2; exit 1 ;;
+    esac
+  done
+
   echo "AUTH $TOKEN" >&3
   read -r reply <&3
   if ((header > 0)); then printf 'HEADED %d' "$header"; else printf UPLOAD; fi >&3
-  echo " $(wc -c < "$1") $(sha256sum < "$1" | cut -c -64)" >&3
-  head -c "$header" "$1" >&3
-  questions=0
+  echo " $(wc -c < "$file") $(sha256sum < "$file" | cut -c -64)" >&3
+  head -c "$header" "$file" >&3
   while read -r reply words <&3 && [ "$reply" = ASK ]; do
-    "${3:-true}" $((++questions))
-    echo "SUMS $(checksums "$1" $words)" >&3
+    "${before_answer[@]}" $((++questions)) >&2
+    if $is_honest; then
+      echo "SUMS $(checksums "$file" "$header" $words)"
+    else
+      echo "SUMS $(printf '%064d ' $words)"
+    fi >&3
   done
   expect "$reply" SEND
-  read -r id offset <<< "$words"
+  echo "$words $questions"
+}
+
+# Uploads the file $1, and waits for DONE.
+upload_whole() (
+  exec 3<> "/dev/tcp/127.0.0.1/$PORT"
+  report=$(begin_upload "$@")
+  read -r id offset _ <<< "$report"
+  tail -c "+$((offset + 1))" "$1" >&3
+  read -r reply <&3
+  expect "$reply" "DONE $id"
+  echo "$report"
+)
+
+# Uploads the first $2 bytes of the file $1, hangs up, and waits until they're listed.
+upload_part() (
+  exec 3<> "/dev/tcp/127.0.0.1/$PORT"
+  report=$(begin_upload "$1" "${@:3}")
+  read -r id offset _ <<< "$report"
   head -c "$2" "$1" | tail -c "+$((offset + 1))" >&3
-  if [ "$2" = "$(wc -c < "$1")" ]; then
-    read -r reply <&3
-    exec 3>&-
-    expect "$reply" "DONE $id"
-    return
-  fi
   exec 3>&-
 
   for _ in $(seq 600); do
-    [[ $(client list) == *"$id unfinished $2 "* ]] && return
+    [[ $(client list) == *"$id unfinished $2 "* ]] && break
     sleep 0.1
   done
   expect "$(client list)" "*$id unfinished $2 *"
-}
+  echo "$report"
+)

@@ -18,8 +18,8 @@ expect "$(client list)" "$finished finished 3913 3913 * a.wav*$unfinished unfini
 expect "$(client send a.wav)" "$finished finished: 3893 bytes already held, 20 sent"
 expect "$(client usage)" "2 uploads in 5001 bytes"
 
-upload_part b.wav 3804
-expect "$offset" 3000
+report=$(upload_whole b.wav)
+expect "$report" "* 3000 *"
 expect "$(client usage)" "2 uploads in 5805 bytes"
 
 stop_server

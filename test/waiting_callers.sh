@@ -11,7 +11,7 @@ announcement="UPLOAD 1000004 $(sha256sum < extended.wav | cut -c -64)"
 # These hold each caller's last question by its file descriptor, and the answer to each question.
 declare -A asked answers
 
-# Sends the line $2 as the caller $1, and reads the reply.
+# Sends the line $2 as the caller $1, and sets `reply`.
 say() {
   echo "$2" >&"$1"
   read -r reply <&"$1"
@@ -21,10 +21,11 @@ say() {
 answer() {
   question=${asked[$1]}
   expect "$question" "ASK *"
-  answers[$question]=${answers[$question]:-$(checksums extended.wav ${question#ASK })}
+  answers[$question]=${answers[$question]:-$(checksums extended.wav 0 ${question#ASK })}
   say "$1" "SUMS ${answers[$question]}"
 }
 
+# Signs a new caller in, sets `caller` to its file descriptor, and adds that to `connected`.
 connect() {
   exec {caller}<> "/dev/tcp/127.0.0.1/$PORT"
   connected+=("$caller")
@@ -62,8 +63,8 @@ anywhere() {
 
   if (($1 % 10 == 0)); then
     head -c 1000000 /dev/urandom > abandoned.wav
-    upload_part abandoned.wav 900000
-    client remove "$id" > /dev/null
+    try=$(upload_part abandoned.wav 900000)
+    client remove "${try%% *}" > /dev/null
   fi
 }
 

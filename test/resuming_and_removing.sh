@@ -18,8 +18,8 @@ expect "$receipt" "* finished: $part bytes already held, $((size - part)) sent"
 
 # A long branch off that recording is abandoned, and removing it leaves the recording whole.
 { head -c 1000003 market.wav; tail -c +1000004 market.wav | tr '\000-\377' '\001-\377\000'; } > other.wav
-upload_part other.wav $((size - 1))
-expect "$(client remove "$id")" "removed: $((size - 1000004)) bytes freed"
+try=$(upload_part other.wav $((size - 1)))
+expect "$(client remove "${try%% *}")" "removed: $((size - 1000004)) bytes freed"
 expect "$(client usage)" "1 upload in $size bytes"
 expect_holds "${receipt%% *}" market.wav
 
@@ -40,9 +40,11 @@ expect "$(client list | grep -c ' finished ')" 601
 head -c 2000000 /dev/urandom > song.wav
 head -c 1600000 song.wav > verse.wav
 client send verse.wav > /dev/null
-upload_part song.wav 1800000
-remove_it() { [ "$1" != 2 ] || expect "$(client remove "$id")" "removed: 200000 bytes freed"; }
-upload_part song.wav 1900000 remove_it
-expect "$offset" 1600000
+try=$(upload_part song.wav 1800000)
+remove_at_second_question() {
+  [ "$2" != 2 ] || expect "$(client remove "$1")" "removed: 200000 bytes freed"
+}
+report=$(upload_part song.wav 1900000 --before-answer remove_at_second_question "${try%% *}")
+expect "$report" "* 1600000 *"
 
 stop_server
