@@ -26,7 +26,8 @@ import ./stored { Outline, was_always_readable }
 
 pub type Outcome = confirmed | needs_search
 
-// Does all that a finished file needs before the search, which may be the whole upload.
+// Every upload comes here before its search. If the file is finished and its first copy is divided
+// differently, this answers the caller by itself.
 pub fn check(edit connection: Connection, file: Beginning, header: [u8]) -> Outcome {
   require header.size <= file.length
   claim questions.ask.calls.size <= 1
@@ -86,7 +87,7 @@ fn confirm(edit connection: Connection, id: Str, file: Beginning, header: [u8]) 
   body = ask_for_body(edit connection, file.length - header.size)
   if not divides_into(stored.outline(database.state(), id), header, body) { fail Refusal.mismatch }
 
-  // This looks afresh, since such a copy may have finished while the caller was answering.
+  // This looks afresh, since a copy that's divided alike may have finished during the question.
   divided_alike = database.state().copies(file, header.size)?.divided_alike
   if divided_alike is some(other) { clearing.clear_earlier_tries(other) }
   say_done(edit connection, id, file.length)
