@@ -6,7 +6,7 @@
 3. Removing an abandoned upload frees the bytes that no other upload uses, and only those.
 4. I never send a beginning of a body that the server already holds, and it never stores one again, even if the header has changed. It finds the match in at most six questions, and at most six more for each time that a removal cuts that short.
 5. Every recording comes back exactly as I sent it, with its own header and its own body, whatever shares its sound and whatever else is removed. Once the server has called it done, that holds even after a power cut.
-6. If I answer truly and in time, nobody else's removing or uploading gets me refused before `SEND` by a server that has room and a working disk. If it had room for my upload, removing another doesn't get me refused after `SEND` either.
+6. If I answer truly and in time, nobody else's removing or uploading gets me refused before `SEND` by a server that has room and a working disk. And if it had room for my upload, nobody's removing of another gets me refused, before or after `SEND`.
 7. What a waiting caller costs doesn't grow with what others upload or remove meanwhile.
 8. When the client says "finished", the server has the file as it was opened, and has read back every byte that it counted as already held.
 9. The clock causes a rewrite of the archive at most once in 30 days.
@@ -25,7 +25,7 @@ Resuming:
 Finished files:
 - A finished file that's sent again keeps its first label. The id in `DONE` can differ from the one in `SEND`, if the upload turns out to be such a file.
 - Copies that are sent at the same time, divided differently, may both be kept. The first copy is then the one that finished first.
-- A caller who divides a finished file differently from its first copy is asked for its whole body's checksum, and gets `ERR mismatch` if that or its header isn't the copy's.
+- A caller who divides a finished file differently from its first copy is asked for its whole body's checksum, and gets `ERR mismatch` if that or its header isn't the copy's. It replaces no try at that file.
 - If the server stops or its disk fails while it's clearing, the upload is finished but gets no `DONE`. Sending it again clears the rest.
 
 Removing, room and damage:
